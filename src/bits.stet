@@ -1,0 +1,157 @@
+// A row of bits, packed 64 to a word. It holds the pin memory, and the pulses on the wire. Searches
+// and runs of pulses go a word at a time.
+
+const even_bits: u64 = 0x5555_5555_5555_5555
+const all_bits = ~u64(0)
+
+pub type Bits { words: List<u64> = [] }
+
+// A position that's outside the row is clear.
+pub fn Bits.has(self, at: Int) -> Bool {
+  0 <= at and at / 64 < @words.size and (@words[at / 64] >> (at % 64)) & 1 == 1
+}
+
+// Whether there's room to set every position below `size`.
+pub spec fn Bits.fits(self, size: Int) -> Bool { size <= 64 * @words.size }
+
+// Clears every bit, and makes room for `size` of them.
+pub fn Bits.reset(edit self, size: Size) {
+  claim @fits(size)
+  claim every at: Int { not @has(at) }
+
+  @words.clear()
+  @words.grow_to(size.ceil_div(64), 0)
+}
+
+pub fn Bits.put(edit self, at: Size, is_set: Bool) {
+  proved require @fits(at + 1)
+  claim @words.size == old @words.size
+  claim every i: Int {
+    @has(i) == if i == at { is_set } else { (old self).has(i) }
+  }
+
+  @words[at / 64] = with_bit(@words[at / 64], at % 64, is_set)
+}
+
+// Sets every second bit of `from..to`, starting with `from`.
+pub fn Bits.set_alternate(edit self, from: Size, to: Size) {
+  proved require from < to and @fits(to)
+  claim @words.size == old @words.size
+  claim every i: Int {
+    @has(i) == ((old self).has(i) or (from <= i < to and i % 2 == from % 2))
+  }
+
+  for index in from / 64..(to - 1) / 64 + 1 {
+    invariant @words.size == old @words.size
+    invariant every i: Int {
+      @has(i) == ((old self).has(i) or (from <= i < min(to, 64 * index) and i % 2 == from % 2))
+    }
+
+    low = max(from - 64 * index, 0)
+    high = min(to - 1 - 64 * index, 63)
+    @words[index] = with_alternate(@words[index], low, high, from % 2)
+  }
+}
+
+// Returns the first set bit at or after `from`.
+pub fn Bits.next_set(self, from: Size) -> Size? {
+  claim if result is some(at) { from <= at and @has(at) }
+  claim every i: Int {
+    if from <= i and @has(i) { result is some(at) and at <= i }
+  }
+
+  for index in from / 64..@words.size {
+    invariant every i: Int {
+      if from <= i < 64 * index { not @has(i) }
+    }
+
+    bit = lowest_from(@words[index], max(from - 64 * index, 0))
+    if bit < 64 { return 64 * index + bit }
+  }
+
+  none
+}
+
+// Returns the last set bit at or before `from`.
+pub fn Bits.previous_set(self, from: Size) -> Size? {
+  proved require @fits(from + 1)
+  claim if result is some(at) { at <= from and @has(at) }
+  claim every i: Int {
+    if i <= from and @has(i) { result is some(at) and i <= at }
+  }
+
+  for index in reverse 0..from / 64 + 1 {
+    invariant every i: Int {
+      if 64 * index <= i <= from { not @has(i) }
+    }
+
+    bit = highest_up_to(@words[index], min(from - 64 * index, 63))
+    if bit >= 0 { return 64 * index + bit }
+  }
+
+  none
+}
+
+// Returns the first even position at or after `from` whose bit is clear.
+pub fn Bits.next_clear_even(self, from: Size) -> Size {
+  require from % 2 == 0
+  claim from <= result and result % 2 == 0 and not @has(result)
+  claim every i in from..result { i % 2 == 1 or @has(i) }
+
+  for index in from / 64..@words.size {
+    invariant every i in from..64 * index { i % 2 == 1 or @has(i) }
+
+    bit = lowest_from(clear_evens(@words[index]), max(from - 64 * index, 0))
+    if bit < 64 { return 64 * index + bit }
+  }
+
+  max(from, 64 * @words.size)
+}
+
+type Bit = Int where 0 <= it < 64
+
+spec fn is_one(word: u64, bit: Int) -> Bool { 0 <= bit < 64 and (word >> bit) & 1 == 1 }
+
+fn with_bit(word: u64, bit: Bit, is_set: Bool) -> u64 {
+  claim every i in 0..64 {
+    is_one(result, i) == if i == bit { is_set } else { is_one(word, i) }
+  } by bits
+
+  if is_set { word | (u64(1) << bit) } else { word & ~(u64(1) << bit) }
+}
+
+// Sets the even or the odd bits of `low..=high`.
+fn with_alternate(word: u64, low: Bit, high: Bit, parity: Bit) -> u64 {
+  require parity < 2
+  claim every i in 0..64 {
+    is_one(result, i) == (is_one(word, i) or (low <= i <= high and i % 2 == parity))
+  } by bits
+
+  word | ((even_bits <<% parity) & (all_bits <<% low) & (all_bits >> (63 - high)))
+}
+
+fn clear_evens(word: u64) -> u64 {
+  claim every i in 0..64 { is_one(result, i) == (i % 2 == 0 and not is_one(word, i)) } by bits
+
+  ~word & even_bits
+}
+
+// Returns 64 if no bit is set at or above `low`.
+fn lowest_from(word: u64, low: Bit) -> Int {
+  claim low <= result <= 64 and (result == 64 or is_one(word, result)) by bits
+  claim every i in 0..64 {
+    if low <= i < result { not is_one(word, i) }
+  } by bits
+
+  (word & (all_bits <<% low)).trailing_zeros()
+}
+
+// Returns -1 if no bit is set at or below `high`.
+fn highest_up_to(word: u64, high: Bit) -> Int {
+  claim -1 <= result <= high and (result == -1 or is_one(word, result)) by bits
+  claim every i in 0..64 {
+    if result < i <= high { not is_one(word, i) }
+  } by bits
+
+  63 - (word & (all_bits >> (63 - high))).leading_zeros()
+}
