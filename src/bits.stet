@@ -4,7 +4,9 @@
 const even_bits: u64 = 0x5555_5555_5555_5555
 const all_bits = ~u64(0)
 
-pub type Bits { words: List<u64> = [] }
+pub type Bits { words: List<u64> }
+
+pub fn Bits.new() -> Bits { Bits { words: [] } }
 
 // A position that's outside the row is clear.
 pub fn Bits.has(self, at: Int) -> Bool {
@@ -96,7 +98,9 @@ pub fn Bits.previous_set(self, from: Size) -> Size? {
 pub fn Bits.next_clear_even(self, from: Size) -> Size {
   require from % 2 == 0
   claim from <= result and result % 2 == 0 and not @has(result)
-  claim every i in from..result { i % 2 == 1 or @has(i) }
+  claim every i: Int {
+    if from <= i and i % 2 == 0 and not @has(i) { result <= i }
+  }
 
   for index in from / 64..@words.size {
     invariant every i in from..64 * index { i % 2 == 1 or @has(i) }

@@ -4,7 +4,7 @@ const row_size = 256
 type Step = put(u8, Bool) | set_alternate(u8, u8)
 
 test "a row of bits agrees with a list of Bools" (steps: List<Step>, from: u8) {
-  var bits = Bits {}, plain = List.filled(row_size, false)
+  var bits = Bits(), plain = List.filled(row_size, false)
   bits.reset(row_size)
   for step in steps {
     match step {
@@ -31,7 +31,7 @@ test "a row of bits agrees with a list of Bools" (steps: List<Step>, from: u8) {
 }
 
 test "a reset clears the row" {
-  var bits = Bits {}
+  var bits = Bits()
   bits.reset(130)
   bits.set_alternate(0, 130)
   bits.reset(70)
