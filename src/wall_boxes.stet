@@ -1,0 +1,115 @@
+// The booths' wall boxes and the wire that they share. A box holds its booth's credit, and only
+// spends it when the decoder reads that booth's number.
+import ./bits { Bits }
+import ./clock { Ticks }
+import ./pulses { Order, Rotor, Train }
+
+pub table Coin | cents: Size | credits: Size {
+  nickel       | 5           | 1
+  dime         | 10          | 2
+  quarter      | 25          | 6
+}
+
+// Why a box ignores its keys.
+pub type Refusal = rotor_turning | no_credit
+
+pub type Reading = accepted(Train) | garbled(List<Train>)
+
+// What the decoder made of a burst of trains, when the wire fell silent.
+pub data Verdict { at: Ticks, reading: Reading }
+
+pub type WallBoxes {
+  pub readonly rotor: Rotor,
+  pub readonly now: Ticks,
+  pub readonly credits: List<Size>,
+  home_at: List<Ticks>,             // when each booth's rotor ends its latest revolution
+  pub readonly burst: List<Train>,  // the trains since the wire was last silent
+  wire: Bits,
+}
+  claim @credits.size == @rotor.booths and @home_at.size == @rotor.booths
+  claim @rotor.is_burst(@burst)
+
+  // Nobody orders without credit.
+  claim every train in @burst { @credits[train.order.booth] > 0 }
+  claim every train in @burst {
+    train.start <= @now and train.start < @home_at[train.order.booth]
+  }
+
+  // Each train in the burst began before the one ahead of it was over, and the last isn't over yet.
+  claim every i in 1..@burst.size { @burst[i].start < @burst[i - 1].start + @rotor.revolution() }
+  claim if @burst.last() is some(last) { @now < last.start + @rotor.revolution() }
+
+pub fn WallBoxes.new(rotor: Rotor) -> WallBoxes {
+  WallBoxes {
+    rotor,
+    now: 0,
+    credits: List.filled(rotor.booths, 0),
+    home_at: List.filled(rotor.booths, 0),
+    burst: [],
+    wire: Bits(),
+  }
+}
+
+pub fn WallBoxes.insert(edit self, booth: Size, coin: Coin) {
+  require booth < @credits.size
+  claim every i in 0..@credits.size {
+    @credits[i] == (old @credits)[i] + if i == booth { coin.credits } else { 0 }
+  }
+
+  @credits[booth] += coin.credits
+}
+
+// Starts the booth's rotor, unless the box refuses.
+pub fn WallBoxes.press(edit self, order: Order) -> Refusal? {
+  require @rotor.can_send(order)
+  claim @credits == old @credits
+  claim (result is none) == (@now >= (old @home_at)[order.booth] and @credits[order.booth] > 0)
+  claim @burst
+    == if result is none { old @burst + [Train { start: @now, order }] } else { old @burst }
+
+  if @now < @home_at[order.booth] { return :rotor_turning }
+  if @credits[order.booth] == 0 { return :no_credit }
+  @home_at[order.booth] = @now + @rotor.revolution()
+  @burst.push(Train { start: @now, order })
+  none
+}
+
+// Turns the rotors up to and including a tick. No key is pressed meanwhile, so at most one burst
+// can end.
+pub fn WallBoxes.run_until(edit self, until: Ticks) -> Verdict? {
+  require until >= @now
+  claim @now == until
+
+  // A burst is judged when its last rotor is home, and no sooner.
+  claim (result is not none)
+    == ((old @burst).last() is some(last) and last.start + @rotor.revolution() <= until)
+  claim if result is none {
+    @burst == old @burst and @credits == old @credits
+  } else {
+    @burst.is_empty()
+  }
+
+  // Trains that overlap select nothing, and spend nothing.
+  claim if result is some(verdict) and (old @burst).size > 1 {
+    verdict.reading == :garbled(old @burst) and @credits == old @credits
+  }
+
+  // A lone train selects what was pressed, and costs that booth alone one credit.
+  claim if result is some(verdict) and old @burst is [train] {
+    verdict.reading == :accepted(train) and every i in 0..@credits.size {
+      @credits[i] == (old @credits)[i] - if i == train.order.booth { 1 } else { 0 }
+    }
+  }
+
+  @now = until
+  last = try @burst.last()
+  at = last.start + @rotor.revolution()
+  if until < at { return none }
+
+  order = @rotor.transmit(@burst, edit @wire)
+    else return Verdict { at, reading: :garbled(replace(edit @burst, [])) }
+
+  @credits[order.booth] -= 1
+  @burst.clear()
+  Verdict { at, reading: :accepted(Train { start: last.start, order }) }
+}

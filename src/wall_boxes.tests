@@ -1,0 +1,52 @@
+// These rotors take 31 ticks to go round.
+fn two_booths() -> WallBoxes {
+  var boxes = WallBoxes(Rotor { booths: 2, slots: 3 })
+  boxes.insert(0, :nickel)
+  boxes.insert(1, :quarter)
+  boxes
+}
+
+const first = Order { booth: 0, side: 5 }
+const second = Order { booth: 1, side: 2 }
+
+test "a credit is spent when the rotor is home" {
+  var boxes = two_booths()
+  expect boxes.press(first) is none
+  expect boxes.run_until(30) is none and boxes.credits == [1, 6]
+  expect boxes.press(first) == :rotor_turning
+  expect boxes.run_until(31)
+    == Verdict { at: 31, reading: :accepted(Train { start: 0, order: first }) }
+  expect boxes.credits == [0, 6]
+  expect boxes.press(first) == :no_credit
+}
+
+test "an overlap of even one tick garbles both orders, and is free" {
+  var boxes = two_booths()
+  delay = each(0, 1, 2, 30)
+  expect boxes.press(first) is none
+  expect boxes.run_until(delay) is none
+  expect boxes.press(second) is none
+  trains: List<Train> = [Train { start: 0, order: first }, Train { start: delay, order: second }]
+  expect boxes.run_until(100) == Verdict { at: delay + 31, reading: :garbled(trains) }
+  expect boxes.credits == [1, 6]
+}
+
+test "an order may start as the one before it ends" {
+  var boxes = two_booths()
+  expect boxes.press(first) is none
+  expect boxes.run_until(31)?.reading is :accepted(_)
+  expect boxes.press(second) is none
+  expect boxes.run_until(62)?.reading is :accepted(_)
+  expect boxes.credits == [0, 5]
+}
+
+test "a booth can use its credit again while the garbled burst goes on" {
+  var boxes = two_booths()
+  for (at, order) in [(0, first), (20, second), (31, first)] {
+    expect boxes.run_until(at) is none
+    expect boxes.press(order) is none
+  }
+
+  expect boxes.run_until(62)?.reading is :garbled([_, _, _])
+  expect boxes.credits == [1, 6]
+}
