@@ -1,0 +1,122 @@
+import random
+import ./model
+
+type Log = List<(Ticks, Happening)>
+
+fn record(booths: Size, lengths: [Ticks], entries: [Entry]) -> (Log, List<Size>) {
+  var log = Log()
+  rotor = Rotor { booths, slots: lengths.size / 2 }
+  credits = run(rotor, copy lengths, entries, (at, happening) => log.push((at, happening)))
+  (log, credits)
+}
+
+// Checks from the log alone that nobody was cheated.
+fn expect_fair(log: Log, entries: [Entry], credits: [Size]) {
+  var owed = List<Train>(), spent = List.filled(credits.size, 0), answered = 0
+  for (_, happening) in log {
+    match happening {
+      :refused(_, _) => answered += 1
+      :decoded(:garbled(trains)) => answered += trains.size
+      :decoded(:accepted(train)) => {
+        expect entries.has(Entry {
+          at: train.start,
+          booth: train.order.booth,
+          action: :select(train.order.side),
+        })
+
+        answered += 1
+        spent[train.order.booth] += 1
+        owed.push(train)
+      }
+      :played(side, orders) => {
+        expect orders.size > 0 and orders.all(train => train.order.side == side and owed.has(train))
+        owed.retain(train => not orders.has(train))
+      }
+    }
+  }
+
+  expect owed.is_empty() and log.map(item => item.0).is_sorted()
+  expect answered == entries.count(entry => entry.action is :select(_))
+  for booth, left in credits {
+    bought = entries.sum(entry => if entry.booth == booth and entry.action is :insert(coin) {
+      coin.credits
+    } else {
+      0
+    })
+
+    expect bought == spent[booth] + left
+  }
+}
+
+fn expect_right(booths: Size, lengths: [Ticks], entries: [Entry]) {
+  (log, credits) = record(booths, lengths, entries)
+  expect (log, credits) == model.run(booths, lengths, entries)
+  expect_fair(log, entries, credits)
+}
+
+type Booth = Int where 0 <= it < 3
+type Side = Int where 0 <= it < 6
+type Pause = Int where 0 <= it < 300
+type Deed = insert(Coin) | select(Side)
+
+test "a small diner agrees with the model" (steps: List<(Pause, Booth, Deed)>) {
+  var entries = List<Entry>(), at = 0
+  for (pause, booth, deed) in steps {
+    at += pause
+    entries.push(Entry {
+      at,
+      booth,
+      action: match deed {
+        :insert(coin) => :insert(coin)
+        :select(side) => :select(side)
+      },
+    })
+  }
+
+  expect_right(3, [50, 51, 100, 7, 1, 300], entries)
+}
+
+// The pauses favor ties, near misses and lulls. The racks go from one record to several words of
+// pins.
+test "a long evening in a diner of any size agrees with the model" {
+  set_time_limit(120s)
+  var rng = random.new(each(0..4))
+  (booths, slots) = each((1, 1), (2, 32), (5, 3), (12, 70))
+  revolution = Rotor { booths, slots }.revolution()
+  lengths = List.filled_by(2 * slots, _ => rng.between(1, 400))
+
+  var entries = List<Entry>(), at = 0
+  for _ in 0..150 {
+    at += match rng.below(6) {
+      0 => rng.below(3)
+      1 => revolution - 2 + rng.below(4)
+      2 => rng.below(1500)
+      else => rng.below(2 * revolution)
+    }
+
+    action: Action = if rng.below(4) == 0 {
+      :insert(Coin.all[rng.below(3)])
+    } else {
+      :select(rng.below(2 * slots))
+    }
+
+    entries.push(Entry { at, booth: rng.below(booths), action })
+  }
+
+  expect_right(booths, lengths, entries)
+}
+
+test "three booths that order at any moments close together agree with the model" {
+  for second in 0..36 {
+    for third in second..second + 36 by 5 {
+      var entries = List.filled_by(3, booth => Entry { at: 0, booth, action: :insert(:nickel) })
+      for booth, at in [0, second, third] {
+        entries.push(Entry { at, booth, action: :select(3 - booth) })
+      }
+
+      expect_right(3, [1, 1, 1, 1], entries)
+    }
+  }
+}
+
+test "nothing happens in an empty diner" { expect record(2, [1, 1], []) == ([], [0, 0]) }
