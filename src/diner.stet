@@ -1,0 +1,81 @@
+// Reads the file that describes a diner: its booths, and the records in its rack.
+//
+//     booths window corner
+//     record The Starlighters | Blue Neon 2:31 | Last Call 2:12
+import ./clock { Ticks }
+import ./pulses { Rotor }
+
+pub data Song { artist: Text, title: Text, length: Ticks }
+
+pub type Diner {
+  pub readonly booths: List<Text>,
+  pub readonly songs: List<Song>,  // one for each side: 1A, 1B, 2A and so on
+  numbers: Map<List<u8>, Size>,    // of the booths, by name
+}
+
+pub table Problem | message: LogLine {
+  not_text        | "the line isn't printable UTF-8"
+  unknown_line    | "a line has to begin with booths or record"
+  repeated_booth  | "two booths have the same name"
+  bad_record      | "expected record ARTIST | TITLE M:SS | TITLE M:SS"
+  bad_length      | "expected a playing time from 0:01 to 999999:59 after each title"
+  no_booths       | "the diner has no booths"
+  no_records      | "the rack has no records"
+}
+
+pub fn Diner.new() -> Diner { Diner { booths: [], songs: [], numbers: Map() } }
+
+pub fn Diner.add_line(edit self, bytes: [u8]) {
+  line = bytes.trim().utf8() else fail Problem.not_text
+  if line.is_empty() or line.starts_with("#") { return }
+  if line.chars.any(c => c != '\t' and c.is_unsafe_to_print()) { fail Problem.not_text }
+
+  if after_word(line, "booths") is some(names) {
+    for name in names.words() {
+      if @numbers.has(name.bytes) { fail Problem.repeated_booth }
+      @numbers[copy name.bytes] = @booths.size
+      @booths.push(name)
+    }
+  } else if after_word(line, "record") is some(record) {
+    [artist, a, b] = record.split('|').map(part => part.trim()) else fail Problem.bad_record
+    @songs.append([parse_song(artist, a), parse_song(artist, b)])
+  } else {
+    fail Problem.unknown_line
+  }
+}
+
+// Call this after the last line.
+pub fn Diner.check_complete(self) {
+  if @booths.is_empty() { fail Problem.no_booths }
+  if @songs.is_empty() { fail Problem.no_records }
+}
+
+pub fn Diner.rotor(self) -> Rotor { Rotor { booths: @booths.size, slots: @songs.size / 2 } }
+
+pub fn Diner.find_booth(self, name: [u8]) -> Size? { @numbers.get(name) }
+
+// Finds a side by its keys, such as "12B".
+pub fn Diner.find_side(self, keys: [u8]) -> Size? {
+  claim if result is some(side) { side < @songs.size }
+
+  face = match try keys.last() {
+    'A' | 'a' => 0
+    'B' | 'b' => 1
+    else => return none
+  }
+
+  slot = try keys[..keys.size - 1].parse_digits(10)
+  if 1 <= slot <= @songs.size / 2 { 2 * (slot - 1) + face } else { none }
+}
+
+fn after_word(line: Str, word: Str) -> Str? {
+  if line.words().first() == word { line.strip_prefix(word) } else { none }
+}
+
+fn parse_song(artist: Str, text: Str) -> Song {
+  time = text.words().last() else fail Problem.bad_record
+  length = clock.parse_length(time) else fail Problem.bad_length
+  title = text.trim_suffix(time).trim()
+  if artist.is_empty() or title.is_empty() { fail Problem.bad_record }
+  Song { artist, title, length }
+}

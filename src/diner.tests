@@ -1,0 +1,42 @@
+fn diner_of(text: Str) -> Diner {
+  var diner = Diner()
+  for line in text.lines() { diner.add_line(line) }
+  diner.check_complete()
+  diner
+}
+
+const two_records = """
+  # Booths may be named on several lines.
+  booths window corner
+
+  record Zoë & Co | 3:10 to Nowhere 2:31 | Last Call 0:12
+  booths\tcounter
+    record B|X 1:00|Y\t2:00
+  """
+
+test "booths and records are numbered in the order that they come" {
+  diner = diner_of(two_records)
+  expect diner.rotor() == Rotor { booths: 3, slots: 2 }
+  expect diner.find_booth("counter") == 2 and diner.find_booth("kitchen") is none
+  expect diner.songs[0] == Song { artist: "Zoë & Co", title: "3:10 to Nowhere", length: 7550 }
+  expect diner.songs[3] == Song { artist: "B", title: "Y", length: 6000 }
+}
+
+test "keys name a slot and a side" {
+  diner = diner_of(two_records)
+  expect ["1A", "1b", "2a", "2B"].filter_map(keys => diner.find_side(keys)) == [0, 1, 2, 3]
+  expect diner.find_side(each("", "A", "1", "0A", "3A", "1C", "A1", "-1A")) is none
+}
+
+test "a bad diner is refused" {
+  expect diner_of("booth a") fails :unknown_line
+  expect diner_of("booths a b a") fails :repeated_booth
+  expect diner_of("booths a\u{1b}[2J") fails :not_text
+  expect diner_of("record A | X 1:00") fails :bad_record
+  expect diner_of("record A | X 1:00 |") fails :bad_record
+  expect diner_of("record | X 1:00 | Y 1:00") fails :bad_record
+  expect diner_of("record A | 1:00 | Y 1:00") fails :bad_record
+  expect diner_of("record A | X | Y 1:00") fails :bad_length
+  expect diner_of("record A | X 1:00 | Y 1:00") fails :no_booths
+  expect diner_of("booths a") fails :no_records
+}
