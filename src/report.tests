@@ -1,0 +1,48 @@
+fn small_diner() -> Diner {
+  var diner = Diner()
+  diner.add_line("booths window corner")
+  diner.add_line("record The Comets | Blue Neon 2:00 | Last Call 1:00")
+  diner
+}
+
+const early = Train { start: 0, order: Order { booth: 0, side: 1 } }
+const late = Train { start: 2000, order: Order { booth: 1, side: 1 } }
+
+fn happenings() -> List<(Ticks, Happening)> {
+  [
+    (27, :decoded(:accepted(early))),
+    (2027, :decoded(:accepted(late))),
+    (3000, :played(1, [early, late])),
+    (clock.ticks_per_day - 1, :decoded(:garbled([early, late]))),
+    (clock.ticks_per_day, :refused(early.order, :no_credit)),
+  ]
+}
+
+test "happenings are listed under their days" {
+  var listing = Listing(), out = ""
+  for (at, happening) in happenings() { listing.write(edit out, small_diner(), at, happening) }
+  expect out == """
+    Day 1
+      00:01:00.00  playing  1B Last Call, by The Comets (window waited 1:00, corner waited 0:20)
+      23:59:59.98  garbled  1B from window, 1B from corner
+    Day 2
+      00:00:00.00  refused  1B from window: no credit
+
+    """
+}
+
+test "the totals count every order, and each one's wait" {
+  var totals = Totals {}, out = ""
+  for (at, happening) in happenings() { totals.count(at, happening) }
+  coins = List.filled(21, Entry { at: 0, booth: 1, action: :insert(:nickel) })
+  totals.write(edit out, small_diner(), coins, [0, 19])
+  expect out == """
+    Totals
+      orders   5: 2 accepted, 2 garbled, 1 refused
+      plays    1, with 1 order merged
+      waits    0:40 on average, 1:00 at most
+      takings  $1.05
+      credit   corner 19
+
+    """
+}
