@@ -101,7 +101,10 @@ pub fn Totals.count(edit self, at: Ticks, happening: Happening) {
 pub fn Totals.write(self, edit out: Text, diner: Diner, entries: [Entry], credits: [Size]) {
   out.add("Totals\n  orders   {@accepted + @garbled + @refused}: ")
   out.add("{@accepted} accepted, {@garbled} garbled, {@refused} refused\n")
-  out.add("  plays    {@plays}, with {(@accepted - @plays).with_noun("order", "orders")} merged\n")
+  merged = @accepted - @plays
+  out.add(
+    "  plays    {@plays}, with {merged} {if merged == 1 { "order" } else { "orders" }} merged\n"
+  )
   if @accepted > 0 {
     out.add("  waits    ")
     clock.write_length(edit out, Ticks(@total_wait / @accepted))

@@ -46,3 +46,9 @@ test "the totals count every order, and each one's wait" {
 
     """
 }
+
+test "large counts are all written without commas" {
+  var out = ""
+  Totals { accepted: 5000, plays: 2000 }.write(edit out, small_diner(), [], [0, 0])
+  expect out.contains("5000 accepted") and out.contains("2000, with 3000 orders merged")
+}
