@@ -19,3 +19,23 @@ SPEC.md leaves these open. Each has the answer that the program gives today.
 4. Every waiting side plays within two sweeps, however many other orders come in.
 5. Nothing plays unless somebody ordered it.
 6. A record always returns to its own slot, the right way round.
+
+## Other rules
+- A rotor has a contact for each booth and each slot, so a larger diner has longer trains and more
+  garbled orders. A revolution takes 40 ms for each booth and each record, and 0.42 s more.
+- A revolution ends with 0.2 s of silence, and an order that starts in that time is an overlap too.
+- A chain of overlapping orders is garbled as a whole, and listed on one line when the last one ends.
+- A wall box refuses its keys while its rotor turns, but still takes coins.
+- A time is rounded down to its tick. Within a tick the carriage acts first, then the decoder, and
+  then the customers in the order of their lines.
+- The carriage starts parked at 1A, heading up the rack. Pins run 1A, 1B, 2A and so on, and a record
+  goes back to its slot even between its two sides.
+- The jukebox never closes: credit, waiting sides and the carriage's place carry over to the next
+  day, and it plays on after the last line until no side waits.
+- A wait runs from pressing the keys until the needle comes down, and is shown to the nearest
+  second. The average counts every accepted order, including those that merged.
+- A selection that isn't in the rack is a mistake in the input, since a wall box has no such keys.
+  After any mistake nothing is played. Keys may be in lower case.
+- A day's number and a song's minutes go up to 999999, so that the clock can't overflow. A time has
+  at most three decimals, and a side lasts at least a second.
+- A booth's name is one word. Artists and titles can't contain `|` or control characters.
