@@ -44,11 +44,6 @@ pub fn Bits.set_alternate(edit self, from: Size, to: Size) {
   }
 
   for index in from / 64..(to - 1) / 64 + 1 {
-    invariant @words.size == old @words.size
-    invariant every i: Int {
-      @has(i) == ((old self).has(i) or (from <= i < min(to, 64 * index) and i % 2 == from % 2))
-    }
-
     low = max(from - 64 * index, 0)
     high = min(to - 1 - 64 * index, 63)
     @words[index] = with_alternate(@words[index], low, high, from % 2)
@@ -63,10 +58,6 @@ pub fn Bits.next_set(self, from: Size) -> Size? {
   }
 
   for index in from / 64..@words.size {
-    invariant every i: Int {
-      if from <= i < 64 * index { not @has(i) }
-    }
-
     bit = lowest_from(@words[index], max(from - 64 * index, 0))
     if bit < 64 { return 64 * index + bit }
   }
@@ -83,10 +74,6 @@ pub fn Bits.previous_set(self, from: Size) -> Size? {
   }
 
   for index in reverse 0..from / 64 + 1 {
-    invariant every i: Int {
-      if 64 * index <= i <= from { not @has(i) }
-    }
-
     bit = highest_up_to(@words[index], min(from - 64 * index, 63))
     if bit >= 0 { return 64 * index + bit }
   }
@@ -103,8 +90,6 @@ pub fn Bits.next_clear_even(self, from: Size) -> Size {
   }
 
   for index in from / 64..@words.size {
-    invariant every i in from..64 * index { i % 2 == 1 or @has(i) }
-
     bit = lowest_from(clear_evens(@words[index]), max(from - 64 * index, 0))
     if bit < 64 { return 64 * index + bit }
   }

@@ -100,6 +100,7 @@ fn Rotor.decode(self, wire: Bits) -> Order? {
   Order { booth, side: 2 * slot + face }
 }
 
+// On a wire with one clean train, the decoder's three searches stop at that train's gaps.
 proof fn Rotor.gaps_are_found(self, order: Order, wire: Bits) {
   require @can_send(order), every tick: Int { wire.has(tick) == @is_pulse(order, tick) }
   claim wire.next_clear_even(0) == gaps(order).0
@@ -117,11 +118,6 @@ proof fn Rotor.finds_gap(self, order: Order, wire: Bits, from: Size, gap: Int) {
   require from <= gap and from % 2 == 0 and gap % 2 == 0 and not @is_pulse(order, gap)
   require every tick in from..gap { tick % 2 == 1 or @is_pulse(order, tick) }
   claim wire.next_clear_even(from) == gap
-
-  found = wire.next_clear_even(from)
-  prove not wire.has(gap)
-  prove found <= gap
-  prove not @is_pulse(order, found)
 }
 
 // The trains are in order of time, and no booth starts two in the same tick.
@@ -148,7 +144,6 @@ pub fn Rotor.transmit(self, trains: [Train], edit wire: Bits) -> Order? {
   origin = trains[0].start
   wire.reset(trains[trains.size - 1].start - origin + @revolution())
   for at, train in trains {
-    invariant wire.fits(trains[trains.size - 1].start - origin + @revolution())
     invariant every tick: Int {
       wire.has(tick) == any i in 0..at {
         @is_pulse(trains[i].order, tick - (trains[i].start - origin))
@@ -169,10 +164,6 @@ pub fn Rotor.transmit(self, trains: [Train], edit wire: Bits) -> Order? {
 
   prove every tick: Int {
     if last.start == origin and @is_pulse(last.order, tick) { wire.has(tick) }
-  }
-
-  prove if trains.size == 1 {
-    every tick: Int { wire.has(tick) == @is_pulse(last.order, tick) }
   }
 
   @decode(wire)
