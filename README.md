@@ -66,9 +66,10 @@ These hold for any number of booths and records.
   that slot.
 
 ## What's only tested
-- That the clock drives those parts at the right ticks and runs on until the music stops, and which
-  orders and waits belong to each play. These are compared with a plain model that takes every tick
-  in turn and counts single pulses (src/model.tests).
+- The loop that joins those parts: that it drives them at the right ticks, hands each of the
+  decoder's readings to the pins, runs on until the music stops, and matches orders and waits to
+  plays. It's compared with a plain model that takes every tick in turn and counts single pulses
+  (src/model.tests).
 - Reading the two inputs, and writing the report.
 
 Indexes, sums and the conditions on calls that aren't proved are checked as the program runs.

@@ -103,6 +103,11 @@ pub fn Carriage.select(edit self, side: Size, now: Ticks) {
   // An order for a side that's already waiting changes nothing, so it adds no play.
   claim if (old @pins).has(side) { self == old self } else { @raised_in[side] == @sweep }
 
+  // No order disturbs the carriage, other than to wake it, or restarts another side's wait.
+  claim @brush == old @brush and @sweep == old @sweep
+  claim if old @phase is not :parked { @phase == old @phase and @due == old @due }
+  claim every pin, sweep in old @raised_in { pin == side or @raised_in[pin] == sweep }
+
   if @pins.has(side) { return }
   @pins.put(side, true)
   @raised_in = proof_only(@raised_in[..side] + [@sweep] + @raised_in[side + 1..])

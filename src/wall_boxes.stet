@@ -52,6 +52,7 @@ pub fn WallBoxes.new(rotor: Rotor) -> WallBoxes {
 
 pub fn WallBoxes.insert(edit self, booth: Size, coin: Coin) {
   require booth < @credits.size
+  claim @burst == old @burst and @now == old @now
   claim every i in 0..@credits.size {
     @credits[i] == (old @credits)[i] + if i == booth { coin.credits } else { 0 }
   }
@@ -62,7 +63,7 @@ pub fn WallBoxes.insert(edit self, booth: Size, coin: Coin) {
 // Starts the booth's rotor, unless the box refuses.
 pub fn WallBoxes.press(edit self, order: Order) -> Refusal? {
   require @rotor.can_send(order)
-  claim @credits == old @credits
+  claim @credits == old @credits and @now == old @now
   claim (result is none) == (@now >= (old @home_at)[order.booth] and @credits[order.booth] > 0)
   claim @burst
     == if result is none { old @burst + [Train { start: @now, order }] } else { old @burst }
