@@ -1,5 +1,8 @@
 // These tests run the real main on a simulated machine.
+import random
 import server/scenarios { CommandResult, run_command, start_command }
+import ./plain
+import ./samples
 
 const diner_text = """
   booths window corner
@@ -108,4 +111,37 @@ test "damaged input is either played or refused" (position: u16, new_byte: u8?) 
       true,
     ) | (1, true, false)
   })
+}
+
+fn expect_same_as_plain(diner_file: Str, timeline_file: [u8]) {
+  with_tool(() => {
+    scenarios.write_file("diner", diner_file)
+    scenarios.write_file("evening", timeline_file)
+    described = samples.diner_of(diner_file)
+    entries = plain.read_entries(described, timeline_file) catch mistake {
+      expect run_command("diner evening")
+        == failure(1, "evening, line {mistake.line}: {mistake.problem.message}")
+      return
+    }
+
+    (listing, totals) = plain.report(described, entries)
+    expect run_command("diner evening") == CommandResult { stdout: listing + totals }
+    expect run_command("-t diner", input: timeline_file) == CommandResult { stdout: totals }
+  })
+}
+
+const example_diner: [u8] = embed "../examples/diner.txt"
+const example_evening: [u8] = embed "../examples/evening.txt"
+
+test "the example agrees with the plain version" with scenarios {
+  expect_same_as_plain(example_diner.utf8_lossy(), example_evening)
+}
+
+test "made-up evenings agree with the plain version" (seed: u32, is_damaged: Bool) with scenarios {
+  set_time_limit(120s)
+  var rng = random.new(seed)
+  diner_file = samples.any_diner(edit rng)
+  var text = samples.any_timeline(edit rng, samples.diner_of(diner_file), 40).into_bytes()
+  if is_damaged { samples.damage(edit rng, edit text) }
+  expect_same_as_plain(diner_file, text)
 }

@@ -35,6 +35,8 @@ pub fn run(booths: Size, lengths: [Int], entries: [Entry]) -> (List<(Int, Happen
 
   var next = 0
   while next < entries.size or model.groups.size > 0 or model.next_read is not none {
+    // Nothing moves between a silent wire with a parked carriage and the next customer.
+    if model.groups.is_empty() and model.next_read is none { model.now = entries[next].at }
     model.move_carriage()
     model.release_decoder()
     while entries.get(next) is some(entry) and entry.at == model.now {

@@ -1,0 +1,131 @@
+// The plain version of the command. It reads the timeline word by word, plays it on the
+// tick-by-tick model, and spells out each line of the report.
+import ./clock
+import ./diner { Diner }
+import ./jukebox { Action, Entry, Happening }
+import ./model
+import ./pulses { Order }
+import ./timeline { Problem }
+
+pub data Mistake { line: Size, problem: Problem }
+
+pub fn read_entries(diner: Diner, text: [u8]) -> List<Entry> {
+  var entries = List<Entry>(), latest_ms = 0
+  for index, line in (text.strip_prefix("\u{feff}") else text).lines() {
+    words = line.words().list()
+    if words.is_empty() or words[0].starts_with("#") { continue }
+    entry = read_entry(diner, words, edit latest_ms) catch problem {
+      fail Mistake { line: index + 1, problem }
+    }
+
+    entries.push(entry)
+  }
+
+  entries
+}
+
+fn read_entry(diner: Diner, words: [[u8]], edit latest_ms: Int) -> Entry {
+  [day, time, name, verb, operand] = words else fail Problem.bad_line
+  ms = clock.parse_moment(day, time) else fail Problem.bad_time
+  if ms < latest_ms { fail Problem.out_of_order }
+  latest_ms = ms
+  booth = diner.find_booth(name) else fail Problem.unknown_booth
+  Entry { at: ms / 20, booth, action: read_action(diner, verb, operand) }
+}
+
+fn read_action(diner: Diner, verb: [u8], operand: [u8]) -> Action {
+  if verb == "select" {
+    return :select(diner.find_side(operand) else fail Problem.unknown_side)
+  }
+
+  if verb != "coin" { fail Problem.bad_line }
+  match operand.parse_digits(10) {
+    some(5) => :insert(:nickel)
+    some(10) => :insert(:dime)
+    some(25) => :insert(:quarter)
+    else => fail Problem.unknown_coin
+  }
+}
+
+// Returns the listing and the totals.
+pub fn report(diner: Diner, entries: [Entry]) -> (Text, Text) {
+  (log, credits) = model.run(diner.booths.size, diner.songs.map(song => song.length), entries)
+  (listing(diner, log), totals(diner, entries, log, credits))
+}
+
+pub fn listing(diner: Diner, log: [(Int, Happening)]) -> Text {
+  var out = "", day = 0
+  for (at, happening) in log {
+    line = describe(diner, at, happening) else continue
+    if at / 4_320_000 + 1 != day {
+      day = at / 4_320_000 + 1
+      out.add("Day {day}\n")
+    }
+
+    clock_face = [at / 180_000 % 24, at / 3000 % 60, at / 50 % 60].map(n => n.zero_pad(2)).join(":")
+    out.add("  {clock_face}.{(at % 50 * 2).zero_pad(2)}  {line}\n")
+  }
+
+  out
+}
+
+fn describe(diner: Diner, at: Int, happening: Happening) -> Text? {
+  match happening {
+    :decoded(:accepted(_)) => none
+    :decoded(:garbled(trains)) =>
+      "garbled  {trains.map(train => from(diner, train.order)).join(", ")}"
+    :refused(order, :no_credit) => "refused  {from(diner, order)}: no credit"
+    :refused(order, :rotor_turning) => "refused  {from(diner, order)}: still sending its last order"
+    :played(side, orders) => {
+      song = diner.songs[side]
+      waits =
+        orders.map(train => "{diner.booths[train.order.booth]} waited {length(at - train.start)}")
+
+      "playing  {keys(side)} {song.title}, by {song.artist} ({waits.join(", ")})"
+    }
+  }
+}
+
+fn keys(side: Size) -> Text { "{side / 2 + 1}{if side % 2 == 0 { "A" } else { "B" }}" }
+
+fn from(diner: Diner, order: Order) -> Text {
+  "{keys(order.side)} from {diner.booths[order.booth]}"
+}
+
+fn length(ticks: Int) -> Text {
+  seconds = (ticks + 25) / 50
+  "{seconds / 60}:{(seconds % 60).zero_pad(2)}"
+}
+
+fn totals(diner: Diner, entries: [Entry], log: [(Int, Happening)], credits: [Size]) -> Text {
+  var accepted = 0, garbled = 0, refused = 0, plays = 0, waits = List<Int>()
+  for (at, happening) in log {
+    match happening {
+      :decoded(:accepted(_)) => accepted += 1
+      :decoded(:garbled(trains)) => garbled += trains.size
+      :refused(_, _) => refused += 1
+      :played(_, orders) => {
+        plays += 1
+        waits += orders.map(train => at - train.start)
+      }
+    }
+  }
+
+  merged = accepted - plays
+  var out = "Totals\n  orders   {accepted + garbled + refused}: "
+  out.add("{accepted} accepted, {garbled} garbled, {refused} refused\n")
+  out.add("  plays    {plays}, with {merged} order{if merged == 1 { "" } else { "s" }} merged\n")
+  if waits.max() is some(longest) {
+    out.add("  waits    {length(waits.sum() / accepted)} on average, {length(longest)} at most\n")
+  }
+
+  cents = entries.sum(entry => if entry.action is :insert(coin) { coin.cents } else { 0 })
+  out.add("  takings  ${cents / 100}.{(cents % 100).zero_pad(2)}\n")
+
+  var unspent = List<Text>()
+  for booth, credit in credits {
+    if credit > 0 { unspent.push("{diner.booths[booth]} {credit}") }
+  }
+
+  out + "  credit   {if unspent.is_empty() { "none left" } else { unspent.join(", ") }}\n"
+}
