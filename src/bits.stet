@@ -1,7 +1,5 @@
-// A row of bits, packed 64 to a word. It holds the pin memory, and the pulses on the wire. Searches
-// and runs of pulses go a word at a time.
+// A row of bits, packed 64 to a word. It holds the pin memory. Searches go a word at a time.
 
-const even_bits: u64 = 0x5555_5555_5555_5555
 const all_bits = ~u64(0)
 
 pub type Bits { words: List<u64> }
@@ -35,21 +33,6 @@ pub fn Bits.put(edit self, at: Size, is_set: Bool) {
   @words[at / 64] = with_bit(@words[at / 64], at % 64, is_set)
 }
 
-// Sets every second bit of `from..to`, starting with `from`.
-pub fn Bits.set_alternate(edit self, from: Size, to: Size) {
-  proved require from < to and @fits(to)
-  claim @words.size == old @words.size
-  claim every i: Int {
-    @has(i) == ((old self).has(i) or (from <= i < to and i % 2 == from % 2))
-  }
-
-  for index in from / 64..(to - 1) / 64 + 1 {
-    low = max(from - 64 * index, 0)
-    high = min(to - 1 - 64 * index, 63)
-    @words[index] = with_alternate(@words[index], low, high, from % 2)
-  }
-}
-
 // Returns the first set bit at or after `from`.
 pub fn Bits.next_set(self, from: Size) -> Size? {
   claim if result is some(at) { from <= at and @has(at) }
@@ -81,22 +64,6 @@ pub fn Bits.previous_set(self, from: Size) -> Size? {
   none
 }
 
-// Returns the first even position at or after `from` whose bit is clear.
-pub fn Bits.next_clear_even(self, from: Size) -> Size {
-  require from % 2 == 0
-  claim from <= result and result % 2 == 0 and not @has(result)
-  claim every i: Int {
-    if from <= i and i % 2 == 0 and not @has(i) { result <= i }
-  }
-
-  for index in from / 64..@words.size {
-    bit = lowest_from(clear_evens(@words[index]), max(from - 64 * index, 0))
-    if bit < 64 { return 64 * index + bit }
-  }
-
-  max(from, 64 * @words.size)
-}
-
 type Bit = Int where 0 <= it < 64
 
 spec fn is_one(word: u64, bit: Int) -> Bool { 0 <= bit < 64 and (word >> bit) & 1 == 1 }
@@ -107,22 +74,6 @@ fn with_bit(word: u64, bit: Bit, is_set: Bool) -> u64 {
   } by bits
 
   if is_set { word | (u64(1) << bit) } else { word & ~(u64(1) << bit) }
-}
-
-// Sets the even or the odd bits of `low..=high`.
-fn with_alternate(word: u64, low: Bit, high: Bit, parity: Bit) -> u64 {
-  require parity < 2
-  claim every i in 0..64 {
-    is_one(result, i) == (is_one(word, i) or (low <= i <= high and i % 2 == parity))
-  } by bits
-
-  word | ((even_bits <<% parity) & (all_bits <<% low) & (all_bits >> (63 - high)))
-}
-
-fn clear_evens(word: u64) -> u64 {
-  claim every i in 0..64 { is_one(result, i) == (i % 2 == 0 and not is_one(word, i)) } by bits
-
-  ~word & even_bits
 }
 
 // Returns 64 if no bit is set at or above `low`.

@@ -10,7 +10,6 @@
 // closed while any rotor closes it. So two trains that start at different ticks are too long
 // together, and two that start at the same tick fill in at least one of each other's gaps, because
 // their booths differ.
-import ./bits { Bits }
 import ./clock { Ticks }
 
 // The decoder takes a train to be over after this much silence. A gap is shorter, at three ticks.
@@ -53,71 +52,69 @@ spec fn Rotor.is_pulse(self, order: Order, tick: Int) -> Bool {
     and tick != third
 }
 
-// Adds an order's pulses to whatever is on the wire.
-fn Rotor.send(self, order: Order, start: Size, edit wire: Bits) {
-  proved require @can_send(order) and wire.fits(start + @last_pulse() + 1)
-  claim every size: Int { wire.fits(size) == (old wire).fits(size) }
-  claim every tick: Int {
-    wire.has(tick) == ((old wire).has(tick) or @is_pulse(order, tick - start))
+// The tick at which the wiper comes to a contact.
+type Contact = Size where it % 2 == 0
+
+// What's on the wire, in ticks from the first pulse of a burst. Nearly every contact of the first
+// revolution gives a pulse, so it keeps just those that haven't.
+type Wire { last_pulse: Ticks, gaps: [Contact?; 3] }
+
+spec fn Wire.has_gap(self, tick: Int) -> Bool {
+  @gaps[0] == tick or @gaps[1] == tick or @gaps[2] == tick
+}
+
+// Sends an order's pulses down a silent wire.
+fn Rotor.send(self, order: Order) -> Wire {
+  proved require @can_send(order)
+  tested claim result.last_pulse == @last_pulse()
+  tested claim every tick in 0..=@last_pulse() {
+    result.has_gap(tick) == (tick % 2 == 0 and not @is_pulse(order, tick))
   }
 
   (first, second, third) = gaps(order)
-  wire.set_alternate(start, start + first)
-  wire.set_alternate(start + first + 2, start + second)
-  wire.set_alternate(start + second + 2, start + third)
-  wire.set_alternate(start + third + 2, start + @last_pulse() + 1)
+  Wire { last_pulse: @last_pulse(), gaps: [first, second, third] }
+}
+
+// Adds the pulses of another train, which starts `delay` ticks into the burst.
+fn Rotor.send_over(self, order: Order, delay: Size, edit wire: Wire) {
+  tested claim wire.last_pulse == max(old wire.last_pulse, delay + @last_pulse())
+  tested claim every tick in 0..=@last_pulse() {
+    wire.has_gap(tick) == ((old wire).has_gap(tick) and not @is_pulse(order, tick - delay))
+  }
+
+  wire.last_pulse = max(wire.last_pulse, delay + @last_pulse())
+  for k in 0..3 {
+    if wire.gaps[k] is some(gap) and @closes_wire(order, gap - delay) { wire.gaps[k] = none }
+  }
+}
+
+fn Rotor.closes_wire(self, order: Order, tick: Ticks) -> Bool {
+  (first, second, third) = gaps(order)
+  0 <= tick <= @last_pulse()
+    and tick % 2 == 0
+    and tick != first
+    and tick != second
+    and tick != third
 }
 
 // Counts the pulses between the gaps. It sees only the wire, and not who sent what.
-fn Rotor.decode(self, wire: Bits) -> Order? {
+fn Rotor.decode(self, wire: Wire) -> Order? {
   // One clean train is read as its order.
-  claim every order: Order {
-    if @can_send(order) and (every tick: Int { wire.has(tick) == @is_pulse(order, tick) }) {
-      result == order
-    }
-  } by {
-    @gaps_are_found(order, wire)
+  tested claim every order: Order {
+    if @can_send(order) and wire == @send(order) { result == order }
   }
 
   // An order is read only if no pulse came in one of its gaps, or after its end.
-  claim if result is some(order) {
-    every tick: Int {
-      if wire.has(tick) {
-        tick <= @last_pulse() and (tick % 2 == 1 or @is_pulse(order, tick))
-      }
-    }
-  }
+  tested claim if result is some(order) { @can_send(order) and wire == @send(order) }
 
-  if wire.next_set(@last_pulse() + 1) is not none { return none }
+  if wire.last_pulse != @last_pulse() { return none }
 
-  first = wire.next_clear_even(0)
-  second = wire.next_clear_even(first + 2)
-  third = wire.next_clear_even(second + 2)
+  (first, second, third) = (try wire.gaps[0], try wire.gaps[1], try wire.gaps[2])
   booth = first / 2 - 1
   slot = (second - first) / 2 - 2
   face = (third - second) / 2 - 2
   if not (0 <= booth < @booths and 0 <= slot < @slots and 0 <= face < 2) { return none }
   Order { booth, side: 2 * slot + face }
-}
-
-// On a wire with one clean train, the decoder's three searches stop at that train's gaps.
-proof fn Rotor.gaps_are_found(self, order: Order, wire: Bits) {
-  require @can_send(order), every tick: Int { wire.has(tick) == @is_pulse(order, tick) }
-  claim wire.next_clear_even(0) == gaps(order).0
-  claim wire.next_clear_even(gaps(order).0 + 2) == gaps(order).1
-  claim wire.next_clear_even(gaps(order).1 + 2) == gaps(order).2
-
-  (first, second, third) = gaps(order)
-  @finds_gap(order, wire, 0, first)
-  @finds_gap(order, wire, first + 2, second)
-  @finds_gap(order, wire, second + 2, third)
-}
-
-proof fn Rotor.finds_gap(self, order: Order, wire: Bits, from: Size, gap: Int) {
-  require every tick: Int { wire.has(tick) == @is_pulse(order, tick) }
-  require from <= gap and from % 2 == 0 and gap % 2 == 0 and not @is_pulse(order, gap)
-  require every tick in from..gap { tick % 2 == 1 or @is_pulse(order, tick) }
-  claim wire.next_clear_even(from) == gap
 }
 
 // The trains are in order of time, and no booth starts two in the same tick.
@@ -133,37 +130,16 @@ pub spec fn Rotor.is_burst(self, trains: [Train]) -> Bool {
     }
 }
 
-// Sends a burst of trains, and returns what the decoder makes of them. `wire` is left with their
-// pulses, from the tick of the first.
-pub fn Rotor.transmit(self, trains: [Train], edit wire: Bits) -> Order? {
+// Sends a burst of trains, and returns what the decoder makes of them.
+pub inline fn Rotor.transmit(self, trains: [Train]) -> Order? {
   proved require trains.size > 0 and @is_burst(trains)
 
   // A train that's alone is read as it was sent, and trains that overlap are read as nothing.
-  claim if trains.size == 1 { result == trains[0].order } else { result is none }
+  tested claim if trains.size == 1 { result == trains[0].order } else { result is none }
 
-  origin = trains[0].start
-  wire.reset(trains[trains.size - 1].start - origin + @revolution())
-  for at, train in trains {
-    invariant every tick: Int {
-      wire.has(tick) == any i in 0..at {
-        @is_pulse(trains[i].order, tick - (trains[i].start - origin))
-      }
-    }
-
-    @send(train.order, train.start - origin, edit wire)
-  }
-
-  // A train that starts later makes the burst too long.
-  spec last = trains[trains.size - 1]
-  prove wire.has(last.start - origin + @last_pulse())
-
-  // Otherwise the last train starts with the first, and the wire has the pulses of both.
-  prove every tick: Int {
-    if @is_pulse(trains[0].order, tick) { wire.has(tick) }
-  }
-
-  prove every tick: Int {
-    if last.start == origin and @is_pulse(last.order, tick) { wire.has(tick) }
+  var wire = @send(trains[0].order)
+  for train in trains[1..] {
+    @send_over(train.order, train.start - trains[0].start, edit wire)
   }
 
   @decode(wire)

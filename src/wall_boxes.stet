@@ -1,6 +1,5 @@
 // The booths' wall boxes and the wire that they share. A box holds its booth's credit, and only
 // spends it when the decoder reads that booth's number.
-import ./bits { Bits }
 import ./clock { Ticks }
 import ./pulses { Order, Rotor, Train }
 
@@ -24,7 +23,6 @@ pub type WallBoxes {
   pub readonly credits: List<Size>,
   home_at: List<Ticks>,             // when each booth's rotor ends its latest revolution
   pub readonly burst: List<Train>,  // the trains since the wire was last silent
-  wire: Bits,
 }
   claim @credits.size == @rotor.booths and @home_at.size == @rotor.booths
   claim @rotor.is_burst(@burst)
@@ -46,7 +44,6 @@ pub fn WallBoxes.new(rotor: Rotor) -> WallBoxes {
     credits: List.filled(rotor.booths, 0),
     home_at: List.filled(rotor.booths, 0),
     burst: [],
-    wire: Bits(),
   }
 }
 
@@ -107,7 +104,7 @@ pub fn WallBoxes.run_until(edit self, until: Ticks) -> Verdict? {
   at = last.start + @rotor.revolution()
   if until < at { return none }
 
-  order = @rotor.transmit(@burst, edit @wire)
+  order = @rotor.transmit(@burst)
     else return Verdict { at, reading: :garbled(replace(edit @burst, [])) }
 
   @credits[order.booth] -= 1
