@@ -2,11 +2,11 @@ const song = 1000
 
 fn rack_of(records: Size) -> Carriage { Carriage(List.filled(2 * records, song)) }
 
-// Returns each side that starts to play by then, with its tick.
+// Returns each side that's lifted by then, with the tick at which it starts to play.
 fn Carriage.plays_until(edit self, until: Ticks = Int.max_value()) -> List<(Int, Ticks)> {
   var plays = List<(Int, Ticks)>()
   while @is_due(until) {
-    if @step(until) is some(:needle_down(side, at)) { plays.push((side, at)) }
+    if @step(until) is some(play) { plays.push((play.side, play.at)) }
   }
 
   plays
@@ -20,7 +20,7 @@ test "it travels, lifts, and takes a second more to flip for a B side" {
   carriage.select(4, 0)
   first = 4 * 5 + 100 + 50
   expect carriage.plays_until() == [(3, first), (4, first + song + 50 + 100 + 5 + 100)]
-  expect carriage.phase is :parked and carriage.slots == rack_of(5).slots
+  expect carriage.raised == 0 and carriage.slots == rack_of(5).slots
 }
 
 test "sides play in the order of the rack, out and then back" {

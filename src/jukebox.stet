@@ -1,6 +1,6 @@
 // Runs the wall boxes and the carriage on one clock, which jumps to the next tick at which anything
 // happens. Within a tick the carriage acts first, then the decoder, and then the customers.
-import ./carriage { Carriage }
+import ./carriage { Carriage, Play }
 import ./clock { Ticks }
 import ./pulses { Order, Rotor, Train }
 import ./wall_boxes { Coin, Reading, Refusal, WallBoxes }
@@ -20,7 +20,8 @@ type Jukebox {
   boxes: WallBoxes,
   carriage: Carriage,
   waiting: List<List<Train>>,  // the orders behind each pin
-  answering: List<Train>,      // the orders for the record that was just lifted
+  lifted: Play?,               // a play whose needle hasn't come down yet
+  answering: List<Train>,      // the orders for that play
 }
 
 // Acts on entries that are in order of time, and runs on until the music stops. `lengths` has each
@@ -37,6 +38,7 @@ pub fn run<E>(
     boxes: WallBoxes(rotor),
     waiting: List.filled(lengths.size, List<Train>()),
     carriage: Carriage(lengths),
+    lifted: none,
     answering: [],
   }
 
@@ -69,7 +71,7 @@ fn Jukebox.run_until<E>(edit self, until: Ticks, notice: fn(Ticks, Happening) fa
 
 fn Jukebox.obey(edit self, reading: Reading, now: Ticks) {
   // A pin goes up only for an accepted order, and it's the pin of that order's side.
-  claim every pin: Int {
+  tested claim every pin: Int {
     @carriage.pins.has(pin)
       == ((old @carriage).pins.has(pin)
         or (reading is :accepted(train) and pin == train.order.side))
@@ -82,11 +84,14 @@ fn Jukebox.obey(edit self, reading: Reading, now: Ticks) {
 }
 
 fn Jukebox.run_carriage<E>(edit self, until: Ticks, notice: fn(Ticks, Happening) fails E) {
-  while @carriage.is_due(until) {
-    match @carriage.step(until) {
-      some(:pin_dropped(side)) => @answering = replace(edit @waiting[side], [])
-      some(:needle_down(side, at)) => notice(at, :played(side, replace(edit @answering, [])))
-      none => {}
+  loop {
+    if @lifted is some(play) and play.at <= until {
+      notice(play.at, :played(play.side, replace(edit @answering, [])))
+      @lifted = none
     }
+
+    if not @carriage.is_due(until) { return }
+    @lifted = @carriage.step(until)
+    if @lifted is some(play) { @answering = replace(edit @waiting[play.side], []) }
   }
 }
