@@ -1,17 +1,51 @@
 import random
-import ./model
+import ./model { Happening }
 
-type Log = List<(Ticks, Happening)>
+type Story = List<(Ticks, Happening)>
 
-fn record(booths: Size, lengths: [Ticks], entries: [Entry]) -> (Log, List<Size>) {
-  var log = Log()
-  rotor = Rotor { booths, slots: lengths.size / 2 }
-  credits = run(rotor, copy lengths, entries, (at, happening) => log.push((at, happening)))
-  (log, credits)
+// Takes a log after every `batch` entries. Also returns each order that the decoder accepted.
+fn record(
+  booths: Size,
+  lengths: [Ticks],
+  entries: [Entry],
+  batch: Size,
+) -> (Story, Story, List<Size>) {
+  var jukebox = Jukebox(Rotor { booths, slots: lengths.size / 2 }, copy lengths)
+  var listed = Story(), accepted = Story()
+  for i in 0..=entries.size {
+    if i < entries.size { jukebox.serve(entries[i]) } else { jukebox.finish() }
+    if i < entries.size and (i + 1) % batch != 0 { continue }
+
+    for (at, train) in jukebox.accepted { accepted.push((at, :decoded(:accepted(train)))) }
+    log = jukebox.take_log()
+    expect log.previous == listed.last()?.0
+    listed += story_of(log)
+  }
+
+  (listed, accepted, jukebox.boxes.credits)
+}
+
+fn story_of(log: Log) -> Story {
+  var story = Story(), orders = log.orders[..]
+  for (play, count) in log.plays {
+    story.push((play.at, :played(play.side, copy orders[..count])))
+    orders = orders[count..]
+  }
+
+  expect orders.is_empty()
+  expect log.plays.is_sorted_by(item => item.0.at) and log.mishaps.is_sorted_by(item => item.0)
+  for (at, mishap) in log.mishaps {
+    match mishap {
+      :refused(order, refusal) => story.push((at, :refused(order, refusal)))
+      :garbled(trains) => story.push((at, :decoded(:garbled(trains))))
+    }
+  }
+
+  story.sorted_by(item => item.0)
 }
 
 // Checks from the log alone that nobody was cheated.
-fn expect_fair(log: Log, entries: [Entry], credits: [Size]) {
+fn expect_fair(log: Story, entries: [Entry], credits: [Size]) {
   var owed = List<Train>(), spent = List.filled(credits.size, 0), answered = 0
   for (_, happening) in log {
     match happening {
@@ -49,9 +83,14 @@ fn expect_fair(log: Log, entries: [Entry], credits: [Size]) {
 }
 
 fn expect_right(booths: Size, lengths: [Ticks], entries: [Entry]) {
-  (log, credits) = record(booths, lengths, entries)
-  expect (log, credits) == model.run(booths, lengths, entries)
-  expect_fair(log, entries, credits)
+  (log, model_credits) = model.run(booths, lengths, entries)
+  for batch in [1, 7, 1000] {
+    (listed, accepted, credits) = record(booths, lengths, entries, batch)
+    expect listed == log.filter(item => item.1 is not :decoded(:accepted(_)))
+    expect accepted == log.filter(item => item.1 is :decoded(:accepted(_)))
+    expect credits == model_credits
+    expect_fair((listed + accepted).sorted_by(item => item.0), entries, credits)
+  }
 }
 
 type Booth = Int where 0 <= it < 3
@@ -119,4 +158,4 @@ test "three booths that order at any moments close together agree with the model
   }
 }
 
-test "nothing happens in an empty diner" { expect record(2, [1, 1], []) == ([], [0, 0]) }
+test "nothing happens in an empty diner" { expect record(2, [1, 1], [], 1) == ([], [], [0, 0]) }

@@ -4,8 +4,8 @@
 import cli
 import io
 import ./diner { Diner }
-import ./jukebox { Entry }
-import ./report { Listing, Totals }
+import ./jukebox { Entry, Jukebox }
+import ./report { Totals }
 import ./timeline { Timeline }
 
 // Plays a timeline of coins and selections on a diner's jukebox, and prints what happens.
@@ -50,17 +50,20 @@ fn read_timeline(file: cli.File?, diner: Diner) -> Timeline {
 
 fn print_report(options: Options, diner: Diner, entries: [Entry]) {
   io.with_stdout(print => {
-    var listing = Listing(), totals = Totals {}, out = ""
-    lengths = diner.songs.map(song => song.length)
-    credits = jukebox.run(diner.rotor(), lengths, entries, (at, happening) => {
-      totals.count(at, happening)
-      if options.totals { return }
-      listing.write(edit out, diner, at, happening)
+    var machine = Jukebox(diner.rotor(), diner.songs.map(song => song.length))
+    var totals = Totals {}, out = ""
+    for batch in 0..=entries.size / 4096 {
+      for entry in entries.chunk_up_to(batch, 4096) { machine.serve(entry) }
+      if batch == entries.size / 4096 { machine.finish() }
+      log = machine.take_log()
+      totals.count(log)
+      if options.totals { continue }
+      report.write_listing(edit out, diner, log)
       print(out)
       out.clear()
-    })
+    }
 
-    totals.write(edit out, diner, entries, credits)
+    totals.write(edit out, diner, machine.cents, machine.boxes.credits)
     print(out)
   })
 }

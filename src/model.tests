@@ -1,7 +1,13 @@
 // The plain version of the jukebox. It takes every tick in turn, moves each wiper one contact at a
 // time, and counts pulses as a stepping relay would. It shares only data types with the real one.
-import ./jukebox { Entry, Happening }
+import ./jukebox { Entry }
 import ./pulses { Order, Train }
+import ./wall_boxes { Reading, Refusal }
+
+pub type Happening =
+  | refused(Order, Refusal)
+  | decoded(Reading)
+  | played(side: Size, orders: List<Train>)
 
 type Sender { credit: Size = 0, signal: Deque<Bool> = Deque() }
 

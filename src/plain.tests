@@ -2,8 +2,8 @@
 // tick-by-tick model, and spells out each line of the report.
 import ./clock
 import ./diner { Diner }
-import ./jukebox { Action, Entry, Happening }
-import ./model
+import ./jukebox { Action, Entry }
+import ./model { Happening }
 import ./pulses { Order }
 import ./timeline { Problem }
 

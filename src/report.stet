@@ -1,43 +1,52 @@
 // The text that's printed: a line for each play, garbled burst and refusal, and then the totals.
 import ./clock { Ticks }
 import ./diner { Diner }
-import ./jukebox { Entry, Happening }
+import ./jukebox { Log, Mishap }
 import ./pulses { Order, Train }
 import ./wall_boxes { Refusal }
 
-// Writes each happening, under a heading for its day.
-pub type Listing { day: Int }
+// Writes each play and mishap, under a heading for its day.
+pub fn write_listing(edit out: Text, diner: Diner, log: Log) {
+  var day = if log.previous is some(at) { day_of(at) } else { 0 }
+  var orders = log.orders[..], mishaps = log.mishaps[..]
+  for (play, count) in log.plays {
+    while mishaps.first() is some((at, mishap)) and at < play.at {
+      write_mishap(edit out, edit day, diner, at, mishap)
+      mishaps = mishaps[1..]
+    }
 
-pub fn Listing.new() -> Listing { Listing { day: 0 } }
+    begin_line(edit out, edit day, play.at, "playing")
+    write_play(edit out, diner, play.at, play.side, orders[..count])
+    orders = orders[count..]
+  }
 
-pub fn Listing.write(edit self, edit out: Text, diner: Diner, at: Ticks, happening: Happening) {
-  match happening {
-    :decoded(:accepted(_)) => return  // It's listed with its play.
-    :decoded(:garbled(trains)) => {
-      @begin_line(edit out, at, "garbled")
+  for (at, mishap) in mishaps { write_mishap(edit out, edit day, diner, at, mishap) }
+}
+
+fn write_mishap(edit out: Text, edit day: Int, diner: Diner, at: Ticks, mishap: Mishap) {
+  match mishap {
+    :garbled(trains) => {
+      begin_line(edit out, edit day, at, "garbled")
       for i, train in trains {
         if i > 0 { out.add(", ") }
         write_order(edit out, diner, train.order)
       }
     }
     :refused(order, refusal) => {
-      @begin_line(edit out, at, "refused")
+      begin_line(edit out, edit day, at, "refused")
       write_order(edit out, diner, order)
       out.add(": {reason(refusal)}")
-    }
-    :played(side, orders) => {
-      @begin_line(edit out, at, "playing")
-      write_play(edit out, diner, at, side, orders)
     }
   }
 
   out.push('\n')
 }
 
-fn Listing.begin_line(edit self, edit out: Text, at: Ticks, label: Str) {
-  day = at / clock.ticks_per_day + 1
-  if day != @day { out.add("Day {day}\n") }
-  @day = day
+fn day_of(at: Ticks) -> Int { at / clock.ticks_per_day + 1 }
+
+fn begin_line(edit out: Text, edit day: Int, at: Ticks, label: Str) {
+  if day_of(at) != day { out.add("Day {day_of(at)}\n") }
+  day = day_of(at)
 
   out.add("  ")
   clock.write_time(edit out, at)
@@ -70,7 +79,7 @@ fn write_play(edit out: Text, diner: Diner, at: Ticks, side: Size, orders: [Trai
     clock.write_length(edit out, at - train.start)
   }
 
-  out.push(')')
+  out.add(")\n")
 }
 
 pub data Totals {
@@ -82,23 +91,29 @@ pub data Totals {
   longest_wait: Ticks = 0,
 }
 
-pub fn Totals.count(edit self, at: Ticks, happening: Happening) {
-  match happening {
-    :decoded(:accepted(_)) => @accepted += 1
-    :decoded(:garbled(trains)) => @garbled += trains.size
-    :refused(_, _) => @refused += 1
-    :played(_, orders) => {
-      @plays += 1
-      for train in orders {
-        @total_wait += at - train.start
-        @longest_wait = max(@longest_wait, at - train.start)
-      }
+pub fn Totals.count(edit self, log: Log) {
+  @plays += log.plays.size
+  @accepted += log.orders.size
+  var orders = log.orders[..]
+  for (play, count) in log.plays {
+    for train in orders[..count] {
+      @total_wait += play.at - train.start
+      @longest_wait = max(@longest_wait, play.at - train.start)
+    }
+
+    orders = orders[count..]
+  }
+
+  for (_, mishap) in log.mishaps {
+    match mishap {
+      :garbled(trains) => @garbled += trains.size
+      :refused(_, _) => @refused += 1
     }
   }
 }
 
 // `credits` is what each booth has left. By now every accepted order has been played.
-pub fn Totals.write(self, edit out: Text, diner: Diner, entries: [Entry], credits: [Size]) {
+pub fn Totals.write(self, edit out: Text, diner: Diner, cents: Size, credits: [Size]) {
   out.add("Totals\n  orders   {@accepted + @garbled + @refused}: ")
   out.add("{@accepted} accepted, {@garbled} garbled, {@refused} refused\n")
   merged = @accepted - @plays
@@ -113,7 +128,6 @@ pub fn Totals.write(self, edit out: Text, diner: Diner, entries: [Entry], credit
     out.add(" at most\n")
   }
 
-  cents = entries.sum(entry => if entry.action is :insert(coin) { coin.cents } else { 0 })
   out.add("  takings  ${cents / 100}.{(cents % 100).zero_pad(2)}\n")
 
   var unspent = List<Text>()

@@ -1,3 +1,5 @@
+import ./carriage { Play }
+
 fn small_diner() -> Diner {
   var diner = Diner()
   diner.add_line("booths window corner")
@@ -8,19 +10,20 @@ fn small_diner() -> Diner {
 const early = Train { start: 0, order: Order { booth: 0, side: 1 } }
 const late = Train { start: 2000, order: Order { booth: 1, side: 1 } }
 
-fn happenings() -> List<(Ticks, Happening)> {
-  [
-    (27, :decoded(:accepted(early))),
-    (2027, :decoded(:accepted(late))),
-    (3000, :played(1, [early, late])),
-    (clock.ticks_per_day - 1, :decoded(:garbled([early, late]))),
-    (clock.ticks_per_day, :refused(early.order, :no_credit)),
-  ]
+fn small_log() -> Log {
+  Log {
+    plays: [(Play { side: 1, at: 3000 }, 2)],
+    orders: [early, late],
+    mishaps: [
+      (clock.ticks_per_day - 1, :garbled([early, late])),
+      (clock.ticks_per_day, :refused(early.order, :no_credit)),
+    ],
+  }
 }
 
 test "happenings are listed under their days" {
-  var listing = Listing(), out = ""
-  for (at, happening) in happenings() { listing.write(edit out, small_diner(), at, happening) }
+  var out = ""
+  write_listing(edit out, small_diner(), small_log())
   expect out == """
     Day 1
       00:01:00.00  playing  1B Last Call, by The Comets (window waited 1:00, corner waited 0:20)
@@ -33,9 +36,8 @@ test "happenings are listed under their days" {
 
 test "the totals count every order, and each one's wait" {
   var totals = Totals {}, out = ""
-  for (at, happening) in happenings() { totals.count(at, happening) }
-  coins = List.filled(21, Entry { at: 0, booth: 1, action: :insert(:nickel) })
-  totals.write(edit out, small_diner(), coins, [0, 19])
+  totals.count(small_log())
+  totals.write(edit out, small_diner(), 105, [0, 19])
   expect out == """
     Totals
       orders   5: 2 accepted, 2 garbled, 1 refused
@@ -49,6 +51,6 @@ test "the totals count every order, and each one's wait" {
 
 test "large counts are all written without commas" {
   var out = ""
-  Totals { accepted: 5000, plays: 2000 }.write(edit out, small_diner(), [], [0, 0])
+  Totals { accepted: 5000, plays: 2000 }.write(edit out, small_diner(), 0, [0, 0])
   expect out.contains("5000 accepted") and out.contains("2000, with 3000 orders merged")
 }

@@ -74,7 +74,7 @@ pub fn WallBoxes.press(edit self, order: Order) -> Refusal? {
 
 // Turns the rotors up to and including a tick. No key is pressed meanwhile, so at most one burst
 // can end.
-pub fn WallBoxes.run_until(edit self, until: Ticks) -> Verdict? {
+pub inline fn WallBoxes.run_until(edit self, until: Ticks) -> Verdict? {
   require until >= @now
   claim @now == until
 
