@@ -58,28 +58,8 @@ fn parse_fraction(text: [u8]) -> Milliseconds? {
   }
 }
 
-// Writes a moment's time of day, such as "19:05:00.24".
-pub fn write_time(edit out: Text, at: Ticks) {
-  seconds = at % ticks_per_day / ticks_per_second
-  write_pair(edit out, seconds / 3600)
-  out.push(':')
-  write_pair(edit out, seconds / 60 % 60)
-  out.push(':')
-  write_pair(edit out, seconds % 60)
-  out.push('.')
-  write_pair(edit out, at % ticks_per_second * ms_per_tick / 10)
-}
-
 // Writes a length of time to the nearest second, such as "2:31".
 pub fn write_length(edit out: Text, length: Ticks) {
   seconds = (length + ticks_per_second / 2) / ticks_per_second
-  out.add("{seconds / 60}:")
-  write_pair(edit out, seconds % 60)
-}
-
-fn write_pair(edit out: Text, number: Int) {
-  require 0 <= number < 100
-
-  out.push(u8('0' + number / 10))
-  out.push(u8('0' + number % 10))
+  out.add("{seconds / 60}:{(seconds % 60).zero_pad(2)}")
 }

@@ -17,14 +17,6 @@ test "a playing time is minutes and seconds, and more than nothing" {
   expect parse_length(each("0:00", "2", "2:5", "2:60", ":30", "1:02:03", "1000000:00")) is none
 }
 
-type TickOfDay = Int where 0 <= it < ticks_per_day
-
-test "a time that's written reads back as the same tick" (day: u8, tick: TickOfDay) {
-  var out = ""
-  write_time(edit out, Int(day) * ticks_per_day + tick)
-  expect parse_moment("1", out) == tick * ms_per_tick
-}
-
 test "a length is rounded to the nearest second" {
   (ticks, expected) = each((24, "0:00"), (25, "0:01"), (2975, "1:00"), (360_000, "120:00"))
   var out = ""

@@ -15,11 +15,14 @@ pub data Entry { at: Ticks, booth: Size, action: Action }
 
 pub type Mishap = refused(Order, Refusal) | garbled(List<Train>)
 
+// A wait runs from pressing the keys until the needle comes down.
+pub data Wait { booth: Size, length: Ticks }
+
 // What happened in a stretch of time. In a tick that has both, a play comes before a mishap.
 pub data Log {
   previous: Ticks? = none,         // when the last play or mishap before this log was
   plays: List<(Play, Size)> = [],  // each with the number of orders that it answers
-  orders: List<Train> = [],        // the orders of the first play, then of the second, and so on
+  waits: List<Wait> = [],          // for the first play, then for the second, and so on
   mishaps: List<(Ticks, Mishap)> = [],
 }
 
@@ -102,7 +105,10 @@ inline fn Jukebox.run_carriage(edit self, until: Ticks) {
     play = @carriage.step(until) else continue
     edit answered = @waiting[play.side]
     @log.plays.push((play, answered.size))
-    for train in answered { @log.orders.push(train) }
+    for train in answered {
+      @log.waits.push(Wait { booth: train.order.booth, length: play.at - train.start })
+    }
+
     answered.clear()
   }
 }
@@ -111,10 +117,10 @@ inline fn Jukebox.run_carriage(edit self, until: Ticks) {
 fn Log.take_until(edit self, now: Ticks) -> Log {
   var rest = Log { previous: @previous }
   rest.plays.reserve(@plays.size)
-  rest.orders.reserve(@orders.size)
+  rest.waits.reserve(@waits.size)
   if @plays.last() is some((play, orders)) and play.at > now {
     rest.plays.push((play, orders))
-    rest.orders.append(@orders.split_off(@orders.size - orders))
+    rest.waits.append(@waits.split_off(@waits.size - orders))
     @plays.pop()
   }
 

@@ -26,13 +26,18 @@ fn record(
 }
 
 fn story_of(log: Log) -> Story {
-  var story = Story(), orders = log.orders[..]
+  var story = Story(), waits = log.waits[..]
   for (play, count) in log.plays {
-    story.push((play.at, :played(play.side, copy orders[..count])))
-    orders = orders[count..]
+    orders = waits[..count].map(wait => Train {
+      start: play.at - wait.length,
+      order: Order { booth: wait.booth, side: play.side },
+    })
+
+    story.push((play.at, :played(play.side, orders)))
+    waits = waits[count..]
   }
 
-  expect orders.is_empty()
+  expect waits.is_empty()
   expect log.plays.is_sorted_by(item => item.0.at) and log.mishaps.is_sorted_by(item => item.0)
   for (at, mishap) in log.mishaps {
     match mishap {

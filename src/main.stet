@@ -5,6 +5,7 @@ import cli
 import io
 import ./diner { Diner }
 import ./jukebox { Entry, Jukebox }
+import ./listing { Listing }
 import ./report { Totals }
 import ./timeline { Timeline }
 
@@ -51,20 +52,22 @@ fn read_timeline(file: cli.File?, diner: Diner) -> Timeline {
 fn print_report(options: Options, diner: Diner, entries: [Entry]) {
   io.with_stdout(print => {
     var machine = Jukebox(diner.rotor(), diner.songs.map(song => song.length))
-    var totals = Totals {}, out = ""
+    var totals = Totals {}, out = List<u8>()
+    listing = Listing(diner)
     for batch in 0..=entries.size / 4096 {
       for entry in entries.chunk_up_to(batch, 4096) { machine.serve(entry) }
       if batch == entries.size / 4096 { machine.finish() }
       log = machine.take_log()
       totals.count(log)
       if options.totals { continue }
-      report.write_listing(edit out, diner, log)
+      listing.write(edit out, log)
       print(out)
       out.clear()
     }
 
-    totals.write(edit out, diner, machine.cents, machine.boxes.credits)
-    print(out)
+    var text = ""
+    totals.write(edit text, diner, machine.cents, machine.boxes.credits)
+    print(text)
   })
 }
 

@@ -1,4 +1,6 @@
 import ./carriage { Play }
+import ./jukebox { Wait }
+import ./pulses { Order, Train }
 
 fn small_diner() -> Diner {
   var diner = Diner()
@@ -13,25 +15,12 @@ const late = Train { start: 2000, order: Order { booth: 1, side: 1 } }
 fn small_log() -> Log {
   Log {
     plays: [(Play { side: 1, at: 3000 }, 2)],
-    orders: [early, late],
+    waits: [Wait { booth: 0, length: 3000 }, Wait { booth: 1, length: 1000 }],
     mishaps: [
       (clock.ticks_per_day - 1, :garbled([early, late])),
       (clock.ticks_per_day, :refused(early.order, :no_credit)),
     ],
   }
-}
-
-test "happenings are listed under their days" {
-  var out = ""
-  write_listing(edit out, small_diner(), small_log())
-  expect out == """
-    Day 1
-      00:01:00.00  playing  1B Last Call, by The Comets (window waited 1:00, corner waited 0:20)
-      23:59:59.98  garbled  1B from window, 1B from corner
-    Day 2
-      00:00:00.00  refused  1B from window: no credit
-
-    """
 }
 
 test "the totals count every order, and each one's wait" {

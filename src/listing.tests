@@ -1,0 +1,70 @@
+import ./plain
+import ./pulses { Train }
+import ./samples
+
+fn text_of(diner: Diner, log: Log) -> Text {
+  var out = List<u8>()
+  Listing(diner).write(edit out, log)
+  out.into_text_lossy()
+}
+
+fn small_diner() -> Diner {
+  samples.diner_of("booths window corner\nrecord The Comets | Blue Neon 2:00 | Last Call 1:00")
+}
+
+const early = Train { start: 0, order: Order { booth: 0, side: 1 } }
+const late = Train { start: 2000, order: Order { booth: 1, side: 1 } }
+
+test "happenings are listed under their days" {
+  log = Log {
+    plays: [(Play { side: 1, at: 3000 }, 2)],
+    waits: [Wait { booth: 0, length: 3000 }, Wait { booth: 1, length: 1000 }],
+    mishaps: [
+      (ticks_per_day - 1, :garbled([early, late])),
+      (ticks_per_day, :refused(early.order, :no_credit)),
+    ],
+  }
+
+  expect text_of(small_diner(), log) == """
+    Day 1
+      00:01:00.00  playing  1B Last Call, by The Comets (window waited 1:00, corner waited 0:20)
+      23:59:59.98  garbled  1B from window, 1B from corner
+    Day 2
+      00:00:00.00  refused  1B from window: no credit
+
+    """
+}
+
+test "a day that an earlier log began gets no second heading" {
+  (previous, heading) = each((ticks_per_day - 1, "Day 2\n"), (ticks_per_day, ""))
+  log = Log { previous, mishaps: [(ticks_per_day + 1, :refused(early.order, :no_credit))] }
+  expect text_of(small_diner(), log)
+    == "{heading}  00:00:00.02  refused  1B from window: no credit\n"
+}
+
+fn expect_play_as_plain(diner: Diner, at: Ticks, length: Ticks) {
+  log = Log { plays: [(Play { side: 1, at }, 1)], waits: [Wait { booth: 0, length }] }
+  train = Train { start: at - length, order: early.order }
+  expect text_of(diner, log) == plain.listing(diner, [(at, :played(1, [train]))])
+}
+
+test "any time and any wait are written as the plain version does" (at: u32, length: u32) {
+  expect_play_as_plain(small_diner(), at, length)
+}
+
+test "a wait is written in full on either side of each new digit" {
+  expect_play_as_plain(small_diner(), 0, each(1, 10, 100, 1000, 10_000) * 3000 - each(25, 26))
+}
+
+test "names and titles of any length are written in full" {
+  word = "x".repeat(each(1..80))
+  expect_play_as_plain(samples.diner_of("booths {word}\nrecord A | B 1:00 | {word} 1:00"), 0, 0)
+}
+
+type TickOfDay = Int where 0 <= it < ticks_per_day
+
+test "a time that's written reads back as the same tick" (tick: TickOfDay) {
+  var out = List<u8>()
+  put_time(edit out, u32(tick))
+  expect clock.parse_moment("1", out.trim()) == tick * clock.ms_per_tick
+}
