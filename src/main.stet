@@ -4,9 +4,10 @@
 import cli
 import io
 import ./diner { Diner }
-import ./jukebox { Entry, Jukebox }
+import ./jukebox { Jukebox }
 import ./listing { Listing }
 import ./report { Totals }
+import ./tape { Playback }
 import ./timeline { Timeline }
 
 // Plays a timeline of coins and selections on a diner's jukebox, and prints what happens.
@@ -37,7 +38,7 @@ fn read_diner(file: cli.File) -> Diner {
 }
 
 fn read_timeline(file: cli.File?, diner: Diner) -> Timeline {
-  var result = Timeline(), number = 0
+  var result = Timeline(diner), number = 0
   io.reader_or_stdin(file?.path()).each_line(line => {
     number += 1
     result.add_line(diner, line) catch problem {
@@ -49,14 +50,16 @@ fn read_timeline(file: cli.File?, diner: Diner) -> Timeline {
   result
 }
 
-fn print_report(options: Options, diner: Diner, entries: [Entry]) {
+fn print_report(options: Options, diner: Diner, take playback: Playback) {
   io.with_stdout(print => {
     var machine = Jukebox(diner.rotor(), diner.songs.map(song => song.length))
     var totals = Totals {}, out = List<u8>()
     listing = Listing(diner)
-    for batch in 0..=entries.size / 4096 {
-      for entry in entries.chunk_up_to(batch, 4096) { machine.serve(entry) }
-      if batch == entries.size / 4096 { machine.finish() }
+    var is_over = false
+    while not is_over {
+      playback.advance(4096, entry => machine.serve(entry))
+      is_over = playback.is_over()
+      if is_over { machine.finish() }
       log = machine.take_log()
       totals.count(log)
       if options.totals { continue }
@@ -74,7 +77,7 @@ fn print_report(options: Options, diner: Diner, entries: [Entry]) {
 fn run(options: Options) {
   diner = read_diner(options.diner)
   timeline = read_timeline(options.timeline, diner)
-  print_report(options, diner, timeline.entries) catch reason { fail OutputLost { reason } }
+  print_report(options, diner, Playback(timeline.tape)) catch reason { fail OutputLost { reason } }
 }
 
 fn main() -> u8 {

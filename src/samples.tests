@@ -2,6 +2,8 @@
 // and mistakes.
 import random { Rng }
 import ./diner { Diner }
+import ./jukebox { Entry }
+import ./tape { Playback, Tape }
 
 pub fn diner_of(text: Str) -> Diner {
   var diner = Diner()
@@ -83,4 +85,10 @@ pub fn damage(edit rng: Rng, edit text: List<u8>) {
     1 => text.remove(at)
     else => text[at] = byte
   }
+}
+
+pub fn entries_on(take tape: Tape, batch: Size = 1000) -> List<Entry> {
+  var playback = Playback(tape), entries = List<Entry>()
+  while not playback.is_over() { playback.advance(batch, entry => entries.push(entry)) }
+  entries
 }

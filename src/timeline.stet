@@ -4,10 +4,11 @@
 //     1 19:00:05.5 window select 12B
 import ./clock
 import ./diner { Diner }
-import ./jukebox { Action, Entry }
+import ./jukebox { Action }
+import ./tape { Layout, Tape }
 import ./wall_boxes { Coin }
 
-pub type Timeline { pub readonly entries: List<Entry>, latest_ms: Size }
+pub type Timeline { pub readonly tape: Tape, latest_ms: Size }
 
 pub table Problem | message: LogLine {
   bad_line        | "expected DAY TIME BOOTH coin CENTS, or DAY TIME BOOTH select KEYS"
@@ -18,7 +19,9 @@ pub table Problem | message: LogLine {
   unknown_side    | "the rack has no such side. Expected a slot and A or B, such as 1A"
 }
 
-pub fn Timeline.new() -> Timeline { Timeline { entries: [], latest_ms: 0 } }
+pub fn Timeline.new(diner: Diner) -> Timeline {
+  Timeline { tape: Tape(Layout(diner.rotor())), latest_ms: 0 }
+}
 
 pub fn Timeline.add_line(edit self, diner: Diner, line: [u8]) {
   var words = line.words()
@@ -35,7 +38,7 @@ pub fn Timeline.add_line(edit self, diner: Diner, line: [u8]) {
   if ms < @latest_ms { fail Problem.out_of_order }
   booth = diner.find_booth(name) else fail Problem.unknown_booth
   action = parse_action(diner, verb, operand)
-  @entries.push(Entry { at: ms / clock.ms_per_tick, booth, action })
+  @tape.push(ms / clock.ms_per_tick, booth, @tape.layout.code(action))
   @latest_ms = ms
 }
 

@@ -1,9 +1,11 @@
+import ./jukebox { Entry }
+import ./samples
+
 fn entries_of(text: Str) -> List<Entry> {
-  var diner = Diner(), timeline = Timeline()
-  diner.add_line("booths window corner")
-  diner.add_line("record A | X 1:00 | Y 1:00")
+  diner = samples.diner_of("booths window corner\nrecord A | X 1:00 | Y 1:00")
+  var timeline = Timeline(diner)
   for line in text.lines() { timeline.add_line(diner, line) }
-  timeline.entries
+  samples.entries_on(timeline.tape)
 }
 
 test "an entry happens in the tick that its time falls in" {

@@ -1,0 +1,125 @@
+// Holds a timeline's entries in a few bytes each, since none may be played until all have been
+// read.
+//
+// An entry is a little-endian number, with just the bits that the diner's size calls for:
+//
+//     pause  side  booth  1     a selection
+//     pause  coin  booth  0     a coin
+//
+// The pause is the ticks since the entry before. If it doesn't fit, a mark comes first. That has a
+// 3 in place of a coin, and is followed by the time in eight bytes.
+import ./clock { Ticks }
+import ./jukebox { Action, Entry }
+import ./pulses { Rotor }
+import ./wall_boxes { Coin }
+
+// A selection seldom comes more than 20 s after the entry before it.
+const least_pause_bits = 10
+const coin_bits = 2
+const mark = 3
+
+type Shift = Int where 0 <= it < 64
+
+// Where the fields begin, and the bytes in an entry.
+pub type Layout { operand_at: Shift, coin_pause_at: Shift, side_pause_at: Shift, width: Width }
+
+type Width = Int where 1 <= it <= 8
+
+pub fn Layout.new(rotor: Rotor) -> Layout {
+  operand_at = 1 + u64(rotor.booths - 1).bit_width()
+  side_pause_at = operand_at + u64(2 * rotor.slots - 1).bit_width()
+  Layout {
+    operand_at,
+    coin_pause_at: operand_at + coin_bits,
+    side_pause_at,
+    width: min((side_pause_at + least_pause_bits).ceil_div(8), 8),
+  }
+}
+
+// An action's part of an entry, and the room that it leaves for the pause.
+pub type Code { bits: u64, pause_at: Shift, longest_pause: Ticks }
+
+pub fn Layout.code(self, action: Action) -> Code {
+  (bits, pause_at) = match action {
+    :insert(coin) => (u64(Int(coin)) << @operand_at, @coin_pause_at)
+    :select(side) => (u64(side) << @operand_at | 1, @side_pause_at)
+  }
+
+  Code { bits, pause_at, longest_pause: Ticks(@entry_mask() >> pause_at) }
+}
+
+fn Layout.entry_mask(self) -> u64 { ~u64(0) >> (64 - 8 * @width) }
+
+pub type Tape { pub readonly layout: Layout, bytes: List<u8>, latest: Ticks }
+
+pub fn Tape.new(layout: Layout) -> Tape { Tape { layout, bytes: [], latest: 0 } }
+
+pub inline fn Tape.push(edit self, at: Size, booth: Size, code: Code) {
+  require at >= @latest
+
+  if at - @latest > code.longest_pause { @set_clock(at) }
+  @put(u64(at - @latest) <<% code.pause_at | code.bits | u64(booth) << 1)
+  @latest = at
+}
+
+// Adds the entries of a tape with the same layout.
+pub fn Tape.append(edit self, later: Tape) {
+  require later.layout == @layout
+
+  if later.bytes.is_empty() { return }
+  @set_clock(0)  // That's where every tape starts.
+  @bytes.extend(later.bytes)
+  @latest = later.latest
+}
+
+inline fn Tape.set_clock(edit self, at: Ticks) {
+  @put(u64(mark) << @layout.operand_at)
+  @bytes.put_le_i64(at)
+  @latest = at
+}
+
+inline fn Tape.put(edit self, entry: u64) {
+  end = @bytes.size + @layout.width
+  @bytes.put_le64(entry)
+  @bytes.truncate(end)
+}
+
+// Reads a tape from its start. `bytes` goes on past `end`, so that any entry can be loaded as a
+// u64.
+pub type Playback { layout: Layout, bytes: List<u8>, end: Size, position: Size, now: Ticks }
+
+pub fn Playback.new(take tape: Tape) -> Playback {
+  var bytes = take tape.bytes
+  end = bytes.size
+  bytes.put_le64(0)
+  Playback { layout: tape.layout, bytes, end, position: 0, now: 0 }
+}
+
+pub fn Playback.is_over(self) -> Bool { @position >= @end }
+
+// Passes on the next entries, up to `count` of them.
+pub inline fn Playback.advance(edit self, count: Size, handle: fn(Entry)) {
+  layout = copy @layout
+  var position = @position, now = @now
+  stop = min(@end, position + count * layout.width)
+  while position < stop {
+    entry = @bytes.load_le64(position) & layout.entry_mask()
+    position += layout.width
+    booth = Int(field(entry, 1, layout.operand_at))
+    if entry & 1 == 1 {
+      now += Ticks(entry >> layout.side_pause_at)
+      side = Int(field(entry, layout.operand_at, layout.side_pause_at))
+      handle(Entry { at: now, booth, action: :select(side) })
+    } else if Coin.all.get(Int(entry >> layout.operand_at & mark)) is some(coin) {
+      now += Ticks(entry >> layout.coin_pause_at)
+      handle(Entry { at: now, booth, action: :insert(coin) })
+    } else {
+      now = Ticks(@bytes.load_le64(position))
+      position += 8
+    }
+  }
+
+  (@position, @now) = (position, now)
+}
+
+fn field(entry: u64, from: Shift, to: Shift) -> u64 { (entry & ((u64(1) << to) - 1)) >> from }
