@@ -1,0 +1,76 @@
+// A hash table for words of up to 16 bytes, which compares a word as two numbers.
+//
+// A word includes the byte that ends it, such as a space, and that mustn't be 0. So padding with
+// zeros can't make two words alike, or make one look like an empty slot.
+
+pub const longest_word = 16
+pub type WordSize = Int where 1 <= it <= longest_word
+
+type Key { low: u64, high: u64 }
+type Slot<V> { key: Key, value: V }
+type Shift = Int where 0 <= it < 64
+
+pub type Lexicon<V> { slots: List<Slot<V>>, shift: Shift }
+
+const no_key = Key { low: 0, high: 0 }
+
+// For each size, the bits of the two numbers that a word covers.
+const key_masks = List.filled_by(longest_word + 1, size => {
+  bytes = List.filled_by(longest_word, i => if i < size { u8(255) } else { u8(0) })
+  Key { low: bytes.load_le64(0), high: bytes.load_le64(8) }
+})
+
+// Leaves out any word that's too long. The words that come first are the quickest to find.
+pub fn Lexicon.of<V: Plain>(words: [(Text, V)]) -> Lexicon<V> {
+  require words.size > 0
+
+  // It's mostly empty, so that a search seldom needs a second try.
+  bits = u64(words.size).bit_width() + 2
+  var lexicon = Lexicon {
+    slots: List.filled(1 << bits, Slot { key: no_key, value: words[0].1 }),
+    shift: 64 - bits,
+  }
+
+  for (word, value) in words {
+    size = WordSize.of(word.size) else continue
+    key = key_of(word.bytes + [u8(0); longest_word], size)
+    lexicon.slots[lexicon.place_of(key)] = Slot { key, value }
+  }
+
+  lexicon
+}
+
+// Looks up the first `size` bytes of `text`.
+pub inline fn Lexicon.get<V: Plain>(self, text: [u8], size: WordSize) -> V? {
+  require text.size >= longest_word
+
+  key = key_of(text, size)
+  var place = @home_of(key)
+  loop {
+    slot = @slots[place]
+    if slot.key == key { return slot.value }
+    if slot.key == no_key { return none }
+    place = (place + 1) & (@slots.size - 1)
+  }
+}
+
+// Returns the key's slot, or else the empty one where it belongs.
+fn Lexicon.place_of<V: Plain>(self, key: Key) -> Int {
+  var place = @home_of(key)
+  while @slots[place].key != key and @slots[place].key != no_key {
+    place = (place + 1) & (@slots.size - 1)
+  }
+
+  place
+}
+
+inline fn Lexicon.home_of<V: Plain>(self, key: Key) -> Int {
+  Int.wrap(((key.low *% 0x9e37_79b9_7f4a_7c15) +% (key.high *% 0xc2b2_ae3d_27d4_eb4f)) >> @shift)
+}
+
+inline fn key_of(text: [u8], size: WordSize) -> Key {
+  require text.size >= longest_word
+
+  mask = key_masks[size]
+  Key { low: text.load_le64(0) & mask.low, high: text.load_le64(8) & mask.high }
+}
