@@ -6,6 +6,7 @@ pub type Ticks = Int
 pub const ticks_per_second = 50
 pub const ticks_per_day = 24 * 60 * 60 * ticks_per_second
 pub const ms_per_tick = 1000 / ticks_per_second
+const ms_per_day = ticks_per_day * ms_per_tick
 
 // A day's number and a song's minutes have up to six digits, which keeps the clock far from
 // overflowing.
@@ -15,14 +16,51 @@ const max_count = 999_999
 pub fn parse_moment(day: [u8], time: [u8]) -> Size? {
   claim never panics
 
+  try parse_day(day) + try parse_time(time)
+}
+
+// Returns the milliseconds from the start of day 1 to the start of this one.
+pub fn parse_day(day: [u8]) -> Size? {
   days = try day.parse_digits(10)
-  if not (1 <= days <= max_count) { return none }
+  if 1 <= days <= max_count { (days - 1) * ms_per_day } else { none }
+}
+
+type TimeOfDay = Int where 0 <= it < ms_per_day
+
+fn parse_time(time: [u8]) -> TimeOfDay? {
   if time.size < 8 or time[2] != ':' or time[5] != ':' { return none }
 
-  hours = (days - 1) * 24 + try two_digits(time[..2], below: 24)
+  hours = Int(try two_digits(time[..2], below: 24))
   minutes = hours * 60 + try two_digits(time[3..5], below: 60)
   seconds = minutes * 60 + try two_digits(time[6..8], below: 60)
   seconds * 1000 + try parse_fraction(time[8..])
+}
+
+// The bytes of ".250" that a time of each size has.
+const fraction_masks: [u32; 5] = [0, 0, 0xffff, 0xff_ffff, 0xffff_ffff]
+
+// Reads the time in the first `size` bytes of `text`, with all of its digits side by side.
+pub inline fn load_time(text: [u8], size: Int) -> TimeOfDay? {
+  require text.size >= 12
+  tested claim result == if 0 <= size <= 12 { parse_time(text[..size]) } else { none }
+
+  if size < 8 or size == 9 or size > 12 { return none }
+
+  // This leaves each digit's value in its byte, and 0 for the right punctuation.
+  whole = text.load_le64(0) ^ "00:00:00".bytes.load_le64(0)
+  fraction = u64((text.load_le32(8) ^ ".000".bytes.load_le32(0)) & fraction_masks[size - 8])
+  if exceeds(whole, 0x09_05_00_09_05_00_09_02) | exceeds(fraction, 0x09_09_09_00) { return none }
+
+  pairs = (whole *% 10) +% (whole >> 8)
+  (hours, minutes, seconds) = (pairs & 0xff, pairs >> 24 & 0xff, pairs >> 48 & 0xff)
+  ms = (fraction >> 8 & 0xff) * 100 + (fraction >> 16 & 0xff) * 10 + (fraction >> 24)
+  TimeOfDay.of(((hours * 60 + minutes) * 60 + seconds) * 1000 + ms)
+}
+
+// Whether any byte is above its own limit. The limits are below 128.
+inline fn exceeds(bytes: u64, limits: u64) -> Bool {
+  raised = bytes +% (0x7f7f_7f7f_7f7f_7f7f - limits)
+  (raised | bytes) & 0x8080_8080_8080_8080 != 0
 }
 
 // Reads a playing time such as "2:31".

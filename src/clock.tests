@@ -23,3 +23,12 @@ test "a length is rounded to the nearest second" {
   write_length(edit out, ticks)
   expect out == expected
 }
+
+test "a time is loaded just as it's parsed, whichever byte is changed" {
+  var text = copy each("00:00:00.000", "19:59:59.999", "23:09:50.090").bytes
+  at = each(0..12)
+  for byte in 0..256 {
+    text[at] = u8(byte)
+    for size in 7..=12 { expect load_time(text, size) == parse_time(text[..size]) }
+  }
+}

@@ -4,11 +4,12 @@
 import cli
 import io
 import ./diner { Diner }
+import ./input
 import ./jukebox { Jukebox }
 import ./listing { Listing }
 import ./report { Totals }
 import ./tape { Playback }
-import ./timeline { Timeline }
+import ./timeline { Mistake, Timeline, Vocabulary }
 
 // Plays a timeline of coins and selections on a diner's jukebox, and prints what happens.
 data Options {
@@ -38,16 +39,10 @@ fn read_diner(file: cli.File) -> Diner {
 }
 
 fn read_timeline(file: cli.File?, diner: Diner) -> Timeline {
-  var result = Timeline(diner), number = 0
-  io.reader_or_stdin(file?.path()).each_line(line => {
-    number += 1
-    result.add_line(diner, line) catch problem {
-      source: LogLine = if file is some(named) { "{named}" } else { "standard input" }
-      fail BadInput { message: "{source}, line {number}: {problem.message}" }
-    }
-  })
-
-  result
+  input.read_timeline(file?.path(), Vocabulary(diner)) catch Mistake { line, problem } {
+    source: LogLine = if file is some(named) { "{named}" } else { "standard input" }
+    fail BadInput { message: "{source}, line {line}: {problem.message}" }
+  }
 }
 
 fn print_report(options: Options, diner: Diner, take playback: Playback) {

@@ -5,9 +5,7 @@ import ./diner { Diner }
 import ./jukebox { Action, Entry }
 import ./model { Happening }
 import ./pulses { Order }
-import ./timeline { Problem }
-
-pub data Mistake { line: Size, problem: Problem }
+import ./timeline { Mistake, Problem }
 
 pub fn read_entries(diner: Diner, text: [u8]) -> List<Entry> {
   var entries = List<Entry>(), latest_ms = 0

@@ -2,13 +2,16 @@
 //
 //     1 19:00:02 window coin 25
 //     1 19:00:05.5 window select 12B
+//
+// A line in that usual form, with single spaces, is read several bytes at a time. Any other line,
+// and so any mistake, is left to `read_line`, which goes word by word.
+import masks
 import ./clock
 import ./diner { Diner }
 import ./jukebox { Action }
-import ./tape { Layout, Tape }
+import ./lexicon { Lexicon, WordSize }
+import ./tape { Code, Layout, Tape }
 import ./wall_boxes { Coin }
-
-pub type Timeline { pub readonly tape: Tape, latest_ms: Size }
 
 pub table Problem | message: LogLine {
   bad_line        | "expected DAY TIME BOOTH coin CENTS, or DAY TIME BOOTH select KEYS"
@@ -19,11 +22,57 @@ pub table Problem | message: LogLine {
   unknown_side    | "the rack has no such side. Expected a slot and A or B, such as 1A"
 }
 
-pub fn Timeline.new(diner: Diner) -> Timeline {
-  Timeline { tape: Tape(Layout(diner.rotor())), latest_ms: 0 }
+pub data Mistake { line: Size, problem: Problem }
+
+// The words of a diner's usual lines, such as "window " and "select 12B\n".
+pub type Vocabulary { diner: Diner, layout: Layout, booths: Lexicon<Size>, actions: Lexicon<Code> }
+
+// A vocabulary leaves out the sides beyond these, so that it stays small for a huge rack.
+const listed_sides = 4000
+
+pub fn Vocabulary.new(take diner: Diner) -> Vocabulary {
+  layout = Layout(diner.rotor())
+  var booths = List<(Text, Size)>(), actions = List<(Text, Code)>()
+  for booth, name in diner.booths { booths.push(("{name} ", booth)) }
+  for ending in ["\n", "\r\n"] {
+    for coin in Coin.all {
+      actions.push(("coin {coin.cents}{ending}", layout.code(:insert(coin))))
+    }
+
+    for faces in ["AB", "ab"] {
+      for side in 0..min(diner.songs.size, listed_sides) {
+        keys = "{side / 2 + 1}{Char(faces[side % 2])}"
+        actions.push(("select {keys}{ending}", layout.code(:select(side))))
+      }
+    }
+  }
+
+  Vocabulary { diner, layout, booths: Lexicon.of(booths), actions: Lexicon.of(actions) }
 }
 
-pub fn Timeline.add_line(edit self, diner: Diner, line: [u8]) {
+pub type Timeline { pub readonly tape: Tape, lines: Size, latest_ms: Size }
+
+pub fn Timeline.new(vocabulary: Vocabulary) -> Timeline {
+  Timeline { tape: Tape(vocabulary.layout), lines: 0, latest_ms: 0 }
+}
+
+// Reads the lines that have ended in `text`, and returns how many bytes they take.
+pub fn Timeline.add_lines(edit self, vocabulary: Vocabulary, text: [u8]) -> Size {
+  var at: Size = 0
+  loop {
+    at = @add_usual_lines(vocabulary, text, at)
+    size = text[at..].find('\n') else return at
+    @add_line(vocabulary, text[at..at + size])
+    at += size + 1
+  }
+}
+
+pub fn Timeline.add_line(edit self, vocabulary: Vocabulary, line: [u8]) {
+  @lines += 1
+  @read_line(vocabulary.diner, line) catch problem { fail Mistake { line: @lines, problem } }
+}
+
+fn Timeline.read_line(edit self, diner: Diner, line: [u8]) {
   var words = line.words()
   day = words.next() else return
   if day.starts_with("#") { return }
@@ -50,4 +99,65 @@ fn parse_action(diner: Diner, verb: [u8], operand: [u8]) -> Action {
   if verb != "coin" { fail Problem.bad_line }
   cents = operand.parse_digits(10)
   :insert(Coin.all.first_where(coin => coin.cents == cents) else fail Problem.unknown_coin)
+}
+
+// A usual line ends within 64 bytes, and reading its words looks some way past that.
+const line_window = 128
+
+// Reads usual lines from `from` on, and returns where it stopped.
+simd fn Timeline.add_usual_lines(
+  edit self,
+  vocabulary: Vocabulary,
+  text: [u8],
+  from: Size,
+) -> Size {
+  var at = from, lines = @lines, latest_ms = @latest_ms, today = no_day
+  while at + line_window <= text.size {
+    line = text[at..at + line_window]
+    spaces = masks.bitmask_x64(k => line[k] == ' ')
+    end = masks.bitmask_x64(k => line[k] == '\n').trailing_zeros()
+    if line.load_le64(0) & today.mask != today.text { today = read_day(line) else break }
+
+    // `spaces` has the one after the day, then those after the time and the booth.
+    after_day = masks.clear_first_set_bit(spaces)
+    time_end = after_day.trailing_zeros()
+    name_end = masks.clear_first_set_bit(after_day).trailing_zeros()
+
+    time = clock.load_time(line[today.size..], time_end - today.size) else break
+    ms = today.ms + time
+    if ms < latest_ms { break }
+
+    action_size = WordSize.of(end - name_end) else break
+    code = vocabulary.actions.get(line[name_end + 1..], action_size) else break
+    booth = vocabulary.find_booth(line[time_end + 1..], name_end - time_end - 1) else break
+
+    @tape.push(ms / clock.ms_per_tick, booth, code)
+    latest_ms = ms
+    lines += 1
+    at += end + 1
+  }
+
+  (@lines, @latest_ms) = (lines, latest_ms)
+  at
+}
+
+// `text` begins with a name of that size, and a space.
+inline fn Vocabulary.find_booth(self, text: [u8], size: Int) -> Size? {
+  with_space = WordSize.of(size + 1) else return @diner.find_booth(text[..size])
+  @booths.get(text, with_space)
+}
+
+// How the lines of a day begin: the `size` bytes of its number and a space, as a masked u64.
+type Day { text: u64, mask: u64, size: DaySize, ms: Size }
+type DaySize = Int where 1 <= it <= 8
+
+// No line begins like this.
+const no_day = Day { text: 1, mask: 0, size: 1, ms: 0 }
+
+fn read_day(line: [u8]) -> Day? {
+  require line.size >= 8
+
+  size = 1 + try line[..8].find(' ')
+  mask = ~u64(0) >> (64 - 8 * size)
+  Day { text: line.load_le64(0) & mask, mask, size, ms: try clock.parse_day(line[..size - 1]) }
 }

@@ -1,11 +1,40 @@
+import random
 import ./jukebox { Entry }
+import ./plain
 import ./samples
 
+type Outcome = entries(List<Entry>) | mistake(Mistake)
+
+fn outcome(diner: Diner, text: [u8]) -> Outcome {
+  vocabulary = Vocabulary(diner)
+  var timeline = Timeline(vocabulary)
+  {
+    used = timeline.add_lines(vocabulary, text)
+    timeline.add_line(vocabulary, text[used..])
+  } catch mistake {
+    return :mistake(mistake)
+  }
+
+  :entries(samples.entries_on(timeline.tape))
+}
+
+fn plain_outcome(diner: Diner, text: [u8]) -> Outcome {
+  :entries(plain.read_entries(diner, text) catch mistake { return :mistake(mistake) })
+}
+
+fn small_diner() -> Diner {
+  samples.diner_of("booths window corner\nrecord A | X 1:00 | Y 1:00")
+}
+
+// With this after them, lines are far enough from the end to be read as usual ones.
+const padding = "\n#".pad_end(line_window)
+
 fn entries_of(text: Str) -> List<Entry> {
-  diner = samples.diner_of("booths window corner\nrecord A | X 1:00 | Y 1:00")
-  var timeline = Timeline(diner)
-  for line in text.lines() { timeline.add_line(diner, line) }
-  samples.entries_on(timeline.tape)
+  expect outcome(small_diner(), text + padding) == outcome(small_diner(), text)
+  match outcome(small_diner(), text) {
+    :entries(entries) => entries
+    :mistake(mistake) => fail mistake.problem
+  }
 }
 
 test "an entry happens in the tick that its time falls in" {
@@ -32,4 +61,38 @@ test "a bad line is refused" {
   expect entries_of("1 19:00:00 kitchen coin 5") fails :unknown_booth
   expect entries_of("1 19:00:00 window coin 1") fails :unknown_coin
   expect entries_of("1 19:00:00 window select 2A") fails :unknown_side
+}
+
+test "usual lines don't need the slow reader" {
+  diner = samples.diner_of("booths a the-booth-by-the-window\nrecord A | X 1:00 | Y 1:00")
+  text = "1 19:00:00 a coin 5\n999999 19:00:00.250 the-booth-by-the-window select 1b\r\n"
+  var timeline = Timeline(Vocabulary(diner))
+  expect timeline.add_usual_lines(Vocabulary(diner), text + padding, 0) == text.size
+}
+
+test "a line is read as the plain version does, whichever byte is changed" {
+  diner = small_diner()
+  before = "12 19:00:00.100 window coin 5\n"
+  line = each("12 19:00:00.100 corner select 1B\n", "13 00:00:00 window coin 25\r\n")
+  for at in 0..line.size {
+    for byte in "\0\t\n\r #.0123:Ab".bytes + [128, 255] {
+      var text = concat([before, line, before, padding])
+      text[before.size + at] = byte
+      expect outcome(diner, text) == plain_outcome(diner, text)
+    }
+  }
+}
+
+test "made-up timelines are read as the plain version does" (seed: u32, damages: [Bool; 2]) {
+  var rng = random.new(seed)
+  diner = samples.diner_of(samples.any_diner(edit rng))
+  var text = copy samples.any_timeline(edit rng, diner, 40).trim_prefix("\u{feff}").bytes
+  for _ in 0..damages.count(is_damaged => is_damaged) { samples.damage(edit rng, edit text) }
+  expect outcome(diner, text) == plain_outcome(diner, text)
+}
+
+test "a side that the vocabulary leaves out is read too" {
+  diner = samples.diner_of("booths a" + "\nrecord A | X 1:00 | Y 1:00".repeat(2001))
+  expect outcome(diner, "1 00:00:00 a select 2001B" + padding)
+    == :entries([Entry { at: 0, booth: 0, action: :select(4001) }])
 }
