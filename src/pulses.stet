@@ -10,6 +10,7 @@
 // closed while any rotor closes it. So two trains that start at different ticks are too long
 // together, and two that start at the same tick fill in at least one of each other's gaps, because
 // their booths differ.
+import hint
 import ./clock { Ticks }
 
 // The decoder takes a train to be over after this much silence. A gap is shorter, at three ticks.
@@ -33,11 +34,11 @@ pub fn Rotor.revolution(self) -> Ticks { @last_pulse() + 1 + release_ticks }
 // There's room for the most booth, slot and side pulses, three gaps, and one pulse of filler.
 fn Rotor.last_pulse(self) -> Ticks { 2 * (@booths + @slots + 5) }
 
-// The ticks of the three gaps in an order's train.
-fn gaps(order: Order) -> (Ticks, Ticks, Ticks) {
-  first = 2 * (order.booth + 1)
-  second = first + 2 * (order.side / 2 + 2)
-  (first, second, second + 2 * (order.side % 2 + 2))
+// The three dead contacts in an order's train. The wiper comes to contact n at tick 2n.
+fn gaps(order: Order) -> (Int, Int, Int) {
+  first = order.booth + 1
+  second = first + order.side / 2 + 2
+  (first, second, second + order.side % 2 + 2)
 }
 
 // Whether a rotor closes the wire at this tick of its revolution.
@@ -52,53 +53,50 @@ spec fn Rotor.is_pulse(self, order: Order, tick: Int) -> Bool {
     and tick != third
 }
 
-// The tick at which the wiper comes to a contact.
-type Contact = Size where it % 2 == 0
+// What's on the wire, from the first pulse of a burst. Nearly every contact of the first revolution
+// gives a pulse, so it keeps just the three that may not have.
+type Wire { last_pulse: Ticks, first_gap: Int?, second_gap: Int?, third_gap: Int? }
 
-// What's on the wire, in ticks from the first pulse of a burst. Nearly every contact of the first
-// revolution gives a pulse, so it keeps just those that haven't.
-type Wire { last_pulse: Ticks, gaps: [Contact?; 3] }
-
-spec fn Wire.has_gap(self, tick: Int) -> Bool {
-  @gaps[0] == tick or @gaps[1] == tick or @gaps[2] == tick
+spec fn Wire.has_gap(self, contact: Int) -> Bool {
+  @first_gap == contact or @second_gap == contact or @third_gap == contact
 }
 
 // Sends an order's pulses down a silent wire.
-fn Rotor.send(self, order: Order) -> Wire {
+inline fn Rotor.send(self, order: Order) -> Wire {
   proved require @can_send(order)
   tested claim result.last_pulse == @last_pulse()
-  tested claim every tick in 0..=@last_pulse() {
-    result.has_gap(tick) == (tick % 2 == 0 and not @is_pulse(order, tick))
+  tested claim every contact in 0..=@last_pulse() / 2 {
+    result.has_gap(contact) == not @is_pulse(order, 2 * contact)
   }
 
   (first, second, third) = gaps(order)
-  Wire { last_pulse: @last_pulse(), gaps: [first, second, third] }
+  Wire { last_pulse: @last_pulse(), first_gap: first, second_gap: second, third_gap: third }
 }
 
 // Adds the pulses of another train, which starts `delay` ticks into the burst.
-fn Rotor.send_over(self, order: Order, delay: Size, edit wire: Wire) {
-  tested claim wire.last_pulse == max(old wire.last_pulse, delay + @last_pulse())
-  tested claim every tick in 0..=@last_pulse() {
-    wire.has_gap(tick) == ((old wire).has_gap(tick) and not @is_pulse(order, tick - delay))
+fn Rotor.send_over(self, order: Order, delay: Size, wire: Wire) -> Wire {
+  tested claim result.last_pulse == max(wire.last_pulse, delay + @last_pulse())
+  tested claim every contact in 0..=@last_pulse() / 2 {
+    result.has_gap(contact) == (wire.has_gap(contact) and not @is_pulse(order, 2 * contact - delay))
   }
 
-  wire.last_pulse = max(wire.last_pulse, delay + @last_pulse())
-  for k in 0..3 {
-    if wire.gaps[k] is some(gap) and @closes_wire(order, gap - delay) { wire.gaps[k] = none }
+  Wire {
+    last_pulse: max(wire.last_pulse, delay + @last_pulse()),
+    first_gap: @unless_filled(wire.first_gap, order, delay),
+    second_gap: @unless_filled(wire.second_gap, order, delay),
+    third_gap: @unless_filled(wire.third_gap, order, delay),
   }
 }
 
-fn Rotor.closes_wire(self, order: Order, tick: Ticks) -> Bool {
+fn Rotor.unless_filled(self, gap: Int?, order: Order, delay: Size) -> Int? {
+  tick = 2 * try gap - delay
   (first, second, third) = gaps(order)
-  0 <= tick <= @last_pulse()
-    and tick % 2 == 0
-    and tick != first
-    and tick != second
-    and tick != third
+  is_live = tick / 2 != first and tick / 2 != second and tick / 2 != third
+  if 0 <= tick <= @last_pulse() and tick % 2 == 0 and is_live { none } else { gap }
 }
 
 // Counts the pulses between the gaps. It sees only the wire, and not who sent what.
-fn Rotor.decode(self, wire: Wire) -> Order? {
+inline fn Rotor.decode(self, wire: Wire) -> Order? {
   // One clean train is read as its order.
   tested claim every order: Order {
     if @can_send(order) and wire == @send(order) { result == order }
@@ -109,10 +107,10 @@ fn Rotor.decode(self, wire: Wire) -> Order? {
 
   if wire.last_pulse != @last_pulse() { return none }
 
-  (first, second, third) = (try wire.gaps[0], try wire.gaps[1], try wire.gaps[2])
-  booth = first / 2 - 1
-  slot = (second - first) / 2 - 2
-  face = (third - second) / 2 - 2
+  (first, second, third) = (try wire.first_gap, try wire.second_gap, try wire.third_gap)
+  booth = first - 1
+  slot = second - first - 2
+  face = third - second - 2
   if not (0 <= booth < @booths and 0 <= slot < @slots and 0 <= face < 2) { return none }
   Order { booth, side: 2 * slot + face }
 }
@@ -131,15 +129,20 @@ pub spec fn Rotor.is_burst(self, trains: [Train]) -> Bool {
 }
 
 // Sends a burst of trains, and returns what the decoder makes of them.
-pub inline fn Rotor.transmit(self, trains: [Train]) -> Order? {
-  proved require trains.size > 0 and @is_burst(trains)
+pub inline fn Rotor.transmit(self, first: Train, later: [Train]) -> Order? {
+  proved require @is_burst([first] + later)
 
   // A train that's alone is read as it was sent, and trains that overlap are read as nothing.
-  tested claim if trains.size == 1 { result == trains[0].order } else { result is none }
+  tested claim if later.is_empty() { result == first.order } else { result is none }
 
-  var wire = @send(trains[0].order)
-  for train in trains[1..] {
-    @send_over(train.order, train.start - trains[0].start, edit wire)
+  if later.is_empty() { @decode(@send(first.order)) } else { @transmit_together(first, later) }
+}
+
+fn Rotor.transmit_together(self, first: Train, later: [Train]) -> Order? {
+  hint.no_inline()
+  var wire = @send(first.order)
+  for train in later {
+    wire = @send_over(train.order, train.start - first.start, wire)
   }
 
   @decode(wire)

@@ -8,7 +8,8 @@ fn every_order(rotor: Rotor) -> List<Order> {
 fn drawing(wire: Wire, ticks: Size) -> Text {
   List
     .filled_by(ticks, tick => {
-      is_closed = tick <= wire.last_pulse and tick % 2 == 0 and not wire.gaps.has(tick)
+      is_gap = [wire.first_gap, wire.second_gap, wire.third_gap].has(tick / 2)
+      is_closed = tick <= wire.last_pulse and tick % 2 == 0 and not is_gap
       if is_closed { "|" } else { "." }
     })
     .join("")
@@ -17,13 +18,15 @@ fn drawing(wire: Wire, ticks: Size) -> Text {
 test "a train counts out the booth, the slot and the side" {
   order = Order { booth: 2, side: 9 }
   rotor = Rotor { booths: 4, slots: 7 }
-  expect rotor.transmit([Train { start: 77, order }]) == order
+  expect rotor.transmit(Train { start: 77, order }, []) == order
   expect drawing(rotor.send(order), 36) == "|.|.|...|.|.|.|.|...|.|...|.|.|.|..."
 }
 
 test "every order of a large diner is read as it was sent" {
   rotor = Rotor { booths: 20, slots: 100 }
-  for order in every_order(rotor) { expect rotor.transmit([Train { start: 0, order }]) == order }
+  for order in every_order(rotor) {
+    expect rotor.transmit(Train { start: 0, order }, []) == order
+  }
 }
 
 test "any two trains that overlap are read as nothing" {
@@ -31,7 +34,7 @@ test "any two trains that overlap are read as nothing" {
     for b in every_order(small).filter(order => order.booth != a.booth) {
       for delay in 0..small.revolution() {
         trains = [Train { start: 0, order: a }, Train { start: delay, order: b }]
-        expect small.transmit(trains) is none
+        expect small.transmit(trains[0], trains[1..]) is none
       }
     }
   }
@@ -39,5 +42,5 @@ test "any two trains that overlap are read as nothing" {
 
 test "three booths that order the same side in step are read as nothing" {
   trains = List.filled_by(3, booth => Train { start: 5, order: Order { booth, side: 1 } })
-  expect small.transmit(trains) is none
+  expect small.transmit(trains[0], trains[1..]) is none
 }

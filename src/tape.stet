@@ -18,21 +18,34 @@ const least_pause_bits = 10
 const coin_bits = 2
 const mark = 3
 
-type Shift = Int where 0 <= it < 64
+type Shift = Int where 0 < it < 64
 
-// Where the fields begin, and the bytes in an entry.
-pub type Layout { operand_at: Shift, coin_pause_at: Shift, side_pause_at: Shift, width: Width }
+// Where the fields begin, their masks once they're shifted down, and the bytes in an entry.
+pub type Layout {
+  operand_at: Shift,
+  coin_pause_at: Shift,
+  side_pause_at: Shift,
+  booth_mask: Mask,
+  side_mask: Mask,
+  entry_mask: u64,
+  width: Width,
+}
 
+type Mask = u64 where it < 1 << 56
 type Width = Int where 1 <= it <= 8
 
 pub fn Layout.new(rotor: Rotor) -> Layout {
-  operand_at = 1 + u64(rotor.booths - 1).bit_width()
-  side_pause_at = operand_at + u64(2 * rotor.slots - 1).bit_width()
+  booth_bits = u64(rotor.booths - 1).bit_width()
+  side_bits = u64(2 * rotor.slots - 1).bit_width()
+  width = min((1 + booth_bits + side_bits + least_pause_bits).ceil_div(8), 8)
   Layout {
-    operand_at,
-    coin_pause_at: operand_at + coin_bits,
-    side_pause_at,
-    width: min((side_pause_at + least_pause_bits).ceil_div(8), 8),
+    operand_at: 1 + booth_bits,
+    coin_pause_at: 1 + booth_bits + coin_bits,
+    side_pause_at: 1 + booth_bits + side_bits,
+    booth_mask: (u64(1) << booth_bits) - 1,
+    side_mask: (u64(1) << side_bits) - 1,
+    entry_mask: ~u64(0) >> (64 - 8 * width),
+    width,
   }
 }
 
@@ -45,10 +58,8 @@ pub fn Layout.code(self, action: Action) -> Code {
     :select(side) => (u64(side) << @operand_at | 1, @side_pause_at)
   }
 
-  Code { bits, pause_at, longest_pause: Ticks(@entry_mask() >> pause_at) }
+  Code { bits, pause_at, longest_pause: Ticks(@entry_mask >> pause_at) }
 }
-
-fn Layout.entry_mask(self) -> u64 { ~u64(0) >> (64 - 8 * @width) }
 
 pub type Tape { pub readonly layout: Layout, bytes: List<u8>, latest: Ticks }
 
@@ -103,12 +114,12 @@ pub inline fn Playback.advance(edit self, count: Size, handle: fn(Entry)) {
   var position = @position, now = @now
   stop = min(@end, position + count * layout.width)
   while position < stop {
-    entry = @bytes.load_le64(position) & layout.entry_mask()
+    entry = @bytes.load_le64(position) & layout.entry_mask
     position += layout.width
-    booth = Int(field(entry, 1, layout.operand_at))
+    booth = Int(entry >> 1 & layout.booth_mask)
     if entry & 1 == 1 {
       now += Ticks(entry >> layout.side_pause_at)
-      side = Int(field(entry, layout.operand_at, layout.side_pause_at))
+      side = Int(entry >> layout.operand_at & layout.side_mask)
       handle(Entry { at: now, booth, action: :select(side) })
     } else if Coin.all.get(Int(entry >> layout.operand_at & mark)) is some(coin) {
       now += Ticks(entry >> layout.coin_pause_at)
@@ -121,5 +132,3 @@ pub inline fn Playback.advance(edit self, count: Size, handle: fn(Entry)) {
 
   (@position, @now) = (position, now)
 }
-
-fn field(entry: u64, from: Shift, to: Shift) -> u64 { (entry & ((u64(1) << to) - 1)) >> from }

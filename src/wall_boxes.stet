@@ -21,21 +21,34 @@ pub type WallBoxes {
   pub readonly rotor: Rotor,
   pub readonly now: Ticks,
   pub readonly credits: List<Size>,
-  home_at: List<Ticks>,             // when each booth's rotor ends its latest revolution
-  pub readonly burst: List<Train>,  // the trains since the wire was last silent
+  home_at: List<Ticks>,  // when each booth's rotor ends its latest revolution
+  revolution: Ticks,
+  silent_at: Ticks?,   // when the burst on the wire will be over, if there is one
+  first: Train,        // of that burst
+  later: List<Train>,  // the rest of it
 }
-  claim @credits.size == @rotor.booths and @home_at.size == @rotor.booths
-  claim @rotor.is_burst(@burst)
+  tested claim @revolution == @rotor.revolution()
+  tested claim @silent_at == @burst().last().map(last => last.start + @revolution)
+  tested claim if @silent_at is none { @later.is_empty() }
+  tested claim @credits.size == @rotor.booths and @home_at.size == @rotor.booths
+  tested claim @rotor.is_burst(@burst())
 
   // Nobody orders without credit.
-  claim every train in @burst { @credits[train.order.booth] > 0 }
-  claim every train in @burst {
+  tested claim every train in @burst() { @credits[train.order.booth] > 0 }
+  tested claim every train in @burst() {
     train.start <= @now and train.start < @home_at[train.order.booth]
   }
 
   // Each train in the burst began before the one ahead of it was over, and the last isn't over yet.
-  claim every i in 1..@burst.size { @burst[i].start < @burst[i - 1].start + @rotor.revolution() }
-  claim if @burst.last() is some(last) { @now < last.start + @rotor.revolution() }
+  tested claim every i in 1..@burst().size {
+    @burst()[i].start < @burst()[i - 1].start + @rotor.revolution()
+  }
+  tested claim if @burst().last() is some(last) { @now < last.start + @rotor.revolution() }
+
+// The trains since the wire was last silent.
+pub spec fn WallBoxes.burst(self) -> [Train] {
+  if @silent_at is none { [] } else { [@first] + @later }
+}
 
 pub fn WallBoxes.new(rotor: Rotor) -> WallBoxes {
   WallBoxes {
@@ -43,14 +56,17 @@ pub fn WallBoxes.new(rotor: Rotor) -> WallBoxes {
     now: 0,
     credits: List.filled(rotor.booths, 0),
     home_at: List.filled(rotor.booths, 0),
-    burst: [],
+    revolution: rotor.revolution(),
+    silent_at: none,
+    first: Train { start: 0, order: Order { booth: 0, side: 0 } },
+    later: [],
   }
 }
 
 pub fn WallBoxes.insert(edit self, booth: Size, coin: Coin) {
   require booth < @credits.size
-  claim @burst == old @burst and @now == old @now
-  claim every i in 0..@credits.size {
+  tested claim @burst() == (old self).burst() and @now == old @now
+  tested claim every i in 0..@credits.size {
     @credits[i] == (old @credits)[i] + if i == booth { coin.credits } else { 0 }
   }
 
@@ -60,15 +76,22 @@ pub fn WallBoxes.insert(edit self, booth: Size, coin: Coin) {
 // Starts the booth's rotor, unless the box refuses.
 pub fn WallBoxes.press(edit self, order: Order) -> Refusal? {
   require @rotor.can_send(order)
-  claim @credits == old @credits and @now == old @now
-  claim (result is none) == (@now >= (old @home_at)[order.booth] and @credits[order.booth] > 0)
-  claim @burst
-    == if result is none { old @burst + [Train { start: @now, order }] } else { old @burst }
+  tested claim @credits == old @credits and @now == old @now
+  tested claim (result is none)
+    == (@now >= (old @home_at)[order.booth] and @credits[order.booth] > 0)
+  tested claim @burst()
+    == if result is none {
+      (old self).burst() + [Train { start: @now, order }]
+    } else {
+      (old self).burst()
+    }
 
   if @now < @home_at[order.booth] { return :rotor_turning }
   if @credits[order.booth] == 0 { return :no_credit }
-  @home_at[order.booth] = @now + @rotor.revolution()
-  @burst.push(Train { start: @now, order })
+  train = Train { start: @now, order }
+  if @silent_at is none { @first = train } else { @later.push(train) }
+  @home_at[order.booth] = @now + @revolution
+  @silent_at = @now + @revolution
   none
 }
 
@@ -76,38 +99,42 @@ pub fn WallBoxes.press(edit self, order: Order) -> Refusal? {
 // can end.
 pub inline fn WallBoxes.run_until(edit self, until: Ticks) -> Verdict? {
   require until >= @now
-  claim @now == until
+  tested claim @now == until
 
   // A burst is judged when its last rotor is home, and no sooner.
-  claim (result is not none)
-    == ((old @burst).last() is some(last) and last.start + @rotor.revolution() <= until)
-  claim if result is none {
-    @burst == old @burst and @credits == old @credits
+  tested claim (result is not none)
+    == ((old self).burst().last() is some(last) and last.start + @rotor.revolution() <= until)
+  tested claim if result is none {
+    @burst() == (old self).burst() and @credits == old @credits
   } else {
-    @burst.is_empty()
+    @burst().is_empty()
   }
 
   // Trains that overlap select nothing, and spend nothing.
-  claim if result is some(verdict) and (old @burst).size > 1 {
-    verdict.reading == :garbled(old @burst) and @credits == old @credits
+  tested claim if result is some(verdict) and (old self).burst().size > 1 {
+    verdict.reading is :garbled(trains)
+      and trains == (old self).burst()
+      and @credits == old @credits
   }
 
   // A lone train selects what was pressed, and costs that booth alone one credit.
-  claim if result is some(verdict) and old @burst is [train] {
+  tested claim if result is some(verdict) and (old self).burst() is [train] {
     verdict.reading == :accepted(train) and every i in 0..@credits.size {
       @credits[i] == (old @credits)[i] - if i == train.order.booth { 1 } else { 0 }
     }
   }
 
   @now = until
-  last = try @burst.last()
-  at = last.start + @rotor.revolution()
+  at = try @silent_at
   if until < at { return none }
 
-  order = @rotor.transmit(@burst)
-    else return Verdict { at, reading: :garbled(replace(edit @burst, [])) }
+  @silent_at = none
+  order = @rotor.transmit(@first, @later) else {
+    trains = [@first] + @later
+    @later.clear()
+    return Verdict { at, reading: :garbled(trains) }
+  }
 
   @credits[order.booth] -= 1
-  @burst.clear()
-  Verdict { at, reading: :accepted(Train { start: last.start, order }) }
+  Verdict { at, reading: :accepted(Train { start: @first.start, order }) }
 }
