@@ -15,25 +15,79 @@ pub data Entry { at: Ticks, booth: Size, action: Action }
 
 pub type Mishap = refused(Order, Refusal) | garbled(List<Train>)
 
-// A wait runs from pressing the keys until the needle comes down.
-pub data Wait { booth: Size, length: Ticks }
+// What the wall boxes did with a batch of entries.
+pub data Batch { accepted: List<Train> = [], mishaps: List<(Ticks, Mishap)> = [], cents: Int = 0 }
 
-// What happened in a stretch of time. In a tick that has both, a play comes before a mishap.
-pub data Log {
-  previous: Ticks? = none,         // when the last play or mishap before this log was
-  plays: List<(Play, Size)> = [],  // each with the number of orders that it answers
-  waits: List<Wait> = [],          // for the first play, then for the second, and so on
-  mishaps: List<(Ticks, Mishap)> = [],
+// Entries have to come in order of time.
+pub inline fn Batch.serve(edit self, edit boxes: WallBoxes, entry: Entry) {
+  @run_until(edit boxes, entry.at)
+  match entry.action {
+    :insert(coin) => {
+      boxes.insert(entry.booth, coin)
+      @cents += coin.cents
+    }
+    :select(side) => {
+      order = Order { booth: entry.booth, side }
+      if boxes.press(order) is some(refusal) { @mishaps.push((entry.at, :refused(order, refusal))) }
+    }
+  }
 }
 
-// `waiting` and `log` are only for the report. The machine itself remembers just the pins.
+pub inline fn Batch.run_until(edit self, edit boxes: WallBoxes, until: Ticks) {
+  verdict = boxes.run_until(until) else return
+  match take verdict.reading {
+    :accepted(train) => @accepted.push(train)
+    :garbled(trains) => @mishaps.push((verdict.at, :garbled(trains)))
+  }
+}
+
+// An order's place in a log, or `no_order`.
+pub type Link = Int
+pub const no_order: Link = -1
+
+// What happened in a stretch of time. In a tick that has both, a play comes before a mishap. The
+// orders that a play answers form a chain, from the last of them back to the first.
+pub data Log {
+  previous: Ticks?,           // when the last play or mishap before this log was
+  plays: List<(Play, Link)>,  // each with its last order
+  orders: List<Train>,
+  earlier: List<Link>,  // for each order, the one before it in its chain
+  mishaps: List<(Ticks, Mishap)>,
+  cents: Int,
+}
+
+// Passes on the orders of a chain, from the last to the first.
+pub inline fn Log.each_order(self, last: Link, handle: fn(Train)) {
+  var link = last
+  while link != no_order {
+    handle(@orders[link])
+    link = @earlier[link]
+  }
+}
+
+// Returns the orders of a chain, from the first to the last.
+pub fn Log.chain(self, last: Link) -> List<Train> {
+  var trains = List<Train>()
+  @each_order(last, train => trains.push(train))
+  trains.reverse()
+  trains
+}
+
+// Adds an order to the end of a chain, and returns the new end.
+fn Log.extend_chain(edit self, last: Link, train: Train) -> Link {
+  @orders.push(train)
+  @earlier.push(last)
+  @orders.size - 1
+}
+
+// The machine itself remembers just the pins. The rest is for the report.
 pub type Jukebox {
-  pub readonly boxes: WallBoxes,
-  pub readonly cents: Size,  // in the coin boxes
   carriage: Carriage,
-  accepted: List<(Ticks, Train)>,  // the orders that the carriage has yet to catch up with
-  waiting: List<List<Train>>,      // the orders behind each pin
-  log: Log,
+  revolution: Ticks,
+  latest: List<Link>,            // the last order behind each pin, while a log is being made
+  waiting: List<Train>,          // the orders behind the pins, between logs
+  lifted: (Play, List<Train>)?,  // a play whose needle isn't down yet, and its orders
+  last_logged: Ticks?,
 }
 
 // `lengths` has each side's playing time.
@@ -41,90 +95,109 @@ pub fn Jukebox.new(rotor: Rotor, take lengths: List<Ticks>) -> Jukebox {
   require lengths.size == 2 * rotor.slots
 
   Jukebox {
-    boxes: WallBoxes(rotor),
-    cents: 0,
-    waiting: List.filled(lengths.size, List<Train>()),
+    revolution: rotor.revolution(),
+    latest: List.filled(lengths.size, no_order),
     carriage: Carriage(lengths),
-    accepted: [],
-    log: Log {},
+    waiting: [],
+    lifted: none,
+    last_logged: none,
   }
 }
 
-// Entries have to come in order of time.
-pub inline fn Jukebox.serve(edit self, entry: Entry) {
-  @run_boxes(entry.at)
-  match entry.action {
-    :insert(coin) => {
-      @boxes.insert(entry.booth, coin)
-      @cents += coin.cents
-    }
-    :select(side) => {
-      order = Order { booth: entry.booth, side }
-      if @boxes.press(order) is some(refusal) {
-        @log.mishaps.push((entry.at, :refused(order, refusal)))
-      }
-    }
+// How many orders `catch_up` will have to carry over into its log.
+pub fn Jukebox.backlog(self) -> Size { @waiting.size }
+
+// Runs the carriage up to `now`, which is how far the wall boxes have got with this batch.
+pub fn Jukebox.catch_up(edit self, take batch: Batch, now: Ticks) -> Log {
+  new_orders = batch.accepted.size
+  var log = Log {
+    previous: @last_logged,
+    plays: [],
+    orders: take batch.accepted,
+    earlier: List.filled(new_orders, no_order),
+    mishaps: take batch.mishaps,
+    cents: batch.cents,
+  }
+
+  log.plays.reserve(new_orders)
+  @carry_in(edit log)
+  run_carriage(
+    edit @carriage,
+    log.orders[..new_orders],
+    @revolution,
+    now,
+    edit @latest,
+    edit log.earlier[..new_orders],
+    edit log.plays,
+  )
+
+  @carry_out(edit log, now)
+  log
+}
+
+// Each order raises its pin `delay` after its start, when the decoder has read it.
+simd fn run_carriage(
+  edit carriage: Carriage,
+  orders: [Train],
+  delay: Ticks,
+  now: Ticks,
+  edit latest: [Link],
+  edit earlier: [Link],
+  edit plays: List<(Play, Link)>,
+) {
+  require earlier.size == orders.size
+
+  for link, train in orders {
+    run_until(edit carriage, train.start + delay, edit latest, edit plays)
+    carriage.select(train.order.side, train.start + delay)
+    earlier[link] = replace(edit latest[train.order.side], link)
+  }
+
+  run_until(edit carriage, now, edit latest, edit plays)
+}
+
+inline fn run_until(
+  edit carriage: Carriage,
+  until: Ticks,
+  edit latest: [Link],
+  edit plays: List<(Play, Link)>,
+) {
+  while carriage.is_due(until) {
+    play = carriage.step(until) else continue
+    plays.push((play, replace(edit latest[play.side], no_order)))
   }
 }
 
-// Runs on after the last entry, until the music stops.
-pub fn Jukebox.finish(edit self) { @run_boxes(Ticks.max_value()) }
-
-// Returns what has happened since the last call.
-pub fn Jukebox.take_log(edit self) -> Log {
-  for (at, train) in copy @accepted {
-    @run_carriage(at)
-    @obey(train, at)
+// Puts what the last log left over into this one.
+fn Jukebox.carry_in(edit self, edit log: Log) {
+  if @lifted.take() is some((play, trains)) {
+    var last = no_order
+    for train in trains { last = log.extend_chain(last, train) }
+    log.plays.push((play, last))
   }
 
-  @accepted.clear()
-  @run_carriage(@boxes.now)
-  @log.take_until(@boxes.now)
+  for train in @waiting {
+    @latest[train.order.side] = log.extend_chain(@latest[train.order.side], train)
+  }
+
+  @waiting.clear()
 }
 
-inline fn Jukebox.run_boxes(edit self, until: Ticks) {
-  verdict = @boxes.run_until(until) else return
-  match take verdict.reading {
-    :accepted(train) => @accepted.push((verdict.at, train))
-    :garbled(trains) => @log.mishaps.push((verdict.at, :garbled(trains)))
-  }
-}
-
-inline fn Jukebox.obey(edit self, train: Train, now: Ticks) {
-  // The pin that goes up is that of the order's side.
-  tested claim every pin: Int {
-    @carriage.pins.has(pin) == ((old @carriage).pins.has(pin) or pin == train.order.side)
+// Keeps the orders that are still waiting. It also takes back the last play if its needle isn't
+// down by `now`, as a mishap may yet come before it.
+fn Jukebox.carry_out(edit self, edit log: Log, now: Ticks) {
+  var from = 0
+  while @carriage.pins.next_set(from) is some(side) {
+    log.each_order(replace(edit @latest[side], no_order), train => @waiting.push(train))
+    from = side + 1
   }
 
-  @carriage.select(train.order.side, now)
-  @waiting[train.order.side].push(train)
-}
-
-inline fn Jukebox.run_carriage(edit self, until: Ticks) {
-  while @carriage.is_due(until) {
-    play = @carriage.step(until) else continue
-    edit answered = @waiting[play.side]
-    @log.plays.push((play, answered.size))
-    for train in answered {
-      @log.waits.push(Wait { booth: train.order.booth, length: play.at - train.start })
-    }
-
-    answered.clear()
-  }
-}
-
-// The last play stays behind if its needle isn't down by `now`, as a mishap may yet come before it.
-fn Log.take_until(edit self, now: Ticks) -> Log {
-  var rest = Log { previous: @previous }
-  rest.plays.reserve(@plays.size)
-  rest.waits.reserve(@waits.size)
-  if @plays.last() is some((play, orders)) and play.at > now {
-    rest.plays.push((play, orders))
-    rest.waits.append(@waits.split_off(@waits.size - orders))
-    @plays.pop()
+  @waiting.reverse()
+  if log.plays.last() is some((play, last)) and play.at > now {
+    @lifted = (play, log.chain(last))
+    log.plays.pop()
   }
 
-  if @plays.last() is some((play, _)) { rest.previous = play.at }
-  if @mishaps.last() is some((at, _)) { rest.previous = max(at, rest.previous else at) }
-  replace(edit self, rest)
+  if log.plays.last() is some((play, _)) { @last_logged = play.at }
+  if log.mishaps.last() is some((at, _)) { @last_logged = max(at, @last_logged else at) }
 }

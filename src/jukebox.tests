@@ -3,41 +3,36 @@ import ./model { Happening }
 
 type Story = List<(Ticks, Happening)>
 
-// Takes a log after every `batch` entries. Also returns each order that the decoder accepted.
+// Takes a log after every `batch_size` entries. Also returns each order that the decoder accepted.
 fn record(
   booths: Size,
   lengths: [Ticks],
   entries: [Entry],
-  batch: Size,
+  batch_size: Size,
 ) -> (Story, Story, List<Size>) {
-  var jukebox = Jukebox(Rotor { booths, slots: lengths.size / 2 }, copy lengths)
+  rotor = Rotor { booths, slots: lengths.size / 2 }
+  var boxes = WallBoxes(rotor), jukebox = Jukebox(rotor, copy lengths)
   var listed = Story(), accepted = Story()
-  for i in 0..=entries.size {
-    if i < entries.size { jukebox.serve(entries[i]) } else { jukebox.finish() }
-    if i < entries.size and (i + 1) % batch != 0 { continue }
+  for number in 0..=entries.size / batch_size {
+    var batch = Batch {}
+    for entry in entries.chunk_up_to(number, batch_size) { batch.serve(edit boxes, entry) }
+    if number == entries.size / batch_size { batch.run_until(edit boxes, Ticks.max_value()) }
+    for train in batch.accepted {
+      accepted.push((train.start + rotor.revolution(), :decoded(:accepted(train))))
+    }
 
-    for (at, train) in jukebox.accepted { accepted.push((at, :decoded(:accepted(train)))) }
-    log = jukebox.take_log()
+    log = jukebox.catch_up(batch, boxes.now)
     expect log.previous == listed.last()?.0
     listed += story_of(log)
   }
 
-  (listed, accepted, jukebox.boxes.credits)
+  (listed, accepted, boxes.credits)
 }
 
 fn story_of(log: Log) -> Story {
-  var story = Story(), waits = log.waits[..]
-  for (play, count) in log.plays {
-    orders = waits[..count].map(wait => Train {
-      start: play.at - wait.length,
-      order: Order { booth: wait.booth, side: play.side },
-    })
+  var story = Story()
+  for (play, last) in log.plays { story.push((play.at, :played(play.side, log.chain(last)))) }
 
-    story.push((play.at, :played(play.side, orders)))
-    waits = waits[count..]
-  }
-
-  expect waits.is_empty()
   expect log.plays.is_sorted_by(item => item.0.at) and log.mishaps.is_sorted_by(item => item.0)
   for (at, mishap) in log.mishaps {
     match mishap {
@@ -89,8 +84,8 @@ fn expect_fair(log: Story, entries: [Entry], credits: [Size]) {
 
 fn expect_right(booths: Size, lengths: [Ticks], entries: [Entry]) {
   (log, model_credits) = model.run(booths, lengths, entries)
-  for batch in [1, 7, 1000] {
-    (listed, accepted, credits) = record(booths, lengths, entries, batch)
+  for batch_size in [1, 7, 1000] {
+    (listed, accepted, credits) = record(booths, lengths, entries, batch_size)
     expect listed == log.filter(item => item.1 is not :decoded(:accepted(_)))
     expect accepted == log.filter(item => item.1 is :decoded(:accepted(_)))
     expect credits == model_credits

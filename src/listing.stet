@@ -2,11 +2,11 @@
 //
 // Every piece of a line is spelled out beforehand. It's added to the text as a block of a fixed
 // size, which takes a store or two, and what's too much is then cut off.
-import ./carriage { Play }
 import ./clock { Ticks, ticks_per_day, ticks_per_second }
 import ./diner { Diner }
-import ./jukebox { Log, Mishap, Wait }
+import ./jukebox { Link, Log, Mishap, no_order }
 import ./pulses { Order }
+import ./report { Totals }
 import ./wall_boxes { Refusal }
 
 // Some bytes, with the first `n` of them in a block.
@@ -50,39 +50,40 @@ pub fn Listing.new(diner: Diner) -> Listing {
   listing
 }
 
-// Adds a log's lines to `out`.
-pub simd fn Listing.write(self, edit out: List<u8>, log: Log) {
+// Adds a log's lines to `out`, and returns its totals.
+pub simd fn Listing.write(self, edit out: List<u8>, log: Log) -> Totals {
   var midnight = if log.previous is some(at) { at - at % ticks_per_day } else { -ticks_per_day }
-  var waits = log.waits[..], mishaps = log.mishaps[..]
-  for (play, count) in log.plays {
+  var totals = Totals.without_waits(log), merged = List<Link>(), mishaps = log.mishaps[..]
+  for (play, last) in log.plays {
     while mishaps.first() is some((at, mishap)) and at < play.at {
       @write_mishap(edit out, edit midnight, at, mishap)
       mishaps = mishaps[1..]
     }
 
-    @write_play(edit out, edit midnight, play, waits[..count])
-    waits = waits[count..]
+    begin_line(edit out, edit midnight, play.at, "playing")
+    put(edit out, @songs[play.side])
+
+    // The chain runs backward, so the orders that merged wait their turn on a stack.
+    var link = last
+    while log.earlier[link] != no_order {
+      merged.push(link)
+      link = log.earlier[link]
+    }
+
+    loop {
+      train = log.orders[link]
+      totals.add_wait(play.at - train.start)
+      put(edit out, @waiters[train.order.booth])
+      put_length(edit out, play.at - train.start)
+      link = merged.pop() else break
+      out.extend(", ")
+    }
+
+    out.extend(")\n")
   }
 
   for (at, mishap) in mishaps { @write_mishap(edit out, edit midnight, at, mishap) }
-}
-
-inline fn Listing.write_play(
-  self,
-  edit out: List<u8>,
-  edit midnight: Ticks,
-  play: Play,
-  waits: [Wait],
-) {
-  begin_line(edit out, edit midnight, play.at, "playing")
-  put(edit out, @songs[play.side])
-  for wait in waits {
-    put(edit out, @waiters[wait.booth])
-    put_length(edit out, wait.length)
-    out.extend(", ")
-  }
-
-  end_list(edit out, ")\n")
+  totals
 }
 
 inline fn Listing.write_mishap(
@@ -95,12 +96,12 @@ inline fn Listing.write_mishap(
   match mishap {
     :garbled(trains) => {
       begin_line(edit out, edit midnight, at, "garbled")
-      for train in trains {
+      for i, train in trains {
+        if i > 0 { out.extend(", ") }
         @put_order(edit out, train.order)
-        out.extend(", ")
       }
 
-      end_list(edit out, "\n")
+      out.push('\n')
     }
     :refused(order, refusal) => {
       begin_line(edit out, edit midnight, at, "refused")
@@ -120,12 +121,6 @@ inline fn put_reason(edit out: List<u8>, refusal: Refusal) {
     :rotor_turning => out.extend(": still sending its last order\n")
     :no_credit => out.extend(": no credit\n")
   }
-}
-
-// Puts `ending` in place of the comma and the space after a list's last item.
-inline fn end_list(edit out: List<u8>, ending: [u8]) {
-  out.truncate(out.size - 2)
-  out.extend(ending)
 }
 
 // `midnight` is when the day of the latest heading began.

@@ -1,10 +1,11 @@
+import ./carriage { Play }
 import ./plain
 import ./pulses { Train }
-import ./samples
+import ./samples { early, empty_log, small_log }
 
 fn text_of(diner: Diner, log: Log) -> Text {
   var out = List<u8>()
-  Listing(diner).write(edit out, log)
+  expect Listing(diner).write(edit out, log) == Totals.of(log)
   out.into_text_lossy()
 }
 
@@ -12,20 +13,8 @@ fn small_diner() -> Diner {
   samples.diner_of("booths window corner\nrecord The Comets | Blue Neon 2:00 | Last Call 1:00")
 }
 
-const early = Train { start: 0, order: Order { booth: 0, side: 1 } }
-const late = Train { start: 2000, order: Order { booth: 1, side: 1 } }
-
 test "happenings are listed under their days" {
-  log = Log {
-    plays: [(Play { side: 1, at: 3000 }, 2)],
-    waits: [Wait { booth: 0, length: 3000 }, Wait { booth: 1, length: 1000 }],
-    mishaps: [
-      (ticks_per_day - 1, :garbled([early, late])),
-      (ticks_per_day, :refused(early.order, :no_credit)),
-    ],
-  }
-
-  expect text_of(small_diner(), log) == """
+  expect text_of(small_diner(), small_log()) == """
     Day 1
       00:01:00.00  playing  1B Last Call, by The Comets (window waited 1:00, corner waited 0:20)
       23:59:59.98  garbled  1B from window, 1B from corner
@@ -37,14 +26,25 @@ test "happenings are listed under their days" {
 
 test "a day that an earlier log began gets no second heading" {
   (previous, heading) = each((ticks_per_day - 1, "Day 2\n"), (ticks_per_day, ""))
-  log = Log { previous, mishaps: [(ticks_per_day + 1, :refused(early.order, :no_credit))] }
+  log = Log {
+    ..empty_log(),
+    previous,
+    mishaps: [(ticks_per_day + 1, :refused(early.order, :no_credit))],
+  }
+
   expect text_of(small_diner(), log)
     == "{heading}  00:00:00.02  refused  1B from window: no credit\n"
 }
 
 fn expect_play_as_plain(diner: Diner, at: Ticks, length: Ticks) {
-  log = Log { plays: [(Play { side: 1, at }, 1)], waits: [Wait { booth: 0, length }] }
   train = Train { start: at - length, order: early.order }
+  log = Log {
+    ..empty_log(),
+    plays: [(Play { side: 1, at }, 0)],
+    orders: [train],
+    earlier: [no_order],
+  }
+
   expect text_of(diner, log) == plain.listing(diner, [(at, :played(1, [train]))])
 }
 

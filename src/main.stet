@@ -5,10 +5,11 @@ import cli
 import io
 import ./diner { Diner }
 import ./input
-import ./jukebox { Jukebox }
+import ./jukebox { Batch, Jukebox }
 import ./listing { Listing }
 import ./report { Totals }
 import ./tape { Playback }
+import ./wall_boxes { WallBoxes }
 import ./timeline { Mistake, Timeline, Vocabulary }
 
 // Plays a timeline of coins and selections on a diner's jukebox, and prints what happens.
@@ -45,26 +46,36 @@ fn read_timeline(file: cli.File?, diner: Diner) -> Timeline {
   }
 }
 
+simd fn serve(edit playback: Playback, edit boxes: WallBoxes, entries: Size) -> Batch {
+  var batch = Batch {}
+  batch.accepted.reserve(entries)
+  playback.advance(entries, entry => batch.serve(edit boxes, entry))
+  if playback.is_over() { batch.run_until(edit boxes, Int.max_value()) }
+  batch
+}
+
 fn print_report(options: Options, diner: Diner, take playback: Playback) {
   io.with_stdout(print => {
     var machine = Jukebox(diner.rotor(), diner.songs.map(song => song.length))
     var totals = Totals {}, out = List<u8>()
     listing = Listing(diner)
-    var is_over = false
+    var boxes = WallBoxes(diner.rotor()), is_over = false
     while not is_over {
-      playback.advance(4096, entry => machine.serve(entry))
+      batch = serve(edit playback, edit boxes, max(4096, machine.backlog()))
       is_over = playback.is_over()
-      if is_over { machine.finish() }
-      log = machine.take_log()
-      totals.count(log)
-      if options.totals { continue }
-      listing.write(edit out, log)
+      log = machine.catch_up(batch, boxes.now)
+      if options.totals {
+        totals.add(Totals.of(log))
+        continue
+      }
+
+      totals.add(listing.write(edit out, log))
       print(out)
       out.clear()
     }
 
     var text = ""
-    totals.write(edit text, diner, machine.cents, machine.boxes.credits)
+    totals.write(edit text, diner, boxes.credits)
     print(text)
   })
 }

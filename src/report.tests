@@ -1,6 +1,4 @@
-import ./carriage { Play }
-import ./jukebox { Wait }
-import ./pulses { Order, Train }
+import ./samples { small_log }
 
 fn small_diner() -> Diner {
   var diner = Diner()
@@ -9,24 +7,10 @@ fn small_diner() -> Diner {
   diner
 }
 
-const early = Train { start: 0, order: Order { booth: 0, side: 1 } }
-const late = Train { start: 2000, order: Order { booth: 1, side: 1 } }
-
-fn small_log() -> Log {
-  Log {
-    plays: [(Play { side: 1, at: 3000 }, 2)],
-    waits: [Wait { booth: 0, length: 3000 }, Wait { booth: 1, length: 1000 }],
-    mishaps: [
-      (clock.ticks_per_day - 1, :garbled([early, late])),
-      (clock.ticks_per_day, :refused(early.order, :no_credit)),
-    ],
-  }
-}
-
 test "the totals count every order, and each one's wait" {
   var totals = Totals {}, out = ""
-  totals.count(small_log())
-  totals.write(edit out, small_diner(), 105, [0, 19])
+  totals.add(Totals.of(small_log()))
+  totals.write(edit out, small_diner(), [0, 19])
   expect out == """
     Totals
       orders   5: 2 accepted, 2 garbled, 1 refused
@@ -40,6 +24,6 @@ test "the totals count every order, and each one's wait" {
 
 test "large counts are all written without commas" {
   var out = ""
-  Totals { accepted: 5000, plays: 2000 }.write(edit out, small_diner(), 0, [0, 0])
+  Totals { accepted: 5000, plays: 2000 }.write(edit out, small_diner(), [0, 0])
   expect out.contains("5000 accepted") and out.contains("2000, with 3000 orders merged")
 }

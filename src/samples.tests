@@ -1,8 +1,11 @@
 // Made-up diners and timelines, which favor what real ones lack: odd spellings, long names, ties
 // and mistakes.
 import random { Rng }
+import ./carriage { Play }
+import ./clock { ticks_per_day }
 import ./diner { Diner }
-import ./jukebox { Entry }
+import ./jukebox { Entry, Log, no_order }
+import ./pulses { Order, Train }
 import ./tape { Playback, Tape }
 
 pub fn diner_of(text: Str) -> Diner {
@@ -91,4 +94,26 @@ pub fn entries_on(take tape: Tape, batch: Size = 1000) -> List<Entry> {
   var playback = Playback(tape), entries = List<Entry>()
   while not playback.is_over() { playback.advance(batch, entry => entries.push(entry)) }
   entries
+}
+
+pub const early = Train { start: 0, order: Order { booth: 0, side: 1 } }
+const late = Train { start: 2000, order: Order { booth: 1, side: 1 } }
+
+pub fn empty_log() -> Log {
+  Log { previous: none, plays: [], orders: [], earlier: [], mishaps: [], cents: 0 }
+}
+
+// It has a play that answers two orders, and a mishap of each kind.
+pub fn small_log() -> Log {
+  Log {
+    ..empty_log(),
+    plays: [(Play { side: 1, at: 3000 }, 1)],
+    orders: [early, late],
+    earlier: [no_order, 0],
+    mishaps: [
+      (ticks_per_day - 1, :garbled([early, late])),
+      (ticks_per_day, :refused(early.order, :no_credit)),
+    ],
+    cents: 105,
+  }
 }
