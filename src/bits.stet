@@ -34,14 +34,17 @@ pub fn Bits.put(edit self, at: Size, is_set: Bool) {
 }
 
 // Returns the first set bit at or after `from`.
-pub fn Bits.next_set(self, from: Size) -> Size? {
+pub inline fn Bits.next_set(self, from: Size) -> Size? {
   claim if result is some(at) { from <= at and @has(at) }
   claim every i: Int {
     if from <= i and @has(i) { result is some(at) and at <= i }
   }
 
-  for index in from / 64..@words.size {
-    bit = lowest_from(@words[index], max(from - 64 * index, 0))
+  if from / 64 >= @words.size { return none }
+  near = lowest_from(@words[from / 64], from % 64)
+  if near < 64 { return from / 64 * 64 + near }
+  for index in from / 64 + 1..@words.size {
+    bit = lowest_from(@words[index], 0)
     if bit < 64 { return 64 * index + bit }
   }
 
@@ -49,15 +52,17 @@ pub fn Bits.next_set(self, from: Size) -> Size? {
 }
 
 // Returns the last set bit at or before `from`.
-pub fn Bits.previous_set(self, from: Size) -> Size? {
+pub inline fn Bits.previous_set(self, from: Size) -> Size? {
   proved require @fits(from + 1)
   claim if result is some(at) { at <= from and @has(at) }
   claim every i: Int {
     if i <= from and @has(i) { result is some(at) and i <= at }
   }
 
-  for index in reverse 0..from / 64 + 1 {
-    bit = highest_up_to(@words[index], min(from - 64 * index, 63))
+  near = highest_up_to(@words[from / 64], from % 64)
+  if near >= 0 { return from / 64 * 64 + near }
+  for index in reverse 0..from / 64 {
+    bit = highest_up_to(@words[index], 63)
     if bit >= 0 { return 64 * index + bit }
   }
 

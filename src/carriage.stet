@@ -11,19 +11,19 @@ const pin_ticks = ticks_per_second / 10      // to travel from one pin to the ne
 const transfer_ticks = 2 * ticks_per_second  // between a slot and the turntable
 const flip_ticks = ticks_per_second
 
-// A record's number is that of the slot where it belongs.
-pub data Record { number: Size, is_flipped: Bool }
+// A record, known by the side that faces up.
+pub data Record { side_up: Int }
 
 // A side, and when the needle comes down on it.
-pub data Play { side: Size, at: Ticks }
+pub data Play { side: Int, at: Ticks }
 
 // Nothing can disturb the carriage while it has a record out, so it takes a whole play in one step,
 // and `due` then lies beyond that play's end.
 pub type Carriage {
   pub readonly lengths: List<Ticks>,  // of each side
   pub readonly pins: Bits,
-  pub readonly raised: Size,  // how many pins are up
-  pub readonly slots: List<Record?>,
+  pub readonly raised: Int,  // how many pins are up
+  pub readonly slots: List<Record>,
   pub readonly brush: Size,          // the pin that it reads next
   pub readonly sweep: Size,          // how often it has turned round. Even sweeps go up the rack
   pub readonly due: Ticks,           // when it reads that pin, unless it's parked
@@ -36,9 +36,7 @@ pub type Carriage {
   }
 
   // After every play, every record is in its own slot with its A side up.
-  tested claim every slot, content in @slots {
-    content == Record { number: slot, is_flipped: false }
-  }
+  tested claim every slot, content in @slots { content == Record { side_up: 2 * slot } }
 
   // A side waits no longer than the sweep in which its pin went up, and the next.
   tested claim every side, sweep in @raised_in {
@@ -61,7 +59,7 @@ pub fn Carriage.new(take lengths: List<Ticks>) -> Carriage {
   var pins = Bits()
   pins.reset(lengths.size)
   Carriage {
-    slots: List.filled_by(lengths.size / 2, number => some(Record { number, is_flipped: false })),
+    slots: List.filled_by(lengths.size / 2, number => Record { side_up: 2 * number }),
     raised_in: proof_only(List.filled(lengths.size, 0)),
     lengths,
     pins,
@@ -118,47 +116,45 @@ pub inline fn Carriage.step(edit self, until: Ticks) -> Play? {
       and if @sweep % 2 == 0 { @brush > old @brush } else { @brush < old @brush })
   tested claim @raised_in == old @raised_in
 
-  (distance, finds_a_pin) = @next_stop()
-  if not finds_a_pin or @due + distance * pin_ticks > until {
-    passed = min(distance, (until - @due) / pin_ticks + 1)
-    (@brush, @sweep) = travel(@brush, @sweep, passed, @lengths.size)
-    @due += passed * pin_ticks
-    return none
+  // Each direction has its own copy of the code, so that nothing else needs to ask which it is.
+  if @sweep % 2 == 0 {
+    pin = @pins.next_set(@brush) else return @pass(@lengths.size - @brush, until)
+    arrival = @due + (pin - @brush) * pin_ticks
+    if arrival > until { return @pass(pin - @brush, until) }
+    if pin == @lengths.size - 1 { (@brush, @sweep) = (pin, @sweep + 1) } else { @brush = pin + 1 }
+    @play(pin, arrival)
+  } else {
+    pin = @pins.previous_set(@brush) else return @pass(@brush + 1, until)
+    arrival = @due + (@brush - pin) * pin_ticks
+    if arrival > until { return @pass(@brush - pin, until) }
+    if pin == 0 { (@brush, @sweep) = (pin, @sweep + 1) } else { @brush = pin - 1 }
+    @play(pin, arrival)
   }
+}
 
-  pin = if @sweep % 2 == 0 { @brush + distance } else { @brush - distance }
+// Passes up to `pins` that are down.
+inline fn Carriage.pass(edit self, pins: Size, until: Ticks) -> Play? {
+  passed = min(pins, (until - @due) / pin_ticks + 1)
+  (@brush, @sweep) = travel(@brush, @sweep, passed, @lengths.size)
+  @due += passed * pin_ticks
+  none
+}
+
+// Lifts the pin's record at `start`, flips it for a B side, plays it and puts it back.
+inline fn Carriage.play(edit self, pin: Size, start: Ticks) -> Play {
   @pins.put(pin, false)
   @raised -= 1
 
-  // The needle plays whichever side of whichever record is under it.
+  edit slot = @slots[pin / 2]
   flips = pin % 2
-  lifted = @slots[pin / 2].take() else panic("only the carriage empties a slot")
-  record = flipped(lifted, flips)
   handling = transfer_ticks + flips * flip_ticks
-  play = Play {
-    side: 2 * record.number + Int(record.is_flipped),
-    at: @due + distance * pin_ticks + handling,
-  }
+  record = Record { side_up: slot.side_up + flips }
 
-  @slots[pin / 2] = flipped(record, flips)
-  @due = play.at + @lengths[play.side] + handling + pin_ticks
-  (@brush, @sweep) = travel(pin, @sweep, 1, @lengths.size)
+  // The needle plays whichever side of whichever record is under it.
+  play = Play { side: record.side_up, at: start + handling }
+  @due = play.at + (@lengths[play.side] + (handling + pin_ticks))
+  slot = Record { side_up: record.side_up - flips }
   play
-}
-
-fn flipped(record: Record, times: Int) -> Record {
-  Record { ..record, is_flipped: record.is_flipped != (times % 2 == 1) }
-}
-
-// How many pins the brush passes before it comes to a raised one, or else has turned round.
-inline fn Carriage.next_stop(self) -> (Int, Bool) {
-  if @sweep % 2 == 0 {
-    pin = @pins.next_set(@brush) else return (@lengths.size - @brush, false)
-    (pin - @brush, true)
-  } else {
-    pin = @pins.previous_set(@brush) else return (@brush + 1, false)
-    (@brush - pin, true)
-  }
 }
 
 // Returns the brush and the sweep after passing some pins. Passing the last begins the next sweep,
