@@ -1,24 +1,87 @@
-// Reads a timeline from a file or a stream.
+// Reads a timeline from a file or a stream. A large file is cut into parts at the ends of lines,
+// and all cores read those.
+import cores
 import io
-import ./timeline { Timeline, Vocabulary }
+import ./timeline { Mistake, Timeline, Vocabulary }
 
 const byte_order_mark = "\u{feff}"
 
 // Reads standard input if there's no path.
-pub fn read_timeline(path: Path?, vocabulary: Vocabulary) -> Timeline {
-  var reader = io.reader_or_stdin(path)
-  _ = reader.fill(byte_order_mark.size)
-  if reader.buffered().starts_with(byte_order_mark) { reader.skip(byte_order_mark.size) }
+pub fn read_timeline(path: Path?, vocabulary: Vocabulary, part_size: Size = 1 << 20) -> Timeline {
+  require part_size > 0
 
-  var result = Timeline(vocabulary)
+  reader = io.reader_or_stdin(path)
+  if reader.size() is some(size) and size > part_size and open(path) is some(file) {
+    return read_in_parts(file, size, vocabulary, part_size)
+  }
+
+  var whole = Timeline(vocabulary)
+  read_lines(reader, vocabulary, edit whole)
+  whole
+}
+
+fn open(path: Path?) -> io.File? {
+  if path is some(named) { io.open(named) } else { io.open_stdin() }
+}
+
+fn read_in_parts(file: io.File, size: Size, vocabulary: Vocabulary, part_size: Size) -> Timeline {
+  (whole, _) = cores.fold_stream(
+    Size(0),
+    (edit position) => {
+      if position >= size { return none }
+      start = position
+      position = end_of_line(file, min(start + part_size, size) - 1, size)
+      (start, position)
+    },
+    :in_order,
+    Timeline(vocabulary),
+    ((start, end)) => read_part(file, start, end, vocabulary),
+    (edit whole, take part) => whole.append(part.0, part.1),
+  )
+
+  whole
+}
+
+// Returns the offset after the line that has the byte at `from`.
+fn end_of_line(file: io.File, from: Size, size: Size) -> Size {
+  var block = [u8(0); 256]
+  for at in from..size by block.size {
+    count = file.read_at(at, edit block[..min(block.size, size - at)])
+    if block[..count].find('\n') is some(end) { return at + end + 1 }
+  }
+
+  size
+}
+
+// Reads as far as the first mistake.
+fn read_part(
+  file: io.File,
+  start: Size,
+  end: Size,
+  vocabulary: Vocabulary,
+) -> (Timeline, Mistake?) {
+  var part = Timeline(vocabulary)
+  reader = file.reader(at: start, max_bytes: end - start)
+
+  // A reader would take an early end for the right one, if the file had shrunk before it was made.
+  if (reader.size() else 0) < end { fail file.error(:busy) }
+  read_lines(reader, vocabulary, edit part) catch Mistake(mistake) { return (part, mistake) }
+  (part, none)
+}
+
+fn read_lines(take reader: io.Reader, vocabulary: Vocabulary, edit into: Timeline) {
+  _ = reader.fill(byte_order_mark.size)
+  if reader.position() == 0 and reader.buffered().starts_with(byte_order_mark) {
+    reader.skip(byte_order_mark.size)
+  }
+
   loop {
-    reader.skip(result.add_lines(vocabulary, reader.buffered()))
+    reader.skip(into.add_lines(vocabulary, reader.buffered()))
 
     // Asking for twice as much keeps a very long line from being searched over and over.
     unfinished = reader.buffered().size
     if reader.fill(2 * unfinished + 1) == unfinished { break }
   }
 
-  if not reader.buffered().is_empty() { result.add_line(vocabulary, reader.buffered()) }
-  result
+  if not reader.buffered().is_empty() { into.add_line(vocabulary, reader.buffered()) }
 }

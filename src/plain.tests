@@ -127,3 +127,9 @@ fn totals(diner: Diner, entries: [Entry], log: [(Int, Happening)], credits: [Siz
 
   out + "  credit   {if unspent.is_empty() { "none left" } else { unspent.join(", ") }}\n"
 }
+
+pub type Outcome = entries(List<Entry>) | mistake(Mistake)
+
+pub fn outcome(diner: Diner, text: [u8]) -> Outcome {
+  :entries(read_entries(diner, text) catch mistake { return :mistake(mistake) })
+}

@@ -50,17 +50,24 @@ pub fn Vocabulary.new(take diner: Diner) -> Vocabulary {
   Vocabulary { diner, layout, booths: Lexicon.of(booths), actions: Lexicon.of(actions) }
 }
 
-pub type Timeline { pub readonly tape: Tape, lines: Size, latest_ms: Size }
+pub type Timeline {
+  pub readonly tape: Tape,
+  lines: Size,
+  first: Stamp?,  // the first time that was read
+  latest_ms: Size,
+}
+
+type Stamp { line: Size, ms: Size }
 
 pub fn Timeline.new(vocabulary: Vocabulary) -> Timeline {
-  Timeline { tape: Tape(vocabulary.layout), lines: 0, latest_ms: 0 }
+  Timeline { tape: Tape(vocabulary.layout), lines: 0, first: none, latest_ms: 0 }
 }
 
 // Reads the lines that have ended in `text`, and returns how many bytes they take.
 pub fn Timeline.add_lines(edit self, vocabulary: Vocabulary, text: [u8]) -> Size {
   var at: Size = 0
   loop {
-    at = @add_usual_lines(vocabulary, text, at)
+    if @first is not none { at = @add_usual_lines(vocabulary, text, at) }
     size = text[at..].find('\n') else return at
     @add_line(vocabulary, text[at..at + size])
     at += size + 1
@@ -70,6 +77,21 @@ pub fn Timeline.add_lines(edit self, vocabulary: Vocabulary, text: [u8]) -> Size
 pub fn Timeline.add_line(edit self, vocabulary: Vocabulary, line: [u8]) {
   @lines += 1
   @read_line(vocabulary.diner, line) catch problem { fail Mistake { line: @lines, problem } }
+}
+
+// Adds lines that were read by themselves, and fails as reading them here would have. `mistake` is
+// what stopped `later`, if anything did.
+pub fn Timeline.append(edit self, later: Timeline, mistake: Mistake?) {
+  if later.first is some(stamp) {
+    line = @lines + stamp.line
+    if stamp.ms < @latest_ms { fail Mistake { line, problem: :out_of_order } }
+    if @first is none { @first = Stamp { line, ms: stamp.ms } }
+    @latest_ms = later.latest_ms
+  }
+
+  if mistake is some(found) { fail Mistake { ..found, line: @lines + found.line } }
+  @tape.append(later.tape)
+  @lines += later.lines
 }
 
 fn Timeline.read_line(edit self, diner: Diner, line: [u8]) {
@@ -84,6 +106,7 @@ fn Timeline.read_line(edit self, diner: Diner, line: [u8]) {
   if words.next() is not none { fail Problem.bad_line }
 
   ms = clock.parse_moment(day, time) else fail Problem.bad_time
+  if @first is none { @first = Stamp { line: @lines, ms } }
   if ms < @latest_ms { fail Problem.out_of_order }
   booth = diner.find_booth(name) else fail Problem.unknown_booth
   action = parse_action(diner, verb, operand)

@@ -1,9 +1,7 @@
 import random
 import ./jukebox { Entry }
-import ./plain
+import ./plain { Outcome }
 import ./samples
-
-type Outcome = entries(List<Entry>) | mistake(Mistake)
 
 fn outcome(diner: Diner, text: [u8]) -> Outcome {
   vocabulary = Vocabulary(diner)
@@ -16,10 +14,6 @@ fn outcome(diner: Diner, text: [u8]) -> Outcome {
   }
 
   :entries(samples.entries_on(timeline.tape))
-}
-
-fn plain_outcome(diner: Diner, text: [u8]) -> Outcome {
-  :entries(plain.read_entries(diner, text) catch mistake { return :mistake(mistake) })
 }
 
 fn small_diner() -> Diner {
@@ -78,7 +72,7 @@ test "a line is read as the plain version does, whichever byte is changed" {
     for byte in "\0\t\n\r #.0123:Ab".bytes + [128, 255] {
       var text = concat([before, line, before, padding])
       text[before.size + at] = byte
-      expect outcome(diner, text) == plain_outcome(diner, text)
+      expect outcome(diner, text) == plain.outcome(diner, text)
     }
   }
 }
@@ -88,7 +82,7 @@ test "made-up timelines are read as the plain version does" (seed: u32, damages:
   diner = samples.diner_of(samples.any_diner(edit rng))
   var text = copy samples.any_timeline(edit rng, diner, 40).trim_prefix("\u{feff}").bytes
   for _ in 0..damages.count(is_damaged => is_damaged) { samples.damage(edit rng, edit text) }
-  expect outcome(diner, text) == plain_outcome(diner, text)
+  expect outcome(diner, text) == plain.outcome(diner, text)
 }
 
 test "a side that the vocabulary leaves out is read too" {
