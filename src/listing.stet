@@ -50,6 +50,13 @@ pub fn Listing.new(diner: Diner) -> Listing {
   listing
 }
 
+// A generous size for the line of a play with one order.
+pub fn Listing.longest_play(self) -> Size {
+  128
+    + (@songs.map(song => song.rest.size).max() else 0)
+    + (@waiters.map(waiter => waiter.rest.size).max() else 0)
+}
+
 // Adds a log's lines to `out`, and returns its totals.
 pub simd fn Listing.write(self, edit out: List<u8>, log: Log) -> Totals {
   var midnight = if log.previous is some(at) { at - at % ticks_per_day } else { -ticks_per_day }

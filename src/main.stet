@@ -2,14 +2,11 @@
 //
 // Both inputs are read to the end first, so a mistake in either prints no part of a report.
 import cli
+import cores
 import io
 import ./diner { Diner }
 import ./input
-import ./jukebox { Batch, Jukebox }
-import ./listing { Listing }
-import ./report { Totals }
-import ./tape { Playback }
-import ./wall_boxes { WallBoxes }
+import ./pipeline
 import ./timeline { Mistake, Timeline, Vocabulary }
 
 // Plays a timeline of coins and selections on a diner's jukebox, and prints what happens.
@@ -46,44 +43,13 @@ fn read_timeline(file: cli.File?, diner: Diner) -> Timeline {
   }
 }
 
-simd fn serve(edit playback: Playback, edit boxes: WallBoxes, entries: Size) -> Batch {
-  var batch = Batch {}
-  batch.accepted.reserve(entries)
-  playback.advance(entries, entry => batch.serve(edit boxes, entry))
-  if playback.is_over() { batch.run_until(edit boxes, Int.max_value()) }
-  batch
-}
-
-fn print_report(options: Options, diner: Diner, take playback: Playback) {
-  io.with_stdout(print => {
-    var machine = Jukebox(diner.rotor(), diner.songs.map(song => song.length))
-    var totals = Totals {}, out = List<u8>()
-    listing = Listing(diner)
-    var boxes = WallBoxes(diner.rotor()), is_over = false
-    while not is_over {
-      batch = serve(edit playback, edit boxes, max(4096, machine.backlog()))
-      is_over = playback.is_over()
-      log = machine.catch_up(batch, boxes.now)
-      if options.totals {
-        totals.add(Totals.of(log))
-        continue
-      }
-
-      totals.add(listing.write(edit out, log))
-      print(out)
-      out.clear()
-    }
-
-    var text = ""
-    totals.write(edit text, diner, boxes.credits)
-    print(text)
-  })
-}
-
 fn run(options: Options) {
   diner = read_diner(options.diner)
   timeline = read_timeline(options.timeline, diner)
-  print_report(options, diner, Playback(timeline.tape)) catch reason { fail OutputLost { reason } }
+  tuning = pipeline.Tuning { cores: cores.count() }
+  pipeline.print_report(diner, timeline.tape, not options.totals, tuning) catch reason {
+    fail OutputLost { reason }
+  }
 }
 
 fn main() -> u8 {

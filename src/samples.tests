@@ -6,7 +6,7 @@ import ./clock { ticks_per_day }
 import ./diner { Diner }
 import ./jukebox { Entry, Log, no_order }
 import ./pulses { Order, Train }
-import ./tape { Playback, Tape }
+import ./tape { Layout, Playback, Tape }
 
 pub fn diner_of(text: Str) -> Diner {
   var diner = Diner()
@@ -88,6 +88,12 @@ pub fn damage(edit rng: Rng, edit text: List<u8>) {
     1 => text.remove(at)
     else => text[at] = byte
   }
+}
+
+pub fn tape_of(layout: Layout, entries: [Entry]) -> Tape {
+  var tape = Tape(layout)
+  for entry in entries { tape.push(entry.at, entry.booth, layout.code(entry.action)) }
+  tape
 }
 
 pub fn entries_on(take tape: Tape, batch: Size = 1000) -> List<Entry> {

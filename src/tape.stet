@@ -65,6 +65,9 @@ pub type Tape { pub readonly layout: Layout, bytes: List<u8>, latest: Ticks }
 
 pub fn Tape.new(layout: Layout) -> Tape { Tape { layout, bytes: [], latest: 0 } }
 
+// About how many entries it holds.
+pub fn Tape.size(self) -> Size { @bytes.size / @layout.width }
+
 pub inline fn Tape.push(edit self, at: Size, booth: Size, code: Code) {
   require at >= @latest
 

@@ -1,11 +1,5 @@
 import random
-import ./samples { entries_on }
-
-fn tape_of(layout: Layout, entries: [Entry]) -> Tape {
-  var tape = Tape(layout)
-  for entry in entries { tape.push(entry.at, entry.booth, layout.code(entry.action)) }
-  tape
-}
+import ./samples { entries_on, tape_of }
 
 // The pauses are next to powers of two, and half of the booths and sides are the last ones.
 test "a tape gives back its entries, wherever it was spliced" (seed: u32) {
