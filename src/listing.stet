@@ -1,30 +1,11 @@
 // Writes a line for each play, garbled burst and refusal, under a heading for its day.
-//
-// Every piece of a line is spelled out beforehand. It's added to the text as a block of a fixed
-// size, which takes a store or two, and what's too much is then cut off.
+// Every piece of a line is spelled out beforehand.
+import hint
 import ./clock { Ticks, ticks_per_day, ticks_per_second }
 import ./diner { Diner }
 import ./jukebox { Link, Log, Mishap, no_order }
-import ./pulses { Order }
+import ./page { Page, Phrase }
 import ./report { Totals }
-import ./wall_boxes { Refusal }
-
-// Some bytes, with the first `n` of them in a block.
-type Phrase<n> { block: [u8; n], block_size: Size, rest: List<u8> }
-
-fn phrase<n>(bytes: [u8]) -> Phrase<n> {
-  var block = [u8(0); n]
-  block_size = min(bytes.size, n)
-  block[..block_size].copy_from(bytes[..block_size])
-  Phrase { block, block_size, rest: copy bytes[block_size..] }
-}
-
-inline fn put<n>(edit out: List<u8>, phrase: Phrase<n>) {
-  end = out.size + phrase.block_size
-  out.extend(phrase.block)
-  out.truncate(end)
-  if not phrase.rest.is_empty() { out.extend(phrase.rest) }
-}
 
 pub type Listing {
   songs: List<Phrase<64>>,    // "4A Sha-La Saturday, by The Del-Rays ("
@@ -36,15 +17,15 @@ pub type Listing {
 pub fn Listing.new(diner: Diner) -> Listing {
   var listing = Listing {
     songs: [],
-    waiters: diner.booths.map(name => phrase<32>("{name} waited ")),
+    waiters: diner.booths.map(name => Phrase.of<32>("{name} waited ")),
     keys: [],
-    booths: diner.booths.map(name => phrase<16>(name)),
+    booths: diner.booths.map(name => Phrase.of<16>(name)),
   }
 
   for side, song in diner.songs {
     keys = "{side / 2 + 1}{if side % 2 == 0 { "A" } else { "B" }}"
-    listing.songs.push(phrase<64>("{keys} {song.title}, by {song.artist} ("))
-    listing.keys.push(phrase<16>("{keys} from "))
+    listing.songs.push(Phrase.of<64>("{keys} {song.title}, by {song.artist} ("))
+    listing.keys.push(Phrase.of<16>("{keys} from "))
   }
 
   listing
@@ -57,18 +38,19 @@ pub fn Listing.longest_play(self) -> Size {
     + (@waiters.map(waiter => waiter.rest.size).max() else 0)
 }
 
-// Adds a log's lines to `out`, and returns its totals.
-pub simd fn Listing.write(self, edit out: List<u8>, log: Log) -> Totals {
+// Adds a log's lines to a page, and returns its totals.
+pub simd fn Listing.write(self, edit out: Page, log: Log) -> Totals {
   var midnight = if log.previous is some(at) { at - at % ticks_per_day } else { -ticks_per_day }
-  var totals = Totals.without_waits(log), merged = List<Link>(), mishaps = log.mishaps[..]
+  var totals = Totals.without_waits(log), merged = List<Link>()
+  var mishaps = log.mishaps[..], next_mishap = time_of_first(mishaps)
   for (play, last) in log.plays {
-    while mishaps.first() is some((at, mishap)) and at < play.at {
-      @write_mishap(edit out, edit midnight, at, mishap)
+    while next_mishap < play.at {
+      midnight = @write_mishap(edit out, midnight, next_mishap, mishaps[0].1)
       mishaps = mishaps[1..]
+      next_mishap = time_of_first(mishaps)
     }
 
-    begin_line(edit out, edit midnight, play.at, "playing")
-    put(edit out, @songs[play.side])
+    midnight = begin_line(edit out, midnight, play.at, playing, @songs[play.side])
 
     // The chain runs backward, so the orders that merged wait their turn on a stack.
     var link = last
@@ -80,103 +62,146 @@ pub simd fn Listing.write(self, edit out: List<u8>, log: Log) -> Totals {
     loop {
       train = log.orders[link]
       totals.add_wait(play.at - train.start)
-      put(edit out, @waiters[train.order.booth])
-      put_length(edit out, play.at - train.start)
+      ending = if merged.is_empty() { end_of_list } else { comma }
+      write_wait(edit out, @waiters[train.order.booth], play.at - train.start, ending)
       link = merged.pop() else break
-      out.extend(", ")
     }
-
-    out.extend(")\n")
   }
 
-  for (at, mishap) in mishaps { @write_mishap(edit out, edit midnight, at, mishap) }
+  for (at, mishap) in mishaps { midnight = @write_mishap(edit out, midnight, at, mishap) }
   totals
 }
 
-inline fn Listing.write_mishap(
+fn time_of_first(mishaps: [(Ticks, Mishap)]) -> Ticks { mishaps.first()?.0 else Ticks.max_value() }
+
+// Takes and returns a midnight, as `begin_line` does.
+simd fn Listing.write_mishap(
   self,
-  edit out: List<u8>,
-  edit midnight: Ticks,
+  edit out: Page,
+  midnight: Ticks,
   at: Ticks,
   mishap: Mishap,
-) {
+) -> Ticks {
+  hint.no_inline()
   match mishap {
     :garbled(trains) => {
-      begin_line(edit out, edit midnight, at, "garbled")
-      for i, train in trains {
-        if i > 0 { out.extend(", ") }
-        @put_order(edit out, train.order)
+      today = begin_line(edit out, midnight, at, garbled, @keys[trains[0].order.side])
+      out.put(@booths[trains[0].order.booth])
+      for train in trains[1..] {
+        out.put(separator)
+        out.put(@keys[train.order.side])
+        out.put(@booths[train.order.booth])
       }
 
-      out.push('\n')
+      out.put(newline)
+      today
     }
     :refused(order, refusal) => {
-      begin_line(edit out, edit midnight, at, "refused")
-      @put_order(edit out, order)
-      put_reason(edit out, refusal)
+      today = begin_line(edit out, midnight, at, refused, @keys[order.side])
+      out.put(@booths[order.booth])
+      match refusal {
+        :rotor_turning => out.put(still_sending)
+        :no_credit => out.put(no_credit)
+      }
+
+      today
     }
   }
 }
 
-inline fn Listing.put_order(self, edit out: List<u8>, order: Order) {
-  put(edit out, @keys[order.side])
-  put(edit out, @booths[order.booth])
-}
+const separator = Phrase.of<2>(", ")
+const newline = Phrase.of<1>("\n")
+const still_sending = Phrase.of<32>(": still sending its last order\n")
+const no_credit = Phrase.of<16>(": no credit\n")
 
-inline fn put_reason(edit out: List<u8>, refusal: Refusal) {
-  match refusal {
-    :rotor_turning => out.extend(": still sending its last order\n")
-    :no_credit => out.extend(": no credit\n")
-  }
-}
+// From here on, text is held in little-endian numbers.
+fn packed(text: Str) -> u64 { text.bytes.load_le64_padded() }
 
-// `midnight` is when the day of the latest heading began.
-inline fn begin_line(edit out: List<u8>, edit midnight: Ticks, at: Ticks, label: [u8]) {
-  if at - midnight >= ticks_per_day {
-    midnight = at - at % ticks_per_day
-    out.extend("Day ")
-    out.extend_number(at / ticks_per_day + 1, 10)
-    out.push('\n')
-  }
+const playing = packed("playing ")
+const garbled = packed("garbled ")
+const refused = packed("refused ")
+const comma = u16(packed(", "))
+const end_of_list = u16(packed(")\n"))
 
-  put_time(edit out, u32(at - midnight))
-  out.put_le64(label.load_le64_padded() | u64(' ') << 56)
-  out.push(' ')
-}
+const ticks_per_minute = 60 * ticks_per_second
 
-// These tables hold text as little-endian numbers: "07", "  19:05:" and "7:".
-const pairs = List.filled_by(100, n => n.zero_pad(2).bytes.load_le16(0))
-
-const times = List.filled_by(24 * 60, minute => {
-  "  {(minute / 60).zero_pad(2)}:{(minute % 60).zero_pad(2)}:".bytes.load_le64(0)
+// The three parts of a time of day, such as "  19:05:", "00" and ".24  ".
+const minutes_of_day = List.filled_by(24 * 60, minute => {
+  packed("  {(minute / 60).zero_pad(2)}:{(minute % 60).zero_pad(2)}:")
 })
 
-const short_lengths = List.filled_by(1000, minutes => "{minutes}:  ".bytes.load_le32(0))
+const seconds_of_minute = List.filled_by(60, seconds => u16(packed(seconds.zero_pad(2))))
 
-// Adds a time of day, such as "  19:05:00.24  ".
-inline fn put_time(edit out: List<u8>, tick: u32) {
-  seconds = tick / ticks_per_second
-  hundredths = tick % ticks_per_second * (100 / ticks_per_second)
-  end = out.size + 15
-  out.put_le64(times[seconds / 60])
-  out.put_le64(
-    u64(pairs[seconds % 60]) | u64(pairs[hundredths]) << 24 | "\0\0.\0\0  \0".bytes.load_le64(0)
-  )
-  out.truncate(end)
+const ticks_of_second = List.filled_by(ticks_per_second, tick => {
+  packed(".{(tick * 100 / ticks_per_second).zero_pad(2)}  ")
+})
+
+// Writes the time, the label and the first phrase. `midnight` is when the day of the latest heading
+// began, and so is the result.
+inline fn begin_line<n>(
+  edit out: Page,
+  midnight: Ticks,
+  at: Ticks,
+  label: u64,
+  phrase: Phrase<n>,
+) -> Ticks {
+  today = if at - midnight < ticks_per_day { midnight } else { write_heading(edit out, at) }
+  tick = TickOfDay(at - today)
+  out.write((edit window) => {
+    end = phrase.store(edit window, 24)
+    window.store_le64(0, minutes_of_day[tick / ticks_per_minute])
+    window.store_le16(8, seconds_of_minute[tick % ticks_per_minute / ticks_per_second])
+    window.store_le64(10, ticks_of_second[tick % ticks_per_second])
+    window.store_le64(15, label)
+    window[23] = ' '
+    end
+  })
+
+  out.finish(phrase)
+  today
 }
 
-// Adds a length of time to the nearest second, such as "2:31".
-inline fn put_length(edit out: List<u8>, length: Ticks) {
-  seconds = (u64(length) + ticks_per_second / 2) / ticks_per_second
-  minutes = Int(seconds / 60)
-  if minutes < short_lengths.size {
-    end = out.size + 2 + Int(minutes >= 10) + Int(minutes >= 100)
-    out.put_le32(short_lengths[minutes])
-    out.truncate(end)
-  } else {
-    out.extend_number(minutes, 10)
-    out.push(':')
-  }
+type TickOfDay = Int where 0 <= it < ticks_per_day
 
-  out.put_le16(pairs[Int(seconds % 60)])
+fn write_heading(edit out: Page, at: Ticks) -> Ticks {
+  hint.no_inline()
+  out.add("Day {at / ticks_per_day + 1}\n")
+  at - at % ticks_per_day
+}
+
+// How a wait that's under 1000 minutes begins, such as "2:".
+type Minutes { text: u32, size: MinutesSize }
+type MinutesSize = u8 where it <= 4
+
+const wait_minutes = List.filled_by(1000, minutes => {
+  Minutes { text: u32(packed("{minutes}:")), size: u8("{minutes}:".size) }
+})
+
+type ShortWait = Int where 0 <= it < 1000 * ticks_per_minute
+
+inline fn write_wait(edit out: Page, waiter: Phrase<32>, wait: Ticks, ending: u16) {
+  rounded = ShortWait.of(wait + ticks_per_second / 2)
+    else return write_any_wait(edit out, waiter, wait, ending)
+  if not waiter.rest.is_empty() { return write_any_wait(edit out, waiter, wait, ending) }
+
+  minutes = wait_minutes[rounded / ticks_per_minute]
+  out.write((edit window) => {
+    at = waiter.store(edit window, 0)
+    window.store_le32(at, minutes.text)
+    window.store_le16(
+      at + minutes.size,
+      seconds_of_minute[rounded % ticks_per_minute / ticks_per_second],
+    )
+    window.store_le16(at + minutes.size + 2, ending)
+    at + minutes.size + 4
+  })
+}
+
+fn write_any_wait(edit out: Page, waiter: Phrase<32>, wait: Ticks, ending: u16) {
+  hint.no_inline()
+  var length = ""
+  clock.write_length(edit length, wait)
+  out.put(waiter)
+  out.add(length)
+  out.add(ending.le_bytes())
 }

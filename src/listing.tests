@@ -4,9 +4,9 @@ import ./pulses { Train }
 import ./samples { early, empty_log, small_log }
 
 fn text_of(diner: Diner, log: Log) -> Text {
-  var out = List<u8>()
+  var out = Page()
   expect Listing(diner).write(edit out, log) == Totals.of(log)
-  out.into_text_lossy()
+  out.text().utf8_lossy()
 }
 
 fn small_diner() -> Diner {
@@ -61,10 +61,8 @@ test "names and titles of any length are written in full" {
   expect_play_as_plain(samples.diner_of("booths {word}\nrecord A | B 1:00 | {word} 1:00"), 0, 0)
 }
 
-type TickOfDay = Int where 0 <= it < ticks_per_day
-
 test "a time that's written reads back as the same tick" (tick: TickOfDay) {
-  var out = List<u8>()
-  put_time(edit out, u32(tick))
-  expect clock.parse_moment("1", out.trim()) == tick * clock.ms_per_tick
+  var out = Page()
+  _ = begin_line(edit out, 0, tick, playing, newline)
+  expect clock.parse_moment("1", out.text()[..15].trim()) == tick * clock.ms_per_tick
 }

@@ -10,6 +10,7 @@ import ./clock { Ticks }
 import ./diner { Diner }
 import ./jukebox { Batch, Jukebox }
 import ./listing { Listing }
+import ./page { Page }
 import ./report { Totals }
 import ./tape { Playback, Tape }
 import ./wall_boxes { WallBoxes }
@@ -57,7 +58,7 @@ pub fn print_report(diner: Diner, take tape: Tape, is_listed: Bool, tuning: Tuni
 
 // Takes the batch numbered `first`, and every `step`th one after it.
 fn work(listing: Listing, is_listed: Bool, batch_size: Size, first: Int, step: Int) {
-  var turn = first, text = List<u8>(), backlog: Size = 0
+  var turn = first, page = Page(), backlog: Size = 0
   loop {
     // The backlog is copied for each batch, so a long one calls for long batches.
     (batch, now) = baton.in_turn(BoxesTurn, turn, (edit customers) => {
@@ -69,11 +70,11 @@ fn work(listing: Listing, is_listed: Bool, batch_size: Size, first: Int, step: I
       machine.catch_up(batch, now)
     })
 
-    text.clear()
-    more = if is_listed { listing.write(edit text, log) } else { Totals.of(log) }
+    page.clear()
+    more = if is_listed { listing.write(edit page, log) } else { Totals.of(log) }
     baton.in_turn(PrintingTurn, turn, (edit totals) => {
       totals.add(more)
-      print(text)
+      print(page.text())
     })
 
     turn += step
