@@ -19,8 +19,10 @@ pub fn parse_moment(day: [u8], time: [u8]) -> Size? {
   try parse_day(day) + try parse_time(time)
 }
 
-// Returns the milliseconds from the start of day 1 to the start of this one.
-pub fn parse_day(day: [u8]) -> Size? {
+// The milliseconds from the start of day 1 to the start of some day.
+pub type Midnight = Int where 0 <= it < max_count * ms_per_day
+
+pub fn parse_day(day: [u8]) -> Midnight? {
   days = try day.parse_digits(10)
   if 1 <= days <= max_count { (days - 1) * ms_per_day } else { none }
 }
@@ -49,18 +51,21 @@ pub inline fn load_time(text: [u8], size: Int) -> TimeOfDay? {
   // This leaves each digit's value in its byte, and 0 for the right punctuation.
   whole = text.load_le64(0) ^ "00:00:00".bytes.load_le64(0)
   fraction = u64((text.load_le32(8) ^ ".000".bytes.load_le32(0)) & fraction_masks[size - 8])
-  if exceeds(whole, 0x09_05_00_09_05_00_09_02) | exceeds(fraction, 0x09_09_09_00) { return none }
+  excess = raised(whole, 0x09_05_00_09_05_00_09_02) | raised(fraction, 0x09_09_09_00)
+  if excess & 0x8080_8080_8080_8080 != 0 { return none }
 
-  pairs = (whole *% 10) +% (whole >> 8)
-  (hours, minutes, seconds) = (pairs & 0xff, pairs >> 24 & 0xff, pairs >> 48 & 0xff)
-  ms = (fraction >> 8 & 0xff) * 100 + (fraction >> 16 & 0xff) * 10 + (fraction >> 24)
-  TimeOfDay.of(((hours * 60 + minutes) * 60 + seconds) * 1000 + ms)
+  // A product adds each number to a multiple of the one before it.
+  pairs = (whole *% (10 << 8 | 1)) >> 8 & 0x00ff_0000_ff00_00ff
+  minutes = (pairs *% (60 << 24 | 1)) >> 24 & 0xffff
+  digits = (fraction *% (10 << 8 | 1)) >> 8 & 0x00ff_00ff
+  ms = (digits *% (100 << 16 | 1)) >> 16 & 0xffff
+  TimeOfDay.of(minutes * 60_000 + (pairs >> 48) * 1000 + ms)
 }
 
-// Whether any byte is above its own limit. The limits are below 128.
-inline fn exceeds(bytes: u64, limits: u64) -> Bool {
-  raised = bytes +% (0x7f7f_7f7f_7f7f_7f7f - limits)
-  (raised | bytes) & 0x8080_8080_8080_8080 != 0
+// Sets the top bit of some byte if any is above its own limit. The limits are below 128.
+inline fn raised(bytes: u64, limits: u64) -> u64 {
+  sums = bytes +% (0x7f7f_7f7f_7f7f_7f7f - limits)
+  sums | bytes
 }
 
 // Reads a playing time such as "2:31".

@@ -2,6 +2,7 @@
 //
 // A word includes the byte that ends it, such as a space, and that mustn't be 0. So padding with
 // zeros can't make two words alike, or make one look like an empty slot.
+import hint
 
 pub const longest_word = 16
 pub type WordSize = Int where 1 <= it <= longest_word
@@ -45,13 +46,14 @@ pub inline fn Lexicon.get<V: Plain>(self, text: [u8], size: WordSize) -> V? {
   require text.size >= longest_word
 
   key = key_of(text, size)
-  var place = @home_of(key)
-  loop {
-    slot = @slots[place]
-    if slot.key == key { return slot.value }
-    if slot.key == no_key { return none }
-    place = (place + 1) & (@slots.size - 1)
-  }
+  home = @slots[@home_of(key)]
+  if home.key == key { home.value } else { @search(key) }
+}
+
+fn Lexicon.search<V: Plain>(self, key: Key) -> V? {
+  hint.no_inline()
+  slot = @slots[@place_of(key)]
+  if slot.key == key { slot.value } else { none }
 }
 
 // Returns the key's slot, or else the empty one where it belongs.

@@ -8,6 +8,7 @@
 //
 // The pause is the ticks since the entry before. If it doesn't fit, a mark comes first. That has a
 // 3 in place of a coin, and is followed by the time in eight bytes.
+import hint
 import ./clock { Ticks }
 import ./jukebox { Action, Entry }
 import ./pulses { Rotor }
@@ -50,7 +51,7 @@ pub fn Layout.new(rotor: Rotor) -> Layout {
 }
 
 // An action's part of an entry, and the room that it leaves for the pause.
-pub type Code { bits: u64, pause_at: Shift, longest_pause: Ticks }
+pub type Code { bits: u64, pause_at: Shift, longest_pause: u64 }
 
 pub fn Layout.code(self, action: Action) -> Code {
   (bits, pause_at) = match action {
@@ -58,21 +59,27 @@ pub fn Layout.code(self, action: Action) -> Code {
     :select(side) => (u64(side) << @operand_at | 1, @side_pause_at)
   }
 
-  Code { bits, pause_at, longest_pause: Ticks(@entry_mask >> pause_at) }
+  Code { bits, pause_at, longest_pause: @entry_mask >> pause_at }
 }
 
-pub type Tape { pub readonly layout: Layout, bytes: List<u8>, latest: Ticks }
+// Any entry can be stored or loaded as a u64, because `bytes` goes on for at least 8 past `end`.
+pub type Tape { pub readonly layout: Layout, bytes: List<u8>, end: Size, latest: Size }
 
-pub fn Tape.new(layout: Layout) -> Tape { Tape { layout, bytes: [], latest: 0 } }
+pub fn Tape.new(layout: Layout) -> Tape {
+  Tape { layout, bytes: List.filled(8, 0), end: 0, latest: 0 }
+}
 
 // About how many entries it holds.
-pub fn Tape.size(self) -> Size { @bytes.size / @layout.width }
+pub fn Tape.size(self) -> Size { @end / @layout.width }
 
 pub inline fn Tape.push(edit self, at: Size, booth: Size, code: Code) {
-  require at >= @latest
+  var pause = u64.wrap(at - @latest)  // An earlier time gives a pause that can't fit.
+  if pause > code.longest_pause {
+    @set_clock(at)
+    pause = 0
+  }
 
-  if at - @latest > code.longest_pause { @set_clock(at) }
-  @put(u64(at - @latest) <<% code.pause_at | code.bits | u64(booth) << 1)
+  @put(pause <<% code.pause_at | code.bits | u64(booth) << 1, @layout.width)
   @latest = at
 }
 
@@ -80,44 +87,46 @@ pub inline fn Tape.push(edit self, at: Size, booth: Size, code: Code) {
 pub fn Tape.append(edit self, later: Tape) {
   require later.layout == @layout
 
-  if later.bytes.is_empty() { return }
+  if later.end == 0 { return }
   @set_clock(0)  // That's where every tape starts.
-  @bytes.extend(later.bytes)
+  @bytes.truncate(@end)
+  @bytes.extend(later.bytes[..later.end + 8])
+  @end += later.end
   @latest = later.latest
 }
 
-inline fn Tape.set_clock(edit self, at: Ticks) {
-  @put(u64(mark) << @layout.operand_at)
-  @bytes.put_le_i64(at)
-  @latest = at
+fn Tape.set_clock(edit self, at: Size) {
+  hint.no_inline()
+  @put(u64(mark) << @layout.operand_at, @layout.width)
+  @put(u64(at), 8)
 }
 
-inline fn Tape.put(edit self, entry: u64) {
-  end = @bytes.size + @layout.width
-  @bytes.put_le64(entry)
-  @bytes.truncate(end)
+inline fn Tape.put(edit self, bits: u64, width: Width) {
+  end = @end
+  if end + 16 > @bytes.size { @grow() }
+  @bytes.store_le64(end, bits)
+  @end = end + width
 }
 
-// Reads a tape from its start. `bytes` goes on past `end`, so that any entry can be loaded as a
-// u64.
-pub type Playback { layout: Layout, bytes: List<u8>, end: Size, position: Size, now: Ticks }
-
-pub fn Playback.new(take tape: Tape) -> Playback {
-  var bytes = take tape.bytes
-  end = bytes.size
-  bytes.put_le64(0)
-  Playback { layout: tape.layout, bytes, end, position: 0, now: 0 }
+fn Tape.grow(edit self) {
+  hint.no_inline()
+  @bytes.grow_by(1024, 0)
 }
 
-pub fn Playback.is_over(self) -> Bool { @position >= @end }
+// Reads a tape from its start.
+pub type Playback { tape: Tape, position: Size, now: Ticks }
+
+pub fn Playback.new(take tape: Tape) -> Playback { Playback { tape, position: 0, now: 0 } }
+
+pub fn Playback.is_over(self) -> Bool { @position >= @tape.end }
 
 // Passes on the next entries, up to `count` of them.
 pub inline fn Playback.advance(edit self, count: Size, handle: fn(Entry)) {
-  layout = copy @layout
+  layout = copy @tape.layout
   var position = @position, now = @now
-  stop = min(@end, position + count * layout.width)
+  stop = min(@tape.end, position + count * layout.width)
   while position < stop {
-    entry = @bytes.load_le64(position) & layout.entry_mask
+    entry = @tape.bytes.load_le64(position) & layout.entry_mask
     position += layout.width
     booth = Int(entry >> 1 & layout.booth_mask)
     if entry & 1 == 1 {
@@ -128,7 +137,7 @@ pub inline fn Playback.advance(edit self, count: Size, handle: fn(Entry)) {
       now += Ticks(entry >> layout.coin_pause_at)
       handle(Entry { at: now, booth, action: :insert(coin) })
     } else {
-      now = Ticks(@bytes.load_le64(position))
+      now = Ticks(@tape.bytes.load_le64(position))
       position += 8
     }
   }

@@ -30,5 +30,5 @@ test "an entry takes three bytes in a diner with 24 booths and 100 records" {
     Entry { at: 61_000, booth: 23, action: :select(199) },
   ]
 
-  expect tape_of(Layout(Rotor { booths: 24, slots: 100 }), entries).bytes.size == 6
+  expect tape_of(Layout(Rotor { booths: 24, slots: 100 }), entries).end == 6
 }

@@ -52,7 +52,7 @@ pub fn Vocabulary.new(take diner: Diner) -> Vocabulary {
 
 pub type Timeline {
   pub readonly tape: Tape,
-  lines: Size,
+  lines: Int,
   first: Stamp?,  // the first time that was read
   latest_ms: Size,
 }
@@ -141,12 +141,16 @@ simd fn Timeline.add_usual_lines(
     end = masks.bitmask_x64(k => line[k] == '\n').trailing_zeros()
     if line.load_le64(0) & today.mask != today.text { today = read_day(line) else break }
 
-    // `spaces` has the one after the day, then those after the time and the booth.
+    // Most times have all three decimals, and that case gets its own copy of the code.
     after_day = masks.clear_first_set_bit(spaces)
     time_end = after_day.trailing_zeros()
     name_end = masks.clear_first_set_bit(after_day).trailing_zeros()
+    time = if time_end == today.size + 12 {
+      clock.load_time(line[today.size..], 12) else break
+    } else {
+      clock.load_time(line[today.size..], time_end - today.size) else break
+    }
 
-    time = clock.load_time(line[today.size..], time_end - today.size) else break
     ms = today.ms + time
     if ms < latest_ms { break }
 
@@ -171,7 +175,7 @@ inline fn Vocabulary.find_booth(self, text: [u8], size: Int) -> Size? {
 }
 
 // How the lines of a day begin: the `size` bytes of its number and a space, as a masked u64.
-type Day { text: u64, mask: u64, size: DaySize, ms: Size }
+type Day { text: u64, mask: u64, size: DaySize, ms: clock.Midnight }
 type DaySize = Int where 1 <= it <= 8
 
 // No line begins like this.
