@@ -1,37 +1,47 @@
-// Plays a tape and prints the report, on several cores.
-//
-// Each core takes a batch of entries through four stages: the wall boxes, the carriage, the listing
-// and the printing. All but the listing go on from where the batch before left off, so there the
-// cores take turns, one behind another. A batch stays in its own core's cache throughout.
+// Plays a tape and prints the report, on several cores that take their jobs from one agenda.
 import cores
 import io
-import ./baton { Baton }
+import tasks
+import ./agenda { Agenda, Customers, Done, Job }
 import ./clock { Ticks }
 import ./diner { Diner }
 import ./jukebox { Batch, Jukebox }
 import ./listing { Listing }
-import ./page { Page }
 import ./report { Totals }
 import ./tape { Playback, Tape }
 import ./wall_boxes { WallBoxes }
-
-// More cores than stages would only wait for their turns.
-const stages = 4
-
-type Customers { playback: Playback, boxes: WallBoxes }
-
-locked port BoxesTurn = Baton<Customers>
-locked port CarriageTurn = Baton<Jukebox>
-locked port PrintingTurn = Baton<Totals>
 
 // How the work is shared out. None of this changes what's printed.
 pub data Tuning {
   cores: Int,
   batch_bytes: Size = 1 << 19,  // a batch's listing should fit in a core's cache
 
-  // About a millisecond. A core that sleeps wakes late, and the ones behind it would then sleep
-  // too.
+  // How often an idle core asks for a job before it sleeps, since waking takes longer than a job.
   patience: Size = 50_000,
+}
+
+// The stages take about equally long, so more cores than this would be idle.
+const stages = 4
+
+const agenda_changed = tasks.Notify.new()
+
+type Office { agenda: Agenda }
+
+locked port Jobs = Office { trade, has_news, results }
+
+// Hands in a job that's done, and takes the next one if any is ready.
+fn Office.trade(edit self, take done: Done?) -> (Job?, Bool) {
+  if take done is some(result) { @agenda.finish(result) }
+  job = @agenda.start()
+  if @has_news() { agenda_changed.wake_all() }
+  (job, @agenda.is_over())
+}
+
+fn Office.has_news(self) -> Bool { @agenda.has_job() or @agenda.is_over() }
+
+fn Office.results(self) -> (Totals, List<Size>) {
+  customers = @agenda.customers else panic("every job has been handed in")
+  (@agenda.totals, customers.boxes.credits)
 }
 
 // Prints the totals, after the listing if `is_listed`.
@@ -43,53 +53,65 @@ pub fn print_report(diner: Diner, take tape: Tape, is_listed: Bool, tuning: Tuni
   workers = min(min(tuning.cores, stages), tape.size() / (4 * batch_size) + 1)
   customers = Customers { playback: Playback(tape), boxes: WallBoxes(diner.rotor()) }
   machine = Jukebox(diner.rotor(), diner.songs.map(song => song.length))
-  with BoxesTurn = baton.new(customers, tuning.patience),
-      CarriageTurn = baton.new(machine, tuning.patience),
-      PrintingTurn = baton.new(Totals {}, tuning.patience) {
-    cores.each(workers, worker => {
-      work(listing, is_listed, batch_size, worker, workers) catch baton.Canceled(_) {}
-    })
+  with Jobs = Office { agenda: Agenda(customers, machine) } {
+    cores.each(workers, _ => work(tuning.patience, job => run(job, listing, is_listed, batch_size)))
 
+    (totals, credits) = Jobs.results()
     var text = ""
-    PrintingTurn.pick_up().write(edit text, diner, BoxesTurn.pick_up().boxes.credits)
+    totals.write(edit text, diner, credits)
     print(text)
   }
 }
 
-// Takes the batch numbered `first`, and every `step`th one after it.
-fn work(listing: Listing, is_listed: Bool, batch_size: Size, first: Int, step: Int) {
-  var turn = first, page = Page(), backlog: Size = 0
+// Does jobs until they're all done, or another core has failed.
+fn work<E>(patience: Size, do: fn(take Job) -> Done fails E) {
+  var done: Done? = none
   loop {
-    // The backlog is copied for each batch, so a long one calls for long batches.
-    (batch, now) = baton.in_turn(BoxesTurn, turn, (edit customers) => {
-      customers.serve(max(batch_size, backlog))
-    }) else return
+    (job, is_over) = Jobs.trade(done.take())
+    if is_over or tasks.is_canceled() { return }
+    if take job is some(next) {
+      done = do(next)
+      continue
+    }
 
-    log = baton.in_turn(CarriageTurn, turn, (edit machine) => {
-      backlog = machine.backlog()
-      machine.catch_up(batch, now)
-    })
-
-    page.clear()
-    more = if is_listed { listing.write(edit page, log) } else { Totals.of(log) }
-    baton.in_turn(PrintingTurn, turn, (edit totals) => {
-      totals.add(more)
-      print(page.text())
-    })
-
-    turn += step
+    var tries = 0
+    while tries < patience and not Jobs.has_news() { tries += 1 }
+    if not agenda_changed.wait_until(() => Jobs.has_news()) { return }
   }
 }
 
-// Returns the next batch, and the time that it reaches. The last one runs on to the end of time.
-simd fn Customers.serve(edit self, entries: Size) -> (Batch, Ticks)? {
-  if @boxes.now == Ticks.max_value() { return none }
+fn run(take job: Job, listing: Listing, is_listed: Bool, batch_size: Size) -> Done {
+  match take job {
+    :serve(waiting, backlog) => {
+      // The backlog is copied for each batch, so a long one calls for long batches.
+      var customers = waiting
+      batch = serve(edit customers, max(batch_size, backlog))
+      :served(customers, batch)
+    }
+    :catch_up(behind, batch, now) => {
+      var machine = behind
+      log = machine.catch_up(batch, now)
+      :caught_up(machine, log)
+    }
+    :list(number, log, spare) => {
+      var page = spare
+      page.clear()
+      totals = if is_listed { listing.write(edit page, log) } else { Totals.of(log) }
+      :listed(number, page, totals)
+    }
+    :print(page) => {
+      print(page.text())
+      :printed(page)
+    }
+  }
+}
 
+simd fn serve(edit customers: Customers, entries: Size) -> Batch {
   var batch = Batch {}
   batch.accepted.reserve(entries)
-  @playback.advance(entries, entry => batch.serve(edit @boxes, entry))
-  if @playback.is_over() { batch.run_until(edit @boxes, Ticks.max_value()) }
-  (batch, @boxes.now)
+  customers.playback.advance(entries, entry => batch.serve(edit customers.boxes, entry))
+  if customers.playback.is_over() { batch.run_until(edit customers.boxes, Ticks.max_value()) }
+  batch
 }
 
 // Each core has its own buffer, and this leaves nothing in it.

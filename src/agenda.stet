@@ -1,0 +1,121 @@
+// Decides what each core does next.
+//
+// A batch of entries goes through four stages: the wall boxes, the carriage, the listing and the
+// printing. All but the listing go on from where the batch before left off, so each of those takes
+// one batch at a time, in order. Any core may run any stage, so one that's held up by the system
+// delays only the job that it has in hand.
+import ./clock { Ticks }
+import ./jukebox { Batch, Jukebox, Log }
+import ./page { Page }
+import ./report { Totals }
+import ./tape { Playback }
+import ./wall_boxes { WallBoxes }
+
+pub data Customers { playback: Playback, boxes: WallBoxes }
+
+// A job carries the state of its stage, and hands it back when it's done.
+pub type Job =
+  | serve(Customers, backlog: Size)
+  | catch_up(Jukebox, Batch, now: Ticks)
+  | list(number: Int, Log, Page)
+  | print(Page)
+
+pub type Done =
+  | served(Customers, Batch)
+  | caught_up(Jukebox, Log)
+  | listed(number: Int, Page, Totals)
+  | printed(Page)
+
+// This many batches may be under way.
+const window = 8
+
+pub type Agenda {
+  pub readonly customers: Customers?,
+  pub readonly totals: Totals,
+  machine: Jukebox?,
+  backlog: Size,  // the machine's, when it was last here
+  batches: Deque<(Batch, Ticks)>,
+  logs: Deque<Log>,
+  pages: Deque<Page?>,  // a place for each batch whose listing has begun and isn't yet printed
+  spare_pages: List<Page>,
+  served: Int,
+  printed: Int,
+}
+
+pub fn Agenda.new(take customers: Customers, take machine: Jukebox) -> Agenda {
+  Agenda {
+    customers,
+    totals: Totals {},
+    machine,
+    backlog: 0,
+    batches: Deque(),
+    logs: Deque(),
+    pages: Deque(),
+    spare_pages: [],
+    served: 0,
+    printed: 0,
+  }
+}
+
+type Stage = serve | catch_up | list | print
+
+fn Agenda.next_stage(self) -> Stage? {
+  if @pages.first() is some(some(_)) { return :print }
+  if @machine is not none and not @batches.is_empty() { return :catch_up }
+  if @can_serve() and @batches.size < 2 { return :serve }
+  if not @logs.is_empty() { return :list }
+  if @can_serve() { return :serve }
+  none
+}
+
+fn Agenda.can_serve(self) -> Bool {
+  @customers is some(customers) and not customers.have_left() and @served - @printed < window
+}
+
+// The last batch runs on to the end of time.
+fn Customers.have_left(self) -> Bool { @boxes.now == Ticks.max_value() }
+
+pub fn Agenda.has_job(self) -> Bool { @next_stage() is not none }
+
+pub fn Agenda.is_over(self) -> Bool {
+  @customers is some(customers) and customers.have_left() and @printed == @served
+}
+
+pub fn Agenda.start(edit self) -> Job? {
+  match try @next_stage() {
+    :serve => :serve(try @customers.take(), @backlog)
+    :catch_up => {
+      (batch, now) = try @batches.pop_front()
+      :catch_up(try @machine.take(), batch, now)
+    }
+    :list => {
+      @pages.push_back(none)
+      :list(@printed + @pages.size - 1, try @logs.pop_front(), @spare_pages.pop() else Page())
+    }
+    :print => :print(try @pages[0].take())
+  }
+}
+
+pub fn Agenda.finish(edit self, take done: Done) {
+  match take done {
+    :served(customers, batch) => {
+      @batches.push_back((batch, customers.boxes.now))
+      @customers = customers
+      @served += 1
+    }
+    :caught_up(machine, log) => {
+      @backlog = machine.backlog()
+      @machine = machine
+      @logs.push_back(log)
+    }
+    :listed(number, page, totals) => {
+      @pages[number - @printed] = page
+      @totals.add(totals)
+    }
+    :printed(page) => {
+      _ = @pages.pop_front()
+      @spare_pages.push(page)
+      @printed += 1
+    }
+  }
+}
