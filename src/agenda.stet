@@ -5,7 +5,7 @@
 // one batch at a time, in order. Any core may run any stage, so one that's held up by the system
 // delays only the job that it has in hand.
 import ./clock { Ticks }
-import ./jukebox { Batch, Jukebox, Log }
+import ./jukebox { Jukebox, Log }
 import ./page { Page }
 import ./report { Totals }
 import ./tape { Playback }
@@ -15,15 +15,15 @@ pub data Customers { playback: Playback, boxes: WallBoxes }
 
 // A job carries the state of its stage, and hands it back when it's done.
 pub type Job =
-  | serve(Customers, backlog: Size)
-  | catch_up(Jukebox, Batch, now: Ticks)
+  | serve(Customers, Log, backlog: Size)
+  | catch_up(Jukebox, Log)
   | list(number: Int, Log, Page)
   | print(Page)
 
 pub type Done =
-  | served(Customers, Batch)
+  | served(Customers, Log)
   | caught_up(Jukebox, Log)
-  | listed(number: Int, Page, Totals)
+  | listed(number: Int, Log, Page, Totals)
   | printed(Page)
 
 // This many batches may be under way.
@@ -34,9 +34,10 @@ pub type Agenda {
   pub readonly totals: Totals,
   machine: Jukebox?,
   backlog: Size,  // the machine's, when it was last here
-  batches: Deque<(Batch, Ticks)>,
-  logs: Deque<Log>,
+  to_play: Deque<Log>,
+  to_list: Deque<Log>,
   pages: Deque<Page?>,  // a place for each batch whose listing has begun and isn't yet printed
+  spare_logs: List<Log>,
   spare_pages: List<Page>,
   served: Int,
   printed: Int,
@@ -48,9 +49,10 @@ pub fn Agenda.new(take customers: Customers, take machine: Jukebox) -> Agenda {
     totals: Totals {},
     machine,
     backlog: 0,
-    batches: Deque(),
-    logs: Deque(),
+    to_play: Deque(),
+    to_list: Deque(),
     pages: Deque(),
+    spare_logs: [],
     spare_pages: [],
     served: 0,
     printed: 0,
@@ -61,9 +63,9 @@ type Stage = serve | catch_up | list | print
 
 fn Agenda.next_stage(self) -> Stage? {
   if @pages.first() is some(some(_)) { return :print }
-  if @machine is not none and not @batches.is_empty() { return :catch_up }
-  if @can_serve() and @batches.size < 2 { return :serve }
-  if not @logs.is_empty() { return :list }
+  if @machine is not none and not @to_play.is_empty() { return :catch_up }
+  if @can_serve() and @to_play.size < 2 { return :serve }
+  if not @to_list.is_empty() { return :list }
   if @can_serve() { return :serve }
   none
 }
@@ -83,14 +85,11 @@ pub fn Agenda.is_over(self) -> Bool {
 
 pub fn Agenda.start(edit self) -> Job? {
   match try @next_stage() {
-    :serve => :serve(try @customers.take(), @backlog)
-    :catch_up => {
-      (batch, now) = try @batches.pop_front()
-      :catch_up(try @machine.take(), batch, now)
-    }
+    :serve => :serve(try @customers.take(), @spare_logs.pop() else Log {}, @backlog)
+    :catch_up => :catch_up(try @machine.take(), try @to_play.pop_front())
     :list => {
       @pages.push_back(none)
-      :list(@printed + @pages.size - 1, try @logs.pop_front(), @spare_pages.pop() else Page())
+      :list(@printed + @pages.size - 1, try @to_list.pop_front(), @spare_pages.pop() else Page())
     }
     :print => :print(try @pages[0].take())
   }
@@ -98,17 +97,18 @@ pub fn Agenda.start(edit self) -> Job? {
 
 pub fn Agenda.finish(edit self, take done: Done) {
   match take done {
-    :served(customers, batch) => {
-      @batches.push_back((batch, customers.boxes.now))
+    :served(customers, log) => {
+      @to_play.push_back(log)
       @customers = customers
       @served += 1
     }
     :caught_up(machine, log) => {
       @backlog = machine.backlog()
       @machine = machine
-      @logs.push_back(log)
+      @to_list.push_back(log)
     }
-    :listed(number, page, totals) => {
+    :listed(number, log, page, totals) => {
+      @spare_logs.push(log)
       @pages[number - @printed] = page
       @totals.add(totals)
     }

@@ -15,12 +15,37 @@ pub data Entry { at: Ticks, booth: Size, action: Action }
 
 pub type Mishap = refused(Order, Refusal) | garbled(List<Train>)
 
-// What the wall boxes did with a batch of entries.
-pub data Batch { accepted: List<Train> = [], mishaps: List<(Ticks, Mishap)> = [], cents: Int = 0 }
+// An order's place in a log, or `no_order`.
+pub type Link = Int
+pub const no_order: Link = -1
+
+// What happened in a stretch of time. In a tick that has both, a play comes before a mishap. The
+// orders that a play answers form a chain, from the last of them back to the first.
+pub data Log {
+  // The wall boxes fill these in.
+  orders: List<Train> = [],  // that were accepted
+  mishaps: List<(Ticks, Mishap)> = [],
+  cents: Int = 0,
+  until: Ticks = 0,
+
+  // Then the carriage fills these in, and adds the orders that earlier logs left waiting.
+  previous: Ticks? = none,         // when the last play or mishap before this log was
+  plays: List<(Play, Link)> = [],  // each with its last order
+  earlier: List<Link> = [],        // for each order, the one before it in its chain
+}
+
+// Empties a log, and keeps its memory for the next batch.
+pub fn Log.clear(edit self) {
+  @orders.clear()
+  @mishaps.clear()
+  @plays.clear()
+  @earlier.clear()
+  (@cents, @until, @previous) = (0, 0, none)
+}
 
 // Entries have to come in order of time.
-pub inline fn Batch.serve(edit self, edit boxes: WallBoxes, entry: Entry) {
-  @run_until(edit boxes, entry.at)
+pub inline fn Log.serve(edit self, edit boxes: WallBoxes, entry: Entry) {
+  @run_boxes(edit boxes, entry.at)
   match entry.action {
     :insert(coin) => {
       boxes.insert(entry.booth, coin)
@@ -33,27 +58,18 @@ pub inline fn Batch.serve(edit self, edit boxes: WallBoxes, entry: Entry) {
   }
 }
 
-pub inline fn Batch.run_until(edit self, edit boxes: WallBoxes, until: Ticks) {
-  verdict = boxes.run_until(until) else return
-  match take verdict.reading {
-    :accepted(train) => @accepted.push(train)
-    :garbled(trains) => @mishaps.push((verdict.at, :garbled(trains)))
-  }
+// Ends the wall boxes' part of a log. After the last entry, they run on to the end of time.
+pub fn Log.close(edit self, edit boxes: WallBoxes, is_last: Bool) {
+  if is_last { @run_boxes(edit boxes, Ticks.max_value()) }
+  @until = boxes.now
 }
 
-// An order's place in a log, or `no_order`.
-pub type Link = Int
-pub const no_order: Link = -1
-
-// What happened in a stretch of time. In a tick that has both, a play comes before a mishap. The
-// orders that a play answers form a chain, from the last of them back to the first.
-pub data Log {
-  previous: Ticks?,           // when the last play or mishap before this log was
-  plays: List<(Play, Link)>,  // each with its last order
-  orders: List<Train>,
-  earlier: List<Link>,  // for each order, the one before it in its chain
-  mishaps: List<(Ticks, Mishap)>,
-  cents: Int,
+inline fn Log.run_boxes(edit self, edit boxes: WallBoxes, until: Ticks) {
+  verdict = boxes.run_until(until) else return
+  match take verdict.reading {
+    :accepted(train) => @orders.push(train)
+    :garbled(trains) => @mishaps.push((verdict.at, :garbled(trains)))
+  }
 }
 
 // Passes on the orders of a chain, from the last to the first.
@@ -107,32 +123,23 @@ pub fn Jukebox.new(rotor: Rotor, take lengths: List<Ticks>) -> Jukebox {
 // How many orders `catch_up` will have to carry over into its log.
 pub fn Jukebox.backlog(self) -> Size { @waiting.size }
 
-// Runs the carriage up to `now`, which is how far the wall boxes have got with this batch.
-pub fn Jukebox.catch_up(edit self, take batch: Batch, now: Ticks) -> Log {
-  new_orders = batch.accepted.size
-  var log = Log {
-    previous: @last_logged,
-    plays: [],
-    orders: take batch.accepted,
-    earlier: List.filled(new_orders, no_order),
-    mishaps: take batch.mishaps,
-    cents: batch.cents,
-  }
-
-  log.plays.reserve(new_orders)
+// Runs the carriage for as long as the wall boxes ran in this log, and completes it.
+pub fn Jukebox.catch_up(edit self, edit log: Log) {
+  new_orders = log.orders.size
+  log.previous = @last_logged
+  log.earlier.grow_to(new_orders, no_order)
   @carry_in(edit log)
   run_carriage(
     edit @carriage,
     log.orders[..new_orders],
     @revolution,
-    now,
+    log.until,
     edit @latest,
     edit log.earlier[..new_orders],
     edit log.plays,
   )
 
-  @carry_out(edit log, now)
-  log
+  @carry_out(edit log)
 }
 
 // Each order raises its pin `delay` after its start, when the decoder has read it.
@@ -184,8 +191,8 @@ fn Jukebox.carry_in(edit self, edit log: Log) {
 }
 
 // Keeps the orders that are still waiting. It also takes back the last play if its needle isn't
-// down by `now`, as a mishap may yet come before it.
-fn Jukebox.carry_out(edit self, edit log: Log, now: Ticks) {
+// down by the log's end, as a mishap may yet come before it.
+fn Jukebox.carry_out(edit self, edit log: Log) {
   var from = 0
   while @carriage.pins.next_set(from) is some(side) {
     log.each_order(replace(edit @latest[side], no_order), train => @waiting.push(train))
@@ -193,7 +200,7 @@ fn Jukebox.carry_out(edit self, edit log: Log, now: Ticks) {
   }
 
   @waiting.reverse()
-  if log.plays.last() is some((play, last)) and play.at > now {
+  if log.plays.last() is some((play, last)) and play.at > log.until {
     @lifted = (play, log.chain(last))
     log.plays.pop()
   }

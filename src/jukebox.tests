@@ -12,16 +12,16 @@ fn record(
 ) -> (Story, Story, List<Size>) {
   rotor = Rotor { booths, slots: lengths.size / 2 }
   var boxes = WallBoxes(rotor), jukebox = Jukebox(rotor, copy lengths)
-  var listed = Story(), accepted = Story()
+  var listed = Story(), accepted = Story(), log = Log {}
   for number in 0..=entries.size / batch_size {
-    var batch = Batch {}
-    for entry in entries.chunk_up_to(number, batch_size) { batch.serve(edit boxes, entry) }
-    if number == entries.size / batch_size { batch.run_until(edit boxes, Ticks.max_value()) }
-    for train in batch.accepted {
+    log.clear()
+    for entry in entries.chunk_up_to(number, batch_size) { log.serve(edit boxes, entry) }
+    log.close(edit boxes, number == entries.size / batch_size)
+    for train in log.orders {
       accepted.push((train.start + rotor.revolution(), :decoded(:accepted(train))))
     }
 
-    log = jukebox.catch_up(batch, boxes.now)
+    jukebox.catch_up(edit log)
     expect log.previous == listed.last()?.0
     listed += story_of(log)
   }

@@ -1,7 +1,7 @@
 import ./carriage { Play }
 import ./plain
 import ./pulses { Train }
-import ./samples { early, empty_log, small_log }
+import ./samples { early, small_log }
 
 fn text_of(diner: Diner, log: Log) -> Text {
   var out = Page()
@@ -26,11 +26,7 @@ test "happenings are listed under their days" {
 
 test "a day that an earlier log began gets no second heading" {
   (previous, heading) = each((ticks_per_day - 1, "Day 2\n"), (ticks_per_day, ""))
-  log = Log {
-    ..empty_log(),
-    previous,
-    mishaps: [(ticks_per_day + 1, :refused(early.order, :no_credit))],
-  }
+  log = Log { previous, mishaps: [(ticks_per_day + 1, :refused(early.order, :no_credit))] }
 
   expect text_of(small_diner(), log)
     == "{heading}  00:00:00.02  refused  1B from window: no credit\n"
@@ -38,12 +34,7 @@ test "a day that an earlier log began gets no second heading" {
 
 fn expect_play_as_plain(diner: Diner, at: Ticks, length: Ticks) {
   train = Train { start: at - length, order: early.order }
-  log = Log {
-    ..empty_log(),
-    plays: [(Play { side: 1, at }, 0)],
-    orders: [train],
-    earlier: [no_order],
-  }
+  log = Log { plays: [(Play { side: 1, at }, 0)], orders: [train], earlier: [no_order] }
 
   expect text_of(diner, log) == plain.listing(diner, [(at, :played(1, [train]))])
 }

@@ -3,9 +3,8 @@ import cores
 import io
 import tasks
 import ./agenda { Agenda, Customers, Done, Job }
-import ./clock { Ticks }
 import ./diner { Diner }
-import ./jukebox { Batch, Jukebox }
+import ./jukebox { Jukebox, Log }
 import ./listing { Listing }
 import ./report { Totals }
 import ./tape { Playback, Tape }
@@ -82,22 +81,24 @@ fn work<E>(patience: Size, do: fn(take Job) -> Done fails E) {
 
 fn run(take job: Job, listing: Listing, is_listed: Bool, batch_size: Size) -> Done {
   match take job {
-    :serve(waiting, backlog) => {
+    :serve(waiting, spare, backlog) => {
+      var customers = waiting, log = spare
+      log.clear()
+
       // The backlog is copied for each batch, so a long one calls for long batches.
-      var customers = waiting
-      batch = serve(edit customers, max(batch_size, backlog))
-      :served(customers, batch)
+      serve(edit customers, max(batch_size, backlog), edit log)
+      :served(customers, log)
     }
-    :catch_up(behind, batch, now) => {
-      var machine = behind
-      log = machine.catch_up(batch, now)
+    :catch_up(behind, unfinished) => {
+      var machine = behind, log = unfinished
+      machine.catch_up(edit log)
       :caught_up(machine, log)
     }
     :list(number, log, spare) => {
       var page = spare
       page.clear()
       totals = if is_listed { listing.write(edit page, log) } else { Totals.of(log) }
-      :listed(number, page, totals)
+      :listed(number, log, page, totals)
     }
     :print(page) => {
       print(page.text())
@@ -106,12 +107,9 @@ fn run(take job: Job, listing: Listing, is_listed: Bool, batch_size: Size) -> Do
   }
 }
 
-simd fn serve(edit customers: Customers, entries: Size) -> Batch {
-  var batch = Batch {}
-  batch.accepted.reserve(entries)
-  customers.playback.advance(entries, entry => batch.serve(edit customers.boxes, entry))
-  if customers.playback.is_over() { batch.run_until(edit customers.boxes, Ticks.max_value()) }
-  batch
+simd fn serve(edit customers: Customers, entries: Size, edit log: Log) {
+  customers.playback.advance(entries, entry => log.serve(edit customers.boxes, entry))
+  log.close(edit customers.boxes, customers.playback.is_over())
 }
 
 // Each core has its own buffer, and this leaves nothing in it.

@@ -105,14 +105,9 @@ pub fn entries_on(take tape: Tape, batch: Size = 1000) -> List<Entry> {
 pub const early = Train { start: 0, order: Order { booth: 0, side: 1 } }
 const late = Train { start: 2000, order: Order { booth: 1, side: 1 } }
 
-pub fn empty_log() -> Log {
-  Log { previous: none, plays: [], orders: [], earlier: [], mishaps: [], cents: 0 }
-}
-
 // It has a play that answers two orders, and a mishap of each kind.
 pub fn small_log() -> Log {
   Log {
-    ..empty_log(),
     plays: [(Play { side: 1, at: 3000 }, 1)],
     orders: [early, late],
     earlier: [no_order, 0],
