@@ -22,10 +22,10 @@ pub data Play { side: Int, at: Ticks }
 pub type Carriage {
   pub readonly lengths: List<Ticks>,  // of each side
   pub readonly pins: Bits,
-  pub readonly raised: Int,  // how many pins are up
   pub readonly slots: List<Record>,
-  pub readonly brush: Size,          // the pin that it reads next
-  pub readonly sweep: Size,          // how often it has turned round. Even sweeps go up the rack
+  pub readonly brush: Size,  // the pin that it reads next
+  pub readonly sweep: Size,  // how often it has turned round. Even sweeps go up the rack
+  pub readonly is_parked: Bool,
   pub readonly due: Ticks,           // when it reads that pin, unless it's parked
   raised_in: ProofOnly<List<Size>>,  // the sweep during which each pin last went up
 }
@@ -46,7 +46,9 @@ pub type Carriage {
   }
 
   // The carriage never rests while a side waits.
-  tested claim @raised == range_list(0, @lengths.size).count(side => @pins.has(side))
+  tested claim if @is_parked {
+    every side: Int { not @pins.has(side) }
+  }
 
 spec fn Carriage.is_yet_to_read(self, side: Int) -> Bool {
   side == @brush or (side > @brush) == (@sweep % 2 == 0)
@@ -63,9 +65,9 @@ pub fn Carriage.new(take lengths: List<Ticks>) -> Carriage {
     raised_in: proof_only(List.filled(lengths.size, 0)),
     lengths,
     pins,
-    raised: 0,
     brush: 0,
     sweep: 0,
+    is_parked: true,
     due: 0,
   }
 }
@@ -80,19 +82,23 @@ pub inline fn Carriage.select(edit self, side: Size, now: Ticks) {
 
   // No order disturbs the carriage, other than to wake it, or restarts another side's wait.
   tested claim @brush == old @brush and @sweep == old @sweep
-  tested claim if old @raised > 0 or old @due >= now + pin_ticks { @due == old @due }
+  tested claim @due == old @due or (@due == now + pin_ticks and (old @pins).next_set(0) is none)
+  tested claim if old @due >= now + pin_ticks and not old @is_parked { @due == old @due }
   tested claim every pin, sweep in old @raised_in { pin == side or @raised_in[pin] == sweep }
 
-  is_new = not @pins.has(side)
-  if @raised == 0 { @due = max(@due, now + pin_ticks) }
-  @raised += Int(is_new)
+  // The carriage parks as soon as it has put the last record back, though `step` finds that later.
+  if @is_parked or (@due < now + pin_ticks and @pins.next_set(0) is none) {
+    (@is_parked, @due) = (false, now + pin_ticks)
+  }
+
+  spec is_new = not @pins.has(side)
   @pins.put(side, true)
   @raised_in = proof_only(
     if is_new { @raised_in[..side] + [@sweep] + @raised_in[side + 1..] } else { @raised_in[..] }
   )
 }
 
-pub fn Carriage.is_due(self, now: Ticks) -> Bool { @due <= now and @raised > 0 }
+pub fn Carriage.is_due(self, now: Ticks) -> Bool { @due <= now and not @is_parked }
 
 // Scans as far as it can by `until`, and plays the side if that brings it to a raised pin. The
 // needle may come down after `until`.
@@ -110,26 +116,34 @@ pub inline fn Carriage.step(edit self, until: Ticks) -> Play? {
     old @due < play.at and play.at + @lengths[play.side] < @due
   }
 
-  // It has moved on, and it can only go back by beginning a new sweep.
-  tested claim @sweep > old @sweep
+  // It has parked or moved on, and it can only go back by beginning a new sweep.
+  tested claim @is_parked
+    or @sweep > old @sweep
     or (@sweep == old @sweep
       and if @sweep % 2 == 0 { @brush > old @brush } else { @brush < old @brush })
   tested claim @raised_in == old @raised_in
 
   // Each direction has its own copy of the code, so that nothing else needs to ask which it is.
   if @sweep % 2 == 0 {
-    pin = @pins.next_set(@brush) else return @pass(@lengths.size - @brush, until)
+    pin = @pins.next_set(@brush) else return @run_out(@lengths.size - @brush, until)
     arrival = @due + (pin - @brush) * pin_ticks
     if arrival > until { return @pass(pin - @brush, until) }
     if pin == @lengths.size - 1 { (@brush, @sweep) = (pin, @sweep + 1) } else { @brush = pin + 1 }
     @play(pin, arrival)
   } else {
-    pin = @pins.previous_set(@brush) else return @pass(@brush + 1, until)
+    pin = @pins.previous_set(@brush) else return @run_out(@brush + 1, until)
     arrival = @due + (@brush - pin) * pin_ticks
     if arrival > until { return @pass(@brush - pin, until) }
     if pin == 0 { (@brush, @sweep) = (pin, @sweep + 1) } else { @brush = pin - 1 }
     @play(pin, arrival)
   }
+}
+
+// None of the `pins` that are left in this sweep is raised.
+inline fn Carriage.run_out(edit self, pins: Size, until: Ticks) -> Play? {
+  if @pins.next_set(0) is not none { return @pass(pins, until) }
+  @is_parked = true
+  none
 }
 
 // Passes up to `pins` that are down.
@@ -143,7 +157,6 @@ inline fn Carriage.pass(edit self, pins: Size, until: Ticks) -> Play? {
 // Lifts the pin's record at `start`, flips it for a B side, plays it and puts it back.
 inline fn Carriage.play(edit self, pin: Size, start: Ticks) -> Play {
   @pins.put(pin, false)
-  @raised -= 1
 
   edit slot = @slots[pin / 2]
   flips = pin % 2

@@ -155,9 +155,11 @@ simd fn run_carriage(
   require earlier.size == orders.size
 
   for link, train in orders {
-    run_until(edit carriage, train.start + delay, edit latest, edit plays)
-    carriage.select(train.order.side, train.start + delay)
-    earlier[link] = replace(edit latest[train.order.side], link)
+    orders.prefetch(link + 32)  // They were probably written by another core.
+    (side, read_at) = (train.order.side, train.start + delay)
+    run_until(edit carriage, read_at, edit latest, edit plays)
+    carriage.select(side, read_at)
+    earlier[link] = replace(edit latest[side], link)
   }
 
   run_until(edit carriage, now, edit latest, edit plays)
