@@ -26,6 +26,7 @@ pub fn Bits.reset(edit self, size: Size) {
 pub fn Bits.put(edit self, at: Size, is_set: Bool) {
   proved require @fits(at + 1)
   claim @words.size == old @words.size
+  claim if (old self).has(at) == is_set { self == old self }
   claim every i: Int {
     @has(i) == if i == at { is_set } else { (old self).has(i) }
   }
@@ -74,6 +75,7 @@ type Bit = Int where 0 <= it < 64
 spec fn is_one(word: u64, bit: Int) -> Bool { 0 <= bit < 64 and (word >> bit) & 1 == 1 }
 
 fn with_bit(word: u64, bit: Bit, is_set: Bool) -> u64 {
+  claim if is_one(word, bit) == is_set { result == word } by bits
   claim every i in 0..64 {
     is_one(result, i) == if i == bit { is_set } else { is_one(word, i) }
   } by bits

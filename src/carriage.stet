@@ -31,22 +31,22 @@ pub type Carriage {
 }
   claim @lengths.size == 2 * @slots.size and @raised_in.size == @lengths.size
   claim @brush < @lengths.size and @pins.fits(@lengths.size)
-  tested claim every side: Int {
+  claim every side: Int {
     if @pins.has(side) { 0 <= side < @lengths.size }
   }
 
   // After every play, every record is in its own slot with its A side up.
-  tested claim every slot, content in @slots { content == Record { side_up: 2 * slot } }
+  claim every slot, content in @slots { content == Record { side_up: 2 * slot } }
 
   // A side waits no longer than the sweep in which its pin went up, and the next.
-  tested claim every side, sweep in @raised_in {
+  claim every side, sweep in @raised_in {
     if @pins.has(side) {
       @sweep == sweep or (@sweep == sweep + 1 and @is_yet_to_read(side))
     }
   }
 
   // The carriage never rests while a side waits.
-  tested claim if @is_parked {
+  claim if @is_parked {
     every side: Int { not @pins.has(side) }
   }
 
@@ -74,17 +74,18 @@ pub fn Carriage.new(take lengths: List<Ticks>) -> Carriage {
 
 // Raises a side's pin. The carriage has to have taken every step that was due by `now`.
 pub inline fn Carriage.select(edit self, side: Size, now: Ticks) {
-  require side < @lengths.size and not @is_due(now)
-  tested claim every pin: Int { @pins.has(pin) == (pin == side or (old @pins).has(pin)) }
+  require side < @lengths.size
+  proved require not @is_due(now)
+  claim every pin: Int { @pins.has(pin) == (pin == side or (old @pins).has(pin)) }
 
   // An order for a side that's already waiting changes nothing, so it adds no play.
-  tested claim if (old @pins).has(side) { self == old self } else { @raised_in[side] == @sweep }
+  claim if (old @pins).has(side) { self == old self } else { @raised_in[side] == @sweep }
 
   // No order disturbs the carriage, other than to wake it, or restarts another side's wait.
-  tested claim @brush == old @brush and @sweep == old @sweep
-  tested claim @due == old @due or (@due == now + pin_ticks and (old @pins).next_set(0) is none)
-  tested claim if old @due >= now + pin_ticks and not old @is_parked { @due == old @due }
-  tested claim every pin, sweep in old @raised_in { pin == side or @raised_in[pin] == sweep }
+  claim @brush == old @brush and @sweep == old @sweep
+  claim @due == old @due or (@due == now + pin_ticks and (old @pins).next_set(0) is none)
+  claim if old @due >= now + pin_ticks and not old @is_parked { @due == old @due }
+  claim every pin, sweep in old @raised_in { pin == side or @raised_in[pin] == sweep }
 
   // The carriage parks as soon as it has put the last record back, though `step` finds that later.
   if @is_parked or (@due < now + pin_ticks and @pins.next_set(0) is none) {
@@ -106,48 +107,63 @@ pub inline fn Carriage.step(edit self, until: Ticks) -> Play? {
   require @is_due(until)
 
   // A side is played only for a raised pin, and a pin drops only as its own side is played.
-  tested claim if result is some(play) { (old @pins).has(play.side) }
-  tested claim every pin: Int {
+  claim if result is some(play) { (old @pins).has(play.side) }
+  claim every pin: Int {
     @pins.has(pin) == ((old @pins).has(pin) and not (result is some(play) and pin == play.side))
   }
 
   // It reads no other pin until the song is over.
-  tested claim if result is some(play) {
-    old @due < play.at and play.at + @lengths[play.side] < @due
-  }
+  claim if result is some(play) { old @due < play.at and play.at + @lengths[play.side] < @due }
 
   // It has parked or moved on, and it can only go back by beginning a new sweep.
-  tested claim @is_parked
+  claim @is_parked
     or @sweep > old @sweep
     or (@sweep == old @sweep
       and if @sweep % 2 == 0 { @brush > old @brush } else { @brush < old @brush })
-  tested claim @raised_in == old @raised_in
+  claim @raised_in == old @raised_in
 
   // Each direction has its own copy of the code, so that nothing else needs to ask which it is.
   if @sweep % 2 == 0 {
     pin = @pins.next_set(@brush) else return @run_out(@lengths.size - @brush, until)
     arrival = @due + (pin - @brush) * pin_ticks
     if arrival > until { return @pass(pin - @brush, until) }
+    play = @play(pin, arrival)
     if pin == @lengths.size - 1 { (@brush, @sweep) = (pin, @sweep + 1) } else { @brush = pin + 1 }
-    @play(pin, arrival)
+    play
   } else {
     pin = @pins.previous_set(@brush) else return @run_out(@brush + 1, until)
     arrival = @due + (@brush - pin) * pin_ticks
     if arrival > until { return @pass(@brush - pin, until) }
+    play = @play(pin, arrival)
     if pin == 0 { (@brush, @sweep) = (pin, @sweep + 1) } else { @brush = pin - 1 }
-    @play(pin, arrival)
+    play
   }
 }
 
 // None of the `pins` that are left in this sweep is raised.
 inline fn Carriage.run_out(edit self, pins: Size, until: Ticks) -> Play? {
+  proved require @is_due(until) and @is_clear_for(pins)
+
   if @pins.next_set(0) is not none { return @pass(pins, until) }
   @is_parked = true
   none
 }
 
+// Whether this sweep has that many pins left, and they're all down.
+spec fn Carriage.is_clear_for(self, pins: Int) -> Bool {
+  (from, to) = if @sweep % 2 == 0 {
+    (@brush, @brush + pins)
+  } else {
+    (@brush + 1 - pins, @brush + 1)
+  }
+
+  0 <= from < to <= @lengths.size and every pin in from..to { not @pins.has(pin) }
+}
+
 // Passes up to `pins` that are down.
 inline fn Carriage.pass(edit self, pins: Size, until: Ticks) -> Play? {
+  proved require @is_due(until) and @is_clear_for(pins)
+
   passed = min(pins, (until - @due) / pin_ticks + 1)
   (@brush, @sweep) = travel(@brush, @sweep, passed, @lengths.size)
   @due += passed * pin_ticks
@@ -156,6 +172,8 @@ inline fn Carriage.pass(edit self, pins: Size, until: Ticks) -> Play? {
 
 // Lifts the pin's record at `start`, flips it for a B side, plays it and puts it back.
 inline fn Carriage.play(edit self, pin: Size, start: Ticks) -> Play {
+  proved require @pins.has(pin)
+
   @pins.put(pin, false)
 
   edit slot = @slots[pin / 2]

@@ -154,7 +154,20 @@ simd fn run_carriage(
 ) {
   require earlier.size == orders.size
 
+  // A side is waiting, or has been played, exactly if it already was or is one of these orders'.
+  claim every side: Int {
+    is_heard(carriage, plays, side)
+      == (is_heard(old carriage, old plays, side)
+        or any train in orders { train.order.side == side })
+  }
+
   for link, train in orders {
+    invariant every pin: Int {
+      is_heard(carriage, plays, pin)
+        == (is_heard(old carriage, old plays, pin)
+          or any i in 0..link { orders[i].order.side == pin })
+    }
+
     orders.prefetch(link + 32)  // They were probably written by another core.
     (side, read_at) = (train.order.side, train.start + delay)
     run_until(edit carriage, read_at, edit latest, edit plays)
@@ -165,13 +178,26 @@ simd fn run_carriage(
   run_until(edit carriage, now, edit latest, edit plays)
 }
 
+spec fn is_heard(carriage: Carriage, plays: [(Play, Link)], side: Int) -> Bool {
+  carriage.pins.has(side) or any item in plays { item.0.side == side }
+}
+
 inline fn run_until(
   edit carriage: Carriage,
   until: Ticks,
   edit latest: [Link],
   edit plays: List<(Play, Link)>,
 ) {
+  claim not carriage.is_due(until)
+  claim every side: Int {
+    is_heard(carriage, plays, side) == is_heard(old carriage, old plays, side)
+  }
+
   while carriage.is_due(until) {
+    invariant every side: Int {
+      is_heard(carriage, plays, side) == is_heard(old carriage, old plays, side)
+    }
+
     play = carriage.step(until) else continue
     plays.push((play, replace(edit latest[play.side], no_order)))
   }

@@ -2,6 +2,7 @@
 //
 // A word includes the byte that ends it, such as a space, and that mustn't be 0. So padding with
 // zeros can't make two words alike, or make one look like an empty slot.
+
 import hint
 
 pub const longest_word = 16

@@ -1,5 +1,6 @@
 // Text that's written in blocks of fixed sizes, each of which takes just a store or two. A block
 // may run past the end of the text, and the next one overwrites what was too much.
+
 import hint
 
 pub const window_size = 128

@@ -64,8 +64,8 @@ spec fn Wire.has_gap(self, contact: Int) -> Bool {
 // Sends an order's pulses down a silent wire.
 inline fn Rotor.send(self, order: Order) -> Wire {
   proved require @can_send(order)
-  tested claim result.last_pulse == @last_pulse()
-  tested claim every contact in 0..=@last_pulse() / 2 {
+  claim result.last_pulse == @last_pulse()
+  claim every contact in 0..=@last_pulse() / 2 {
     result.has_gap(contact) == not @is_pulse(order, 2 * contact)
   }
 
@@ -75,8 +75,8 @@ inline fn Rotor.send(self, order: Order) -> Wire {
 
 // Adds the pulses of another train, which starts `delay` ticks into the burst.
 fn Rotor.send_over(self, order: Order, delay: Size, wire: Wire) -> Wire {
-  tested claim result.last_pulse == max(wire.last_pulse, delay + @last_pulse())
-  tested claim every contact in 0..=@last_pulse() / 2 {
+  claim result.last_pulse == max(wire.last_pulse, delay + @last_pulse())
+  claim every contact in 0..=@last_pulse() / 2 {
     result.has_gap(contact) == (wire.has_gap(contact) and not @is_pulse(order, 2 * contact - delay))
   }
 
@@ -98,12 +98,12 @@ fn Rotor.unless_filled(self, gap: Int?, order: Order, delay: Size) -> Int? {
 // Counts the pulses between the gaps. It sees only the wire, and not who sent what.
 inline fn Rotor.decode(self, wire: Wire) -> Order? {
   // One clean train is read as its order.
-  tested claim every order: Order {
+  claim every order: Order {
     if @can_send(order) and wire == @send(order) { result == order }
   }
 
   // An order is read only if no pulse came in one of its gaps, or after its end.
-  tested claim if result is some(order) { @can_send(order) and wire == @send(order) }
+  claim if result is some(order) { @can_send(order) and wire == @send(order) }
 
   if wire.last_pulse != @last_pulse() { return none }
 
@@ -133,16 +133,51 @@ pub inline fn Rotor.transmit(self, first: Train, later: [Train]) -> Order? {
   proved require @is_burst([first] + later)
 
   // A train that's alone is read as it was sent, and trains that overlap are read as nothing.
-  tested claim if later.is_empty() { result == first.order } else { result is none }
+  claim if later.is_empty() { result == first.order } else { result is none }
 
   if later.is_empty() { @decode(@send(first.order)) } else { @transmit_together(first, later) }
 }
 
 fn Rotor.transmit_together(self, first: Train, later: [Train]) -> Order? {
+  proved require later.size > 0 and @is_burst([first] + later)
+  claim result is none
+
   hint.no_inline()
   var wire = @send(first.order)
-  for train in later {
+  for at, train in later {
+    // The wire has a gap only where no train so far gave a pulse, and ends with the last of them.
+    invariant every contact in 0..=@last_pulse() / 2 {
+      wire.has_gap(contact)
+        == (not @is_pulse(first.order, 2 * contact) and every i in 0..at {
+          not @is_pulse(later[i].order, 2 * contact - (later[i].start - first.start))
+        })
+    }
+
+    invariant wire.last_pulse
+      == @last_pulse() + if at == 0 { 0 } else { later[at - 1].start - first.start }
+
     wire = @send_over(train.order, train.start - first.start, wire)
+  }
+
+  // A train that starts later makes the burst too long. Otherwise the last train starts with the
+  // first, and three gaps can only be left if they're the gaps of both, and so of one booth.
+  spec last = later[later.size - 1]
+  prove last.start > first.start
+      or (last.start == first.start and last.order.booth != first.order.booth) by {
+    prove ([first] + later)[0] == first and ([first] + later)[later.size] == last
+  }
+
+  prove if last.start == first.start and @decode(wire) is some(order) {
+    order.booth == first.order.booth and order.booth == last.order.booth
+  } by {
+    if @decode(wire) is some(order) {
+      (a, b, c) = gaps(order)
+      prove wire.has_gap(a) and wire.has_gap(b) and wire.has_gap(c)
+      prove 0 <= a < b < c <= @last_pulse() / 2
+      prove not @is_pulse(first.order, 2 * a) and not @is_pulse(last.order, 2 * a)
+      prove not @is_pulse(first.order, 2 * b) and not @is_pulse(last.order, 2 * b)
+      prove not @is_pulse(first.order, 2 * c) and not @is_pulse(last.order, 2 * c)
+    }
   }
 
   @decode(wire)

@@ -27,23 +27,26 @@ pub type WallBoxes {
   first: Train,        // of that burst
   later: List<Train>,  // the rest of it
 }
-  tested claim @revolution == @rotor.revolution()
-  tested claim @silent_at == @burst().last().map(last => last.start + @revolution)
-  tested claim if @silent_at is none { @later.is_empty() }
-  tested claim @credits.size == @rotor.booths and @home_at.size == @rotor.booths
-  tested claim @rotor.is_burst(@burst())
+  claim @revolution == @rotor.revolution()
+  claim if @silent_at is some(at) {
+    at == (@later.last() else @first).start + @revolution
+  } else {
+    @later.is_empty()
+  }
+  claim @credits.size == @rotor.booths and @home_at.size == @rotor.booths
+  claim @rotor.is_burst(@burst())
 
   // Nobody orders without credit.
-  tested claim every train in @burst() { @credits[train.order.booth] > 0 }
-  tested claim every train in @burst() {
+  claim every train in @burst() { @credits[train.order.booth] > 0 }
+  claim every train in @burst() {
     train.start <= @now and train.start < @home_at[train.order.booth]
   }
 
   // Each train in the burst began before the one ahead of it was over, and the last isn't over yet.
-  tested claim every i in 1..@burst().size {
+  claim every i in 1..@burst().size {
     @burst()[i].start < @burst()[i - 1].start + @rotor.revolution()
   }
-  tested claim if @burst().last() is some(last) { @now < last.start + @rotor.revolution() }
+  claim if @burst().last() is some(last) { @now < last.start + @rotor.revolution() }
 
 // The trains since the wire was last silent.
 pub spec fn WallBoxes.burst(self) -> [Train] {
@@ -65,8 +68,8 @@ pub fn WallBoxes.new(rotor: Rotor) -> WallBoxes {
 
 pub fn WallBoxes.insert(edit self, booth: Size, coin: Coin) {
   require booth < @credits.size
-  tested claim @burst() == (old self).burst() and @now == old @now
-  tested claim every i in 0..@credits.size {
+  claim @burst() == (old self).burst() and @now == old @now
+  claim every i in 0..@credits.size {
     @credits[i] == (old @credits)[i] + if i == booth { coin.credits } else { 0 }
   }
 
@@ -76,10 +79,9 @@ pub fn WallBoxes.insert(edit self, booth: Size, coin: Coin) {
 // Starts the booth's rotor, unless the box refuses.
 pub fn WallBoxes.press(edit self, order: Order) -> Refusal? {
   require @rotor.can_send(order)
-  tested claim @credits == old @credits and @now == old @now
-  tested claim (result is none)
-    == (@now >= (old @home_at)[order.booth] and @credits[order.booth] > 0)
-  tested claim @burst()
+  claim @credits == old @credits and @now == old @now
+  claim (result is none) == (@now >= (old @home_at)[order.booth] and @credits[order.booth] > 0)
+  claim @burst()
     == if result is none {
       (old self).burst() + [Train { start: @now, order }]
     } else {
@@ -99,26 +101,26 @@ pub fn WallBoxes.press(edit self, order: Order) -> Refusal? {
 // can end.
 pub inline fn WallBoxes.run_until(edit self, until: Ticks) -> Verdict? {
   require until >= @now
-  tested claim @now == until
+  claim @now == until
 
   // A burst is judged when its last rotor is home, and no sooner.
-  tested claim (result is not none)
+  claim (result is not none)
     == ((old self).burst().last() is some(last) and last.start + @rotor.revolution() <= until)
-  tested claim if result is none {
+  claim if result is none {
     @burst() == (old self).burst() and @credits == old @credits
   } else {
     @burst().is_empty()
   }
 
   // Trains that overlap select nothing, and spend nothing.
-  tested claim if result is some(verdict) and (old self).burst().size > 1 {
+  claim if result is some(verdict) and (old self).burst().size > 1 {
     verdict.reading is :garbled(trains)
       and trains == (old self).burst()
       and @credits == old @credits
   }
 
   // A lone train selects what was pressed, and costs that booth alone one credit.
-  tested claim if result is some(verdict) and (old self).burst() is [train] {
+  claim if result is some(verdict) and (old self).burst() is [train] {
     verdict.reading == :accepted(train) and every i in 0..@credits.size {
       @credits[i] == (old @credits)[i] - if i == train.order.booth { 1 } else { 0 }
     }
