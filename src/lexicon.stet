@@ -3,8 +3,6 @@
 // A word includes the byte that ends it, such as a space, and that mustn't be 0. So padding with
 // zeros can't make two words alike, or make one look like an empty slot.
 
-import hint
-
 pub const longest_word = 16
 pub type WordSize = Int where 1 <= it <= longest_word
 
@@ -52,7 +50,6 @@ pub inline fn Lexicon.get<V: Plain>(self, text: [u8], size: WordSize) -> V? {
 }
 
 fn Lexicon.search<V: Plain>(self, key: Key) -> V? {
-  hint.no_inline()
   slot = @slots[@place_of(key)]
   if slot.key == key { slot.value } else { none }
 }

@@ -1,6 +1,5 @@
 // Writes a line for each play, garbled burst and refusal, under a heading for its day.
 // Every piece of a line is spelled out beforehand.
-import hint
 import ./clock { Ticks, ticks_per_day, ticks_per_second }
 import ./diner { Diner }
 import ./jukebox { Link, Log, Mishap, no_order }
@@ -82,7 +81,6 @@ simd fn Listing.write_mishap(
   at: Ticks,
   mishap: Mishap,
 ) -> Ticks {
-  hint.no_inline()
   match mishap {
     :garbled(trains) => {
       today = begin_line(edit out, midnight, at, garbled, @keys[trains[0].order.side])
@@ -164,7 +162,6 @@ inline fn begin_line<n>(
 type TickOfDay = Int where 0 <= it < ticks_per_day
 
 fn write_heading(edit out: Page, at: Ticks) -> Ticks {
-  hint.no_inline()
   out.add("Day {at / ticks_per_day + 1}\n")
   at - at % ticks_per_day
 }
@@ -198,7 +195,6 @@ inline fn write_wait(edit out: Page, waiter: Phrase<32>, wait: Ticks, ending: u1
 }
 
 fn write_any_wait(edit out: Page, waiter: Phrase<32>, wait: Ticks, ending: u16) {
-  hint.no_inline()
   var length = ""
   clock.write_length(edit length, wait)
   out.put(waiter)

@@ -1,8 +1,6 @@
 // Text that's written in blocks of fixed sizes, each of which takes just a store or two. A block
 // may run past the end of the text, and the next one overwrites what was too much.
 
-import hint
-
 pub const window_size = 128
 pub type Offset = Int where 0 <= it <= window_size
 
@@ -23,14 +21,12 @@ pub inline fn Page.write(edit self, fill: fn(edit [u8]) -> Offset) {
 }
 
 pub fn Page.add(edit self, text: [u8]) {
-  hint.no_inline()
   @make_room(text.size)
   @bytes[@size..@size + text.size].copy_from(text)
   @size += text.size
 }
 
 fn Page.make_room(edit self, room: Size) {
-  hint.no_inline()
   if @size + room > @bytes.size { @bytes.grow_to(@size + room + 4096, 0) }
 }
 

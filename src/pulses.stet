@@ -10,7 +10,6 @@
 // closed while any rotor closes it. So two trains that start at different ticks are too long
 // together, and two that start at the same tick fill in at least one of each other's gaps, because
 // their booths differ.
-import hint
 import ./clock { Ticks }
 
 // The decoder takes a train to be over after this much silence. A gap is shorter, at three ticks.
@@ -142,7 +141,6 @@ fn Rotor.transmit_together(self, first: Train, later: [Train]) -> Order? {
   proved require later.size > 0 and @is_burst([first] + later)
   claim result is none
 
-  hint.no_inline()
   var wire = @send(first.order)
   for at, train in later {
     // The wire has a gap only where no train so far gave a pulse, and ends with the last of them.

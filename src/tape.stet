@@ -8,7 +8,6 @@
 //
 // The pause is the ticks since the entry before. If it doesn't fit, a mark comes first. That has a
 // 3 in place of a coin, and is followed by the time in eight bytes.
-import hint
 import ./clock { Ticks }
 import ./jukebox { Action, Entry }
 import ./pulses { Rotor }
@@ -96,7 +95,6 @@ pub fn Tape.append(edit self, later: Tape) {
 }
 
 fn Tape.set_clock(edit self, at: Size) {
-  hint.no_inline()
   @put(u64(mark) << @layout.operand_at, @layout.width)
   @put(u64(at), 8)
 }
@@ -108,10 +106,7 @@ inline fn Tape.put(edit self, bits: u64, width: Width) {
   @end = end + width
 }
 
-fn Tape.grow(edit self) {
-  hint.no_inline()
-  @bytes.grow_by(1024, 0)
-}
+fn Tape.grow(edit self) { @bytes.grow_by(1024, 0) }
 
 // Reads a tape from its start.
 pub type Playback { tape: Tape, position: Size, now: Ticks }
