@@ -27,7 +27,7 @@ pub type Done =
   | printed(Page)
 
 // This many batches may be under way.
-const window = 8
+const window = 6
 
 pub type Agenda {
   pub readonly customers: Customers?,
@@ -64,7 +64,6 @@ type Stage = serve | catch_up | list | print
 fn Agenda.next_stage(self) -> Stage? {
   if @pages.first() is some(some(_)) { return :print }
   if @machine is not none and not @to_play.is_empty() { return :catch_up }
-  if @can_serve() and @to_play.size < 2 { return :serve }
   if not @to_list.is_empty() { return :list }
   if @can_serve() { return :serve }
   none
