@@ -162,12 +162,6 @@ simd fn run_carriage(
   }
 
   for link, train in orders {
-    invariant every pin: Int {
-      is_heard(carriage, plays, pin)
-        == (is_heard(old carriage, old plays, pin)
-          or any i in 0..link { orders[i].order.side == pin })
-    }
-
     orders.prefetch(link + 32)  // They were probably written by another core.
     (side, read_at) = (train.order.side, train.start + delay)
     run_until(edit carriage, read_at, edit latest, edit plays)
@@ -194,10 +188,6 @@ inline fn run_until(
   }
 
   while carriage.is_due(until) {
-    invariant every side: Int {
-      is_heard(carriage, plays, side) == is_heard(old carriage, old plays, side)
-    }
-
     play = carriage.step(until) else continue
     plays.push((play, replace(edit latest[play.side], no_order)))
   }

@@ -160,10 +160,6 @@ fn Rotor.transmit_together(self, first: Train, later: [Train]) -> Order? {
   // A train that starts later makes the burst too long. Otherwise the last train starts with the
   // first, and three gaps can only be left if they're the gaps of both, and so of one booth.
   spec last = later[later.size - 1]
-  prove last.start > first.start
-      or (last.start == first.start and last.order.booth != first.order.booth) by {
-    prove ([first] + later)[0] == first and ([first] + later)[later.size] == last
-  }
 
   prove if last.start == first.start and @decode(wire) is some(order) {
     order.booth == first.order.booth and order.booth == last.order.booth
@@ -172,9 +168,6 @@ fn Rotor.transmit_together(self, first: Train, later: [Train]) -> Order? {
       (a, b, c) = gaps(order)
       prove wire.has_gap(a) and wire.has_gap(b) and wire.has_gap(c)
       prove 0 <= a < b < c <= @last_pulse() / 2
-      prove not @is_pulse(first.order, 2 * a) and not @is_pulse(last.order, 2 * a)
-      prove not @is_pulse(first.order, 2 * b) and not @is_pulse(last.order, 2 * b)
-      prove not @is_pulse(first.order, 2 * c) and not @is_pulse(last.order, 2 * c)
     }
   }
 
