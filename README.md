@@ -23,7 +23,28 @@ This makes up a month of evenings, and prints only its totals:
 
     $ examples/month.sh examples/diner.txt | tmp/main --totals examples/diner.txt
 
-That month takes a few milliseconds. Six million coins and selections took a second and 150 MB.
+That month takes a few milliseconds.
+
+## Speed
+This makes 30,000 evenings in a busy diner, which is 8.6 million lines and 303 MB:
+
+    $ examples/busy.sh diner > tmp/diner; examples/busy.sh 30000 > tmp/timeline
+    $ tmp/main tmp/diner tmp/timeline > tmp/listing
+
+Writing their 424 MB listing took 0.25 s and 34 MB on four cores, or 0.75 s and 30 MB on one
+(`STET_CORES=1`). Most of the memory holds the timeline, at three bytes a line, since nothing is
+printed until all of it has been checked. Lines with single spaces are the quickest to read, and a
+pipe is read by one core.
+
+| Step | Module | Cores |
+|-|-|-|
+| Read the lines, and pack them onto a tape | input, timeline, tape | all, on parts of the file |
+| Run the wall boxes and the decoder | wall_boxes, pulses | one batch at a time |
+| Run the pins and the carriage | jukebox, carriage | one batch at a time |
+| Write the listing | listing, page | any number of batches |
+| Print it | pipeline | one batch at a time |
+
+The last four overlap, on up to four cores, and src/agenda.stet shares out the jobs.
 
 ## Input
 The diner's file names the booths, and lists the records from slot 1 on, each with its artist, its A
@@ -59,17 +80,20 @@ These hold for any number of booths and records.
 - A train that has the wire to itself is read as the booth and the side that were pressed. It costs
   that booth one credit and the others nothing. A booth with no credit can't send.
 - An order for a side that's already waiting changes nothing in the carriage or its pins.
-- A raised pin drops only as its record is lifted, and no later than the sweep after the one in which
-  it went up. The needle then comes down on that side before the record goes back.
-- The carriage lifts a record only for a raised pin, and never parks while one is raised.
-- Every record is in its own slot, the right way round, apart from one that the carriage holds at
-  that slot.
+- A raised pin drops only as its own side is played, and no later than the sweep after the one in
+  which it went up. The carriage reads no other pin until that song is over.
+- The carriage plays a side only for a raised pin, and never parks while one is raised.
+- When the carriage has caught up with a batch of accepted orders, each one's side is waiting or has
+  been played, and no other side has been added to those.
+- After every play, every record is back in its own slot, the right way round.
 
 ## What's only tested
-- The loop that joins those parts: that it drives them at the right ticks, hands each of the
+- The code that joins those parts: that it drives them at the right ticks, hands each of the
   decoder's readings to the pins, runs on until the music stops, and matches orders and waits to
   plays. It's compared with a plain model that takes every tick in turn and counts single pulses
   (src/model.tests).
-- Reading the two inputs, and writing the report.
+- Reading the two inputs, packing the timeline and writing the report. The timeline's reader and the
+  report are compared with a plain version (src/plain.tests), on made-up and damaged input.
+- That the answer is the same however the work is cut up and shared among the cores.
 
 Indexes, sums and the conditions on calls that aren't proved are checked as the program runs.

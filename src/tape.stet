@@ -18,6 +18,7 @@ const least_pause_bits = 10
 const coin_bits = 2
 const mark = 3
 
+// Booth and side can't need 63 bits between them, as no machine could hold such a diner.
 type Shift = Int where 0 < it < 64
 
 // Where the fields begin, their masks once they're shifted down, and the bytes in an entry.
