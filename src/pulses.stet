@@ -28,7 +28,12 @@ pub fn Rotor.can_send(self, order: Order) -> Bool {
 }
 
 // The time from a train's first pulse until the rotor is home, and the decoder has read it.
-pub fn Rotor.revolution(self) -> Ticks { @last_pulse() + 1 + release_ticks }
+pub fn Rotor.revolution(self) -> Ticks {
+  // It takes 40 ms for each booth and each record, and 0.42 s more.
+  claim result * clock.ms_per_tick == 40 * (@booths + @slots) + 420
+
+  @last_pulse() + 1 + release_ticks
+}
 
 // There's room for the most booth, slot and side pulses, three gaps, and one pulse of filler.
 fn Rotor.last_pulse(self) -> Ticks { 2 * (@booths + @slots + 5) }

@@ -48,6 +48,12 @@ pub type WallBoxes {
   }
   claim if @burst().last() is some(last) { @now < last.start + @rotor.revolution() }
 
+  // No rotor turns while the wire is silent, or goes on turning after the burst's last one is home.
+  claim every home in @home_at { home <= (@silent_at else @now) }
+  claim if @burst().last() is some(last) {
+    @home_at[last.order.booth] == last.start + @rotor.revolution()
+  }
+
 // The trains since the wire was last silent.
 pub spec fn WallBoxes.burst(self) -> [Train] {
   if @silent_at is none { [] } else { [@first] + @later }
@@ -68,7 +74,7 @@ pub fn WallBoxes.new(rotor: Rotor) -> WallBoxes {
 
 pub fn WallBoxes.insert(edit self, booth: Size, coin: Coin) {
   require booth < @credits.size
-  claim @burst() == (old self).burst() and @now == old @now
+  claim @burst() == (old self).burst() and @now == old @now and @home_at == old @home_at
   claim every i in 0..@credits.size {
     @credits[i] == (old @credits)[i] + if i == booth { coin.credits } else { 0 }
   }
@@ -81,6 +87,15 @@ pub fn WallBoxes.press(edit self, order: Order) -> Refusal? {
   require @rotor.can_send(order)
   claim @credits == old @credits and @now == old @now
   claim (result is none) == (@now >= (old @home_at)[order.booth] and @credits[order.booth] > 0)
+  claim (result == :rotor_turning) == (@now < (old @home_at)[order.booth])
+
+  // A press keeps its own box busy for one revolution. One that's refused changes nothing.
+  claim if result is none {
+    @home_at == (old @home_at).with_item_at(order.booth, @now + @rotor.revolution())
+  } else {
+    self == old self
+  }
+
   claim @burst()
     == if result is none {
       (old self).burst() + [Train { start: @now, order }]
@@ -101,11 +116,16 @@ pub fn WallBoxes.press(edit self, order: Order) -> Refusal? {
 // can end.
 pub inline fn WallBoxes.run_until(edit self, until: Ticks) -> Verdict? {
   require until >= @now
-  claim @now == until
+  claim @now == until and @home_at == old @home_at
 
   // A burst is judged when its last rotor is home, and no sooner.
   claim (result is not none)
     == ((old self).burst().last() is some(last) and last.start + @rotor.revolution() <= until)
+  claim if result is some(verdict) { verdict.at == @home_at.max() }
+  claim if result is some(verdict) {
+    (old self).burst().last() is some(last) and verdict.at == last.start + @rotor.revolution()
+  }
+
   claim if result is none {
     @burst() == (old self).burst() and @credits == old @credits
   } else {
