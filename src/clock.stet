@@ -1,4 +1,5 @@
 // The one clock that the wall boxes, the decoder and the carriage share.
+part proofs/clock
 
 // A moment, counted from the midnight that begins day 1, or a length of time. A tick is 20 ms.
 pub type Ticks = Int
@@ -30,6 +31,9 @@ pub fn parse_day(day: [u8]) -> Midnight? {
 type TimeOfDay = Int where 0 <= it < ms_per_day
 
 fn parse_time(time: [u8]) -> TimeOfDay? {
+  claim (result is not none) == is_time(time)
+  claim if result is some(ms) { ms == ms_in_time(time) }
+
   if time.size < 8 or time[2] != ':' or time[5] != ':' { return none }
 
   hours = Int(try two_digits(time[..2], below: 24))
@@ -44,22 +48,43 @@ const fraction_masks: [u32; 5] = [0, 0, 0xffff, 0xff_ffff, 0xffff_ffff]
 // Reads the time in the first `size` bytes of `text`, with all of its digits side by side.
 pub inline fn load_time(text: [u8], size: Int) -> TimeOfDay? {
   require text.size >= 12
-  tested claim result == if 0 <= size <= 12 { parse_time(text[..size]) } else { none }
+  claim result == if 0 <= size <= 12 { parse_time(text[..size]) } else { none }
 
   if size < 8 or size == 9 or size > 12 { return none }
 
   // This leaves each digit's value in its byte, and 0 for the right punctuation.
   whole = text.load_le64(0) ^ "00:00:00".bytes.load_le64(0)
   fraction = u64((text.load_le32(8) ^ ".000".bytes.load_le32(0)) & fraction_masks[size - 8])
-  excess = raised(whole, 0x09_05_00_09_05_00_09_02) | raised(fraction, 0x09_09_09_00)
-  if excess & 0x8080_8080_8080_8080 != 0 { return none }
+  proof bytes_of_whole(text, whole)
+  proof bytes_of_fraction(text, size, fraction)
+  if not are_digits(whole, fraction) { return none }
+  TimeOfDay.of(add_digits(whole, fraction))
+}
 
-  // A product adds each number to a multiple of the one before it.
+// Whether the punctuation is right, and no digit is too large for its place.
+inline fn are_digits(whole: u64, fraction: u64) -> Bool {
+  claim result == is_in_range(whole, fraction) by bits
+
+  excess = raised(whole, 0x09_05_00_09_05_00_09_02) | raised(fraction, 0x09_09_09_00)
+  excess & 0x8080_8080_8080_8080 == 0
+}
+
+// A product adds each number to a multiple of the one before it.
+inline fn add_digits(whole: u64, fraction: u64) -> u64 {
+  proved require is_in_range(whole, fraction)
+  claim result
+    == ((lanes(whole, 0) * 60 + lanes(whole, 3)) * 60 + lanes(whole, 6)) * 1000
+      + lanes(fraction, 1) * 10
+      + lane(fraction, 3)
+
   pairs = (whole *% (10 << 8 | 1)) >> 8 & 0x00ff_0000_ff00_00ff
   minutes = (pairs *% (60 << 24 | 1)) >> 24 & 0xffff
   digits = (fraction *% (10 << 8 | 1)) >> 8 & 0x00ff_00ff
   ms = (digits *% (100 << 16 | 1)) >> 16 & 0xffff
-  TimeOfDay.of(minutes * 60_000 + (pairs >> 48) * 1000 + ms)
+  prove minutes == lanes(whole, 0) * 60 + lanes(whole, 3) by bits
+  prove pairs >> 48 == lanes(whole, 6) by bits
+  prove ms == lanes(fraction, 1) * 10 + lane(fraction, 3) by bits
+  minutes * 60_000 + (pairs >> 48) * 1000 + ms
 }
 
 // Sets the top bit of some byte if any is above its own limit. The limits are below 128.
@@ -90,6 +115,9 @@ type Milliseconds = Int where 0 <= it < 1000
 
 // Reads nothing, or a point and up to three digits.
 fn parse_fraction(text: [u8]) -> Milliseconds? {
+  claim (result is not none) == is_fraction(text)
+  claim if result is some(ms) { ms == pair(text, 1) * 10 + digit(text, 3) }
+
   if text.is_empty() { return 0 }
   digits = try text.strip_prefix(".")
   number = try Milliseconds.of(try digits.parse_digits(10))
