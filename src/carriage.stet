@@ -1,4 +1,4 @@
-// The pin memory, the rack, and the carriage that travels along them.
+// The pin memory, and the carriage that travels along it and the rack.
 //
 // There's one pin for each side, in a row: 1A, 1B, 2A and so on. The carriage's brush reads each
 // pin once in a sweep, and turns round at the ends. At a raised pin the carriage lifts the record,
@@ -6,37 +6,42 @@
 // keep it from the rest. When no pin is raised, it parks where it is.
 import ./bits { Bits }
 import ./clock { Ticks, ticks_per_second }
+import ./rack { Rack }
 
 const pin_ticks = ticks_per_second / 10      // to travel from one pin to the next
 const transfer_ticks = 2 * ticks_per_second  // between a slot and the turntable
 const flip_ticks = ticks_per_second
 
-// A record, known by the side that faces up.
-pub data Record { side_up: Int }
-
 // A side, and when the needle comes down on it.
 pub data Play { side: Int, at: Ticks }
+
+// When its pin dropped, and its record left the slot.
+pub spec fn Play.lifted_at(self) -> Int { @at - handling(@side) }
+
+// It takes 2 s to lift a record or return it, and 1 s to flip it for a B side.
+spec fn handling(side: Int) -> Int {
+  if side % 2 == 0 { 100 } else { 150 }
+}
 
 // Nothing can disturb the carriage while it has a record out, so it takes a whole play in one step,
 // and `due` then lies beyond that play's end.
 pub type Carriage {
   pub readonly lengths: List<Ticks>,  // of each side
   pub readonly pins: Bits,
-  pub readonly slots: List<Record>,
-  pub readonly brush: Size,  // the pin that it reads next
+  pub readonly rack: Rack,
   pub readonly sweep: Size,  // how often it has turned round. Even sweeps go up the rack
   pub readonly is_parked: Bool,
   pub readonly due: Ticks,           // when it reads that pin, unless it's parked
   raised_in: ProofOnly<List<Size>>,  // the sweep during which each pin last went up
 }
-  claim @lengths.size == 2 * @slots.size and @raised_in.size == @lengths.size
-  claim @brush < @lengths.size and @pins.fits(@lengths.size)
+  claim @lengths.size == 2 * @rack.slots.size and @raised_in.size == @lengths.size
+  claim @pins.fits(@lengths.size)
   claim every side: Int {
     if @pins.has(side) { 0 <= side < @lengths.size }
   }
 
-  // After every play, every record is in its own slot with its A side up.
-  claim every slot, content in @slots { content == Record { side_up: 2 * slot } }
+  // After every play the record has been put back, so all are in their own slots with A sides up.
+  claim @rack.in_hand is none
 
   // A side waits no longer than the sweep in which its pin went up, and the next.
   claim every side, sweep in @raised_in {
@@ -51,7 +56,7 @@ pub type Carriage {
   }
 
 spec fn Carriage.is_yet_to_read(self, side: Int) -> Bool {
-  side == @brush or (side > @brush) == (@sweep % 2 == 0)
+  side == @rack.brush or (side > @rack.brush) == (@sweep % 2 == 0)
 }
 
 // The carriage starts parked at 1A.
@@ -61,11 +66,10 @@ pub fn Carriage.new(take lengths: List<Ticks>) -> Carriage {
   var pins = Bits()
   pins.reset(lengths.size)
   Carriage {
-    slots: List.filled_by(lengths.size / 2, number => Record { side_up: 2 * number }),
+    rack: Rack(lengths.size / 2),
     raised_in: proof_only(List.filled(lengths.size, 0)),
     lengths,
     pins,
-    brush: 0,
     sweep: 0,
     is_parked: true,
     due: 0,
@@ -82,7 +86,7 @@ pub inline fn Carriage.select(edit self, side: Size, now: Ticks) {
   claim if (old @pins).has(side) { self == old self } else { @raised_in[side] == @sweep }
 
   // No order disturbs the carriage, other than to wake it, or restarts another side's wait.
-  claim @brush == old @brush and @sweep == old @sweep
+  claim @rack == old @rack and @sweep == old @sweep
   claim @due == old @due or (@due == now + pin_ticks and (old @pins).next_set(0) is none)
   claim if old @due >= now + pin_ticks and not old @is_parked { @due == old @due }
   claim every pin, sweep in old @raised_in { pin == side or @raised_in[pin] == sweep }
@@ -112,30 +116,38 @@ pub inline fn Carriage.step(edit self, until: Ticks) -> Play? {
     @pins.has(pin) == ((old @pins).has(pin) and not (result is some(play) and pin == play.side))
   }
 
-  // It reads no other pin until the song is over.
-  claim if result is some(play) { old @due < play.at and play.at + @lengths[play.side] < @due }
+  // It reads no other pin until the song is over and the record is back.
+  claim if result is some(play) {
+    old @due <= play.lifted_at() <= until
+      and @due == play.at + @lengths[play.side] + handling(play.side) + pin_ticks
+  }
 
   // It has parked or moved on, and it can only go back by beginning a new sweep.
   claim @is_parked
     or @sweep > old @sweep
     or (@sweep == old @sweep
-      and if @sweep % 2 == 0 { @brush > old @brush } else { @brush < old @brush })
+      and if @sweep % 2 == 0 {
+        @rack.brush > old @rack.brush
+      } else {
+        @rack.brush < old @rack.brush
+      })
+
   claim @raised_in == old @raised_in
 
   // Each direction has its own copy of the code, so that nothing else needs to ask which it is.
   if @sweep % 2 == 0 {
-    pin = @pins.next_set(@brush) else return @run_out(@lengths.size - @brush, until)
-    arrival = @due + (pin - @brush) * pin_ticks
-    if arrival > until { return @pass(pin - @brush, until) }
+    pin = @pins.next_set(@rack.brush) else return @run_out(@lengths.size - @rack.brush, until)
+    arrival = @due + (pin - @rack.brush) * pin_ticks
+    if arrival > until { return @pass(pin - @rack.brush, until) }
     play = @play(pin, arrival)
-    if pin == @lengths.size - 1 { (@brush, @sweep) = (pin, @sweep + 1) } else { @brush = pin + 1 }
+    if pin == @lengths.size - 1 { @sweep += 1 } else { @rack.move_to(pin + 1) }
     play
   } else {
-    pin = @pins.previous_set(@brush) else return @run_out(@brush + 1, until)
-    arrival = @due + (@brush - pin) * pin_ticks
-    if arrival > until { return @pass(@brush - pin, until) }
+    pin = @pins.previous_set(@rack.brush) else return @run_out(@rack.brush + 1, until)
+    arrival = @due + (@rack.brush - pin) * pin_ticks
+    if arrival > until { return @pass(@rack.brush - pin, until) }
     play = @play(pin, arrival)
-    if pin == 0 { (@brush, @sweep) = (pin, @sweep + 1) } else { @brush = pin - 1 }
+    if pin == 0 { @sweep += 1 } else { @rack.move_to(pin - 1) }
     play
   }
 }
@@ -152,9 +164,9 @@ inline fn Carriage.run_out(edit self, pins: Size, until: Ticks) -> Play? {
 // Whether this sweep has that many pins left, and they're all down.
 spec fn Carriage.is_clear_for(self, pins: Int) -> Bool {
   (from, to) = if @sweep % 2 == 0 {
-    (@brush, @brush + pins)
+    (@rack.brush, @rack.brush + pins)
   } else {
-    (@brush + 1 - pins, @brush + 1)
+    (@rack.brush + 1 - pins, @rack.brush + 1)
   }
 
   0 <= from < to <= @lengths.size and every pin in from..to { not @pins.has(pin) }
@@ -165,27 +177,35 @@ inline fn Carriage.pass(edit self, pins: Size, until: Ticks) -> Play? {
   proved require @is_due(until) and @is_clear_for(pins)
 
   passed = min(pins, (until - @due) / pin_ticks + 1)
-  (@brush, @sweep) = travel(@brush, @sweep, passed, @lengths.size)
+  (brush, sweep) = travel(@rack.brush, @sweep, passed, @lengths.size)
+  @rack.move_to(brush)
+  @sweep = sweep
   @due += passed * pin_ticks
   none
 }
 
-// Lifts the pin's record at `start`, flips it for a B side, plays it and puts it back.
+// Goes to the next raised pin, lifts its record at `start`, plays that side and puts it back.
 inline fn Carriage.play(edit self, pin: Size, start: Ticks) -> Play {
-  proved require @pins.has(pin)
+  proved require @pins.has(pin) and @is_next(pin)
+  claim result.side == pin and result.lifted_at() == start and @rack.brush == pin
 
   @pins.put(pin, false)
+  @rack.move_to(pin)
+  @rack.lift()
+  @rack.flip_for_b_side()
+  side = @rack.side_up()
+  @rack.flip_for_b_side()
+  @rack.put_back()
 
-  edit slot = @slots[pin / 2]
-  flips = pin % 2
-  handling = transfer_ticks + flips * flip_ticks
-  record = Record { side_up: slot.side_up + flips }
-
-  // The needle plays whichever side of whichever record is under it.
-  play = Play { side: record.side_up, at: start + handling }
-  @due = play.at + (@lengths[play.side] + (handling + pin_ticks))
-  slot = Record { side_up: record.side_up - flips }
+  moving = transfer_ticks + pin % 2 * flip_ticks
+  play = Play { side, at: start + moving }
+  @due = play.at + (@lengths[side] + (moving + pin_ticks))
   play
+}
+
+// Whether the brush comes to this pin in this sweep, and passes no raised one on the way.
+spec fn Carriage.is_next(self, pin: Int) -> Bool {
+  pin == @rack.brush or (@is_yet_to_read(pin) and @is_clear_for((pin - @rack.brush).abs()))
 }
 
 // Returns the brush and the sweep after passing some pins. Passing the last begins the next sweep,

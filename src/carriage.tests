@@ -20,7 +20,7 @@ test "it travels, lifts, and takes a second more to flip for a B side" {
   carriage.select(4, 0)
   first = 4 * 5 + 100 + 50
   expect carriage.plays_until() == [(3, first), (4, first + song + 50 + 100 + 5 + 100)]
-  expect carriage.is_parked and carriage.slots == rack_of(5).slots
+  expect carriage.is_parked and carriage.rack.slots == rack_of(5).rack.slots
 }
 
 test "sides play in the order of the rack, out and then back" {
