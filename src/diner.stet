@@ -12,6 +12,8 @@ pub type Diner {
   pub readonly songs: List<Song>,  // one for each side: 1A, 1B, 2A and so on
   numbers: Map<List<u8>, Size>,    // of the booths, by name
 }
+  claim every _, booth in @numbers { booth < @booths.size }
+  claim @songs.size % 2 == 0
 
 pub table Problem | message: LogLine {
   not_text        | "the line isn't printable UTF-8"

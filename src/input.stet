@@ -70,6 +70,8 @@ fn read_part(
 }
 
 fn read_lines(take reader: io.Reader, vocabulary: Vocabulary, edit into: Timeline) {
+  proved require vocabulary.layout == into.tape.layout
+
   _ = reader.fill(byte_order_mark.size)
   if reader.position() == 0 and reader.buffered().starts_with(byte_order_mark) {
     reader.skip(byte_order_mark.size)

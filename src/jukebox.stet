@@ -13,6 +13,21 @@ pub type Action = insert(Coin) | select(side: Size)
 // Something that a customer does.
 pub data Entry { at: Ticks, booth: Size, action: Action }
 
+pub spec fn Action.suits(self, rotor: Rotor) -> Bool {
+  if self is :select(side) { side < 2 * rotor.slots } else { true }
+}
+
+// Whether the entries are in order of time from `start` on, and name only booths and sides that
+// exist.
+pub spec fn is_timeline(entries: [Entry], rotor: Rotor, start: Int) -> Bool {
+  (every entry in entries {
+    start <= entry.at and entry.booth < rotor.booths and entry.action.suits(rotor)
+  })
+    and every j in 0..entries.size {
+      every i in 0..j { entries[i].at <= entries[j].at }
+    }
+}
+
 pub type Mishap = refused(Order, Refusal) | garbled(List<Train>)
 
 // An order's place in a log, or `no_order`.

@@ -7,10 +7,10 @@ pub const longest_word = 16
 pub type WordSize = Int where 1 <= it <= longest_word
 
 type Key { low: u64, high: u64 }
-type Slot<V> { key: Key, value: V }
+pub type Slot<V> { key: Key, pub readonly value: V }
 type Shift = Int where 0 <= it < 64
 
-pub type Lexicon<V> { slots: List<Slot<V>>, shift: Shift }
+pub type Lexicon<V> { pub readonly slots: List<Slot<V>>, shift: Shift }
 
 const no_key = Key { low: 0, high: 0 }
 
@@ -23,6 +23,9 @@ const key_masks = List.filled_by(longest_word + 1, size => {
 // Leaves out any word that's too long. The words that come first are the quickest to find.
 pub fn Lexicon.of<V: Plain>(words: [(Text, V)]) -> Lexicon<V> {
   require words.size > 0
+  claim every slot in result.slots {
+    any word in words { identical(slot.value, word.1) }
+  }
 
   // It's mostly empty, so that a search seldom needs a second try.
   bits = u64(words.size).bit_width() + 2
@@ -43,6 +46,9 @@ pub fn Lexicon.of<V: Plain>(words: [(Text, V)]) -> Lexicon<V> {
 // Looks up the first `size` bytes of `text`.
 pub inline fn Lexicon.get<V: Plain>(self, text: [u8], size: WordSize) -> V? {
   require text.size >= longest_word
+  claim if result is some(value) {
+    any slot in @slots { identical(slot.value, value) }
+  }
 
   key = key_of(text, size)
   home = @slots[@home_of(key)]

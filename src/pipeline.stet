@@ -108,7 +108,11 @@ fn run(take job: Job, listing: Listing, is_listed: Bool, batch_size: Size) -> Do
 }
 
 simd fn serve(edit customers: Customers, entries: Size, edit log: Log) {
-  customers.playback.advance(entries, entry => log.serve(edit customers.boxes, entry))
+  stop = customers.playback.position_after(entries)
+  while customers.playback.position < stop {
+    log.serve(edit customers.boxes, customers.playback.read() else continue)
+  }
+
   log.close(edit customers.boxes, customers.playback.is_over())
 }
 

@@ -96,9 +96,9 @@ pub fn tape_of(layout: Layout, entries: [Entry]) -> Tape {
   tape
 }
 
-pub fn entries_on(take tape: Tape, batch: Size = 1000) -> List<Entry> {
+pub fn entries_on(take tape: Tape) -> List<Entry> {
   var playback = Playback(tape), entries = List<Entry>()
-  while not playback.is_over() { playback.advance(batch, entry => entries.push(entry)) }
+  while not playback.is_over() { entries.push(playback.read() else continue) }
   entries
 }
 

@@ -8,8 +8,10 @@
 //
 // The pause is the ticks since the entry before. If it doesn't fit, a mark comes first. That has a
 // 3 in place of a coin, and is followed by the time in eight bytes.
+part proofs/tape
+
 import ./clock { Ticks }
-import ./jukebox { Action, Entry }
+import ./jukebox { Action, Entry, is_timeline }
 import ./pulses { Rotor }
 import ./wall_boxes { Coin }
 
@@ -23,6 +25,7 @@ type Shift = Int where 0 < it < 64
 
 // Where the fields begin, their masks once they're shifted down, and the bytes in an entry.
 pub type Layout {
+  pub readonly rotor: Rotor,
   operand_at: Shift,
   coin_pause_at: Shift,
   side_pause_at: Shift,
@@ -31,15 +34,24 @@ pub type Layout {
   entry_mask: u64,
   width: Width,
 }
+  claim @entry_mask == mask_of(@width)
+  claim @booth_mask == (u64(1) <<% (@operand_at - 1)) - 1 and @rotor.booths - 1 <= @booth_mask
+  claim @coin_pause_at == @operand_at + coin_bits and @coin_pause_at <= 8 * @width
+  claim @operand_at < @side_pause_at <= 8 * @width
+  claim @side_mask == (u64(1) <<% (@side_pause_at - @operand_at)) - 1
+  claim 2 * @rotor.slots - 1 <= @side_mask
 
 type Mask = u64 where it < 1 << 56
 type Width = Int where 1 <= it <= 8
 
 pub fn Layout.new(rotor: Rotor) -> Layout {
+  claim result.rotor == rotor
+
   booth_bits = u64(rotor.booths - 1).bit_width()
   side_bits = u64(2 * rotor.slots - 1).bit_width()
   width = min((1 + booth_bits + side_bits + least_pause_bits).ceil_div(8), 8)
   Layout {
+    rotor,
     operand_at: 1 + booth_bits,
     coin_pause_at: 1 + booth_bits + coin_bits,
     side_pause_at: 1 + booth_bits + side_bits,
@@ -54,6 +66,16 @@ pub fn Layout.new(rotor: Rotor) -> Layout {
 pub type Code { bits: u64, pause_at: Shift, longest_pause: u64 }
 
 pub fn Layout.code(self, action: Action) -> Code {
+  claim if action.suits(@rotor) { @has_code(result) and @action_of(result) == action }
+
+  proof if action.suits(@rotor) {
+    if action is :insert(coin) {
+      operand_stays_put(u64(Int(coin)), @operand_at, @coin_pause_at)
+    }
+
+    if action is :select(side) { operand_stays_put(u64(side), @operand_at, @side_pause_at) }
+  }
+
   (bits, pause_at) = match action {
     :insert(coin) => (u64(Int(coin)) << @operand_at, @coin_pause_at)
     :select(side) => (u64(side) << @operand_at | 1, @side_pause_at)
@@ -62,81 +84,209 @@ pub fn Layout.code(self, action: Action) -> Code {
   Code { bits, pause_at, longest_pause: @entry_mask >> pause_at }
 }
 
-// Any entry can be stored or loaded as a u64, because `bytes` goes on for at least 8 past `end`.
-pub type Tape { pub readonly layout: Layout, bytes: List<u8>, end: Size, latest: Size }
+pub spec fn Layout.action_of(self, code: Code) -> Action { @action_in(code.bits) else :select(0) }
+
+// Whether this is the code of a coin, or of a side that's in the rack.
+pub spec fn Layout.has_code(self, code: Code) -> Bool {
+  code.longest_pause == @entry_mask >> code.pause_at
+    and @action_of(code).suits(@rotor)
+    and @action_in(code.bits) is not none
+    and code.pause_at == (if code.bits & 1 == 1 { @side_pause_at } else { @coin_pause_at })
+    and code.bits >> code.pause_at == 0
+    and code.bits >> 1 & @booth_mask == 0
+}
+
+pub type Tape {
+  pub readonly layout: Layout,
+  reel: Reel,
+  pub readonly latest: Size,
+  pub readonly entries: ProofOnly<List<Entry>>,  // that were put on it
+}
+  claim @layout.spells(@reel.written(), 0, @entries, @latest)
+  claim @entries.is_empty() == (@reel.end == 0)
+
+  // They're in order of time, and name only the diner's booths and sides.
+  claim is_timeline(@entries, @layout.rotor, 0)
+  claim every entry in @entries { entry.at <= @latest }
 
 pub fn Tape.new(layout: Layout) -> Tape {
-  Tape { layout, bytes: List.filled(8, 0), end: 0, latest: 0 }
+  claim result.layout == layout and result.entries.is_empty() and result.latest == 0
+
+  Tape {
+    layout,
+    reel: Reel { bytes: List.filled(8, 0), end: 0 },
+    latest: 0,
+    entries: proof_only([]),
+  }
 }
 
 // About how many entries it holds.
-pub fn Tape.size(self) -> Size { @end / @layout.width }
+pub fn Tape.size(self) -> Size { @reel.end / @layout.width }
 
 pub inline fn Tape.push(edit self, at: Size, booth: Size, code: Code) {
-  var pause = u64.wrap(at - @latest)  // An earlier time gives a pause that can't fit.
+  proved require at >= @latest and booth < @layout.rotor.booths and @layout.has_code(code)
+  claim @entries == old @entries + [Entry { at, booth, action: @layout.action_of(code) }]
+  claim @latest == at and @layout == old @layout
+
+  var pause = u64.wrap(at - @latest)
   if pause > code.longest_pause {
-    @set_clock(at)
+    @reel.set_clock(@layout, at)
+    proof joined(
+      @layout,
+      (old @reel).written(),
+      0,
+      @entries,
+      @latest,
+      @reel.since(old @reel),
+      [],
+      at,
+    )
     pause = 0
   }
 
-  @put(pause <<% code.pause_at | code.bits | u64(booth) << 1, @layout.width)
+  spec before = @reel
+  spec entry = Entry { at, booth, action: @layout.action_of(code) }
+  prove @layout.spells(before.written(), 0, @entries, at - pause)
+  @reel.put(pause <<% code.pause_at | code.bits | u64(booth) << 1, @layout.width)
+  proof fields_read_back(@layout, code, booth, pause)
+  proof one_entry(@layout, @reel.since(before), at - pause, entry)
+  proof joined(@layout, before.written(), 0, @entries, at - pause, @reel.since(before), [entry], at)
   @latest = at
+  @entries = proof_only(@entries + [entry])
 }
 
 // Adds the entries of a tape with the same layout.
 pub fn Tape.append(edit self, later: Tape) {
   require later.layout == @layout
+  proved require every entry in later.entries { entry.at >= @latest }
+  claim @entries == old @entries + later.entries and @layout == old @layout
+  claim @latest == if later.entries.is_empty() { old @latest } else { later.latest }
 
-  if later.end == 0 { return }
-  @set_clock(0)  // That's where every tape starts.
-  @bytes.truncate(@end)
-  @bytes.extend(later.bytes[..later.end + 8])
-  @end += later.end
+  if later.reel.end == 0 { return }
+  @reel.set_clock(@layout, 0)  // That's where every tape starts.
+  proof joined(@layout, (old @reel).written(), 0, @entries, @latest, @reel.since(old @reel), [], 0)
+  proof joined(
+    @layout,
+    @reel.written(),
+    0,
+    @entries,
+    0,
+    later.reel.written(),
+    later.entries,
+    later.latest,
+  )
+  @reel.append(later.reel)
   @latest = later.latest
+  @entries = proof_only(@entries + later.entries)
 }
 
-fn Tape.set_clock(edit self, at: Size) {
-  @put(u64(mark) << @layout.operand_at, @layout.width)
+type Reel { bytes: List<u8>, end: Size }
+  // Any entry can be stored or loaded as a u64.
+  claim @end + 8 <= @bytes.size
+
+spec fn Reel.written(self) -> [u8] { @bytes[..@end] }
+
+spec fn Reel.since(self, before: Reel) -> [u8] { @bytes[min(before.end, @end)..@end] }
+
+fn Reel.set_clock(edit self, layout: Layout, at: Size) {
+  claim @end > old @end and @written() == (old self).written() + @since(old self)
+  claim every now: Int { layout.spells(@since(old self), now, [], at) }
+
+  @put(u64(mark) << layout.operand_at, layout.width)
+  spec marked = self
   @put(u64(at), 8)
+  prove @since(old self)[..layout.width] == marked.since(old self)
+  prove @since(old self)[layout.width..] == @since(marked)
+  prove every now: Int { layout.spells(@since(old self), now, [], at) } by {
+    one_mark(layout, @since(old self), now, at)
+  }
 }
 
-inline fn Tape.put(edit self, bits: u64, width: Width) {
+inline fn Reel.put(edit self, bits: u64, width: Width) {
+  claim @end == old @end + width and @written() == (old self).written() + @since(old self)
+  claim word_of(@since(old self)) == bits & mask_of(width)
+
   end = @end
   if end + 16 > @bytes.size { @grow() }
   @bytes.store_le64(end, bits)
   @end = end + width
+  proof load_has_word(@bytes, end, width)
 }
 
-fn Tape.grow(edit self) { @bytes.grow_by(1024, 0) }
+fn Reel.grow(edit self) { @bytes.grow_by(1024, 0) }
+
+fn Reel.append(edit self, later: Reel) {
+  claim @written() == (old self).written() + later.written()
+
+  @bytes.truncate(@end)
+  @bytes.extend(later.bytes[..later.end + 8])
+  @end += later.end
+}
 
 // Reads a tape from its start.
-pub type Playback { tape: Tape, position: Size, now: Ticks }
+pub type Playback {
+  tape: Tape,
+  pub readonly position: Size,
+  now: Ticks,
+  pub readonly rest: ProofOnly<List<Entry>>,  // the entries that it has yet to give back
+}
+  claim @position <= @tape.reel.end
+  claim @tape.layout.spells(@tape.reel.written()[@position..], @now, @rest, @tape.latest)
 
-pub fn Playback.new(take tape: Tape) -> Playback { Playback { tape, position: 0, now: 0 } }
+pub fn Playback.new(take tape: Tape) -> Playback {
+  claim result.rest == (old tape).entries
 
-pub fn Playback.is_over(self) -> Bool { @position >= @tape.end }
+  Playback { rest: proof_only(tape.entries), tape, position: 0, now: 0 }
+}
 
-// Passes on the next entries, up to `count` of them.
-pub inline fn Playback.advance(edit self, count: Size, handle: fn(Entry)) {
-  layout = copy @tape.layout
-  var position = @position, now = @now
-  stop = min(@tape.end, position + count * layout.width)
-  while position < stop {
-    entry = @tape.bytes.load_le64(position) & layout.entry_mask
-    position += layout.width
-    booth = Int(entry >> 1 & layout.booth_mask)
-    if entry & 1 == 1 {
-      now += Ticks(entry >> layout.side_pause_at)
-      side = Int(entry >> layout.operand_at & layout.side_mask)
-      handle(Entry { at: now, booth, action: :select(side) })
-    } else if Coin.all.get(Int(entry >> layout.operand_at & mark)) is some(coin) {
-      now += Ticks(entry >> layout.coin_pause_at)
-      handle(Entry { at: now, booth, action: :insert(coin) })
-    } else {
-      now = Ticks(@tape.bytes.load_le64(position))
-      position += 8
-    }
+pub fn Playback.is_over(self) -> Bool {
+  claim if result { @rest.is_empty() }
+
+  @position >= @tape.reel.end
+}
+
+// Where it will be after reading about that many more entries.
+pub fn Playback.position_after(self, count: Size) -> Size {
+  min(@tape.reel.end, @position + count * @tape.layout.width)
+}
+
+// Returns none for a mark.
+pub inline fn Playback.read(edit self) -> Entry? {
+  proved require not @is_over()
+  claim @position > old @position and @tape == old @tape
+
+  // A tape gives back just what was put on it, in the same order.
+  claim old @rest == if result is some(entry) { [entry] + @rest } else { @rest }
+
+  (layout, bytes, at) = (@tape.layout, @tape.reel.bytes[..], @position)
+  word = bytes.load_le64(at) & layout.entry_mask
+  @position = at + layout.width
+
+  spec left = @tape.reel.written()[at..]
+  proof load_has_word(bytes, at, layout.width)
+  prove left.size >= layout.width and left[..layout.width] == bytes[at..@position]
+  prove word == word_of(left[..layout.width])
+  prove left[layout.width..] == @tape.reel.written()[@position..]
+
+  booth = Int(word >> 1 & layout.booth_mask)
+  if word & 1 == 1 {
+    @now += Ticks(word >> layout.side_pause_at)
+    @rest = proof_only(@rest[1..])
+    side = Int(word >> layout.operand_at & layout.side_mask)
+    return Entry { at: @now, booth, action: :select(side) }
   }
 
-  (@position, @now) = (position, now)
+  if Coin.all.get(Int(word >> layout.operand_at & mark)) is some(coin) {
+    @now += Ticks(word >> layout.coin_pause_at)
+    @rest = proof_only(@rest[1..])
+    return Entry { at: @now, booth, action: :insert(coin) }
+  }
+
+  prove layout.action_in(word) is none
+  prove left[layout.width..][..8] == bytes[@position..@position + 8]
+  proof load_has_word(bytes, @position, 8)
+  @now = Ticks(bytes.load_le64(@position))
+  @position += 8
+  prove left[layout.width..][8..] == @tape.reel.written()[@position..]
+  none
 }

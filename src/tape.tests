@@ -21,7 +21,7 @@ test "a tape gives back its entries, wherever it was spliced" (seed: u32) {
   splice = rng.below(entries.size + 1)
   var tape = tape_of(Layout(rotor), entries[..splice])
   tape.append(tape_of(Layout(rotor), entries[splice..]))
-  expect entries_on(tape, 1 + rng.below(9)) == entries
+  expect entries_on(tape) == entries
 }
 
 test "an entry takes three bytes in a diner with 24 booths and 100 records" {
@@ -30,5 +30,5 @@ test "an entry takes three bytes in a diner with 24 booths and 100 records" {
     Entry { at: 61_000, booth: 23, action: :select(199) },
   ]
 
-  expect tape_of(Layout(Rotor { booths: 24, slots: 100 }), entries).end == 6
+  expect tape_of(Layout(Rotor { booths: 24, slots: 100 }), entries).reel.end == 6
 }

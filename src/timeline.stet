@@ -25,7 +25,15 @@ pub table Problem | message: LogLine {
 pub data Mistake { line: Size, problem: Problem }
 
 // The words of a diner's usual lines, such as "window " and "select 12B\n".
-pub type Vocabulary { diner: Diner, layout: Layout, booths: Lexicon<Size>, actions: Lexicon<Code> }
+pub type Vocabulary {
+  diner: Diner,
+  pub readonly layout: Layout,
+  booths: Lexicon<Size>,
+  actions: Lexicon<Code>,
+}
+  claim @layout.rotor == @diner.rotor()
+  claim every slot in @booths.slots { slot.value < @layout.rotor.booths }
+  claim every slot in @actions.slots { @layout.has_code(slot.value) }
 
 // A vocabulary leaves out the sides beyond these, so that it stays small for a huge rack.
 const listed_sides = 4000
@@ -35,12 +43,20 @@ pub fn Vocabulary.new(take diner: Diner) -> Vocabulary {
   var booths = List<(Text, Size)>(), actions = List<(Text, Code)>()
   for booth, name in diner.booths { booths.push(("{name} ", booth)) }
   for ending in ["\n", "\r\n"] {
+    invariant every item in actions { layout.has_code(item.1) }
+
     for coin in Coin.all {
+      invariant every item in actions { layout.has_code(item.1) }
+
       actions.push(("coin {coin.cents}{ending}", layout.code(:insert(coin))))
     }
 
     for faces in ["AB", "ab"] {
+      invariant every item in actions { layout.has_code(item.1) }
+
       for side in 0..min(diner.songs.size, listed_sides) {
+        invariant every item in actions { layout.has_code(item.1) }
+
         keys = "{side / 2 + 1}{Char(faces[side % 2])}"
         actions.push(("select {keys}{ending}", layout.code(:select(side))))
       }
@@ -56,6 +72,15 @@ pub type Timeline {
   first: Stamp?,  // the first time that was read
   latest_ms: Size,
 }
+  claim @tape.latest <= @latest_ms / clock.ms_per_tick
+  claim if @first is some(stamp) {
+    stamp.ms <= @latest_ms
+      and every entry in @tape.entries { stamp.ms / clock.ms_per_tick <= entry.at }
+  } else {
+    @tape.entries.is_empty()
+  }
+
+  claim every method { @tape.layout == old @tape.layout }
 
 type Stamp { line: Size, ms: Size }
 
@@ -65,6 +90,8 @@ pub fn Timeline.new(vocabulary: Vocabulary) -> Timeline {
 
 // Reads the lines that have ended in `text`, and returns how many bytes they take.
 pub fn Timeline.add_lines(edit self, vocabulary: Vocabulary, text: [u8]) -> Size {
+  proved require vocabulary.layout == @tape.layout
+
   var at: Size = 0
   loop {
     if @first is not none { at = @add_usual_lines(vocabulary, text, at) }
@@ -75,6 +102,8 @@ pub fn Timeline.add_lines(edit self, vocabulary: Vocabulary, text: [u8]) -> Size
 }
 
 pub fn Timeline.add_line(edit self, vocabulary: Vocabulary, line: [u8]) {
+  proved require vocabulary.layout == @tape.layout
+
   @lines += 1
   @read_line(vocabulary.diner, line) catch problem { fail Mistake { line: @lines, problem } }
 }
@@ -82,6 +111,8 @@ pub fn Timeline.add_line(edit self, vocabulary: Vocabulary, line: [u8]) {
 // Adds lines that were read by themselves, and fails as reading them here would have. `mistake` is
 // what stopped `later`, if anything did.
 pub fn Timeline.append(edit self, later: Timeline, mistake: Mistake?) {
+  claim if succeeds { @tape.entries == old @tape.entries + later.tape.entries }
+
   if later.first is some(stamp) {
     line = @lines + stamp.line
     if stamp.ms < @latest_ms { fail Mistake { line, problem: :out_of_order } }
@@ -95,6 +126,8 @@ pub fn Timeline.append(edit self, later: Timeline, mistake: Mistake?) {
 }
 
 fn Timeline.read_line(edit self, diner: Diner, line: [u8]) {
+  proved require diner.rotor() == @tape.layout.rotor
+
   var words = line.words()
   day = words.next() else return
   if day.starts_with("#") { return }
@@ -108,13 +141,15 @@ fn Timeline.read_line(edit self, diner: Diner, line: [u8]) {
   ms = clock.parse_moment(day, time) else fail Problem.bad_time
   if @first is none { @first = Stamp { line: @lines, ms } }
   if ms < @latest_ms { fail Problem.out_of_order }
+  @latest_ms = ms
   booth = diner.find_booth(name) else fail Problem.unknown_booth
   action = parse_action(diner, verb, operand)
   @tape.push(ms / clock.ms_per_tick, booth, @tape.layout.code(action))
-  @latest_ms = ms
 }
 
 fn parse_action(diner: Diner, verb: [u8], operand: [u8]) -> Action {
+  claim if succeeds { result.suits(diner.rotor()) }
+
   if verb == "select" {
     return :select(diner.find_side(operand) else fail Problem.unknown_side)
   }
@@ -134,8 +169,15 @@ simd fn Timeline.add_usual_lines(
   text: [u8],
   from: Size,
 ) -> Size {
+  proved require vocabulary.layout == @tape.layout and @first is not none
+
   var at = from, lines = @lines, latest_ms = @latest_ms, today = no_day
   while at + line_window <= text.size {
+    invariant @tape.layout == old @tape.layout
+    invariant @tape.latest <= latest_ms / clock.ms_per_tick and @latest_ms <= latest_ms
+    invariant @first is some(stamp)
+      and every entry in @tape.entries { stamp.ms / clock.ms_per_tick <= entry.at }
+
     line = text[at..at + line_window]
     spaces = masks.bitmask_x64(k => line[k] == ' ')
     end = masks.bitmask_x64(k => line[k] == '\n').trailing_zeros()
@@ -170,6 +212,8 @@ simd fn Timeline.add_usual_lines(
 
 // `text` begins with a name of that size, and a space.
 inline fn Vocabulary.find_booth(self, text: [u8], size: Int) -> Size? {
+  claim if result is some(booth) { booth < @layout.rotor.booths }
+
   with_space = WordSize.of(size + 1) else return @diner.find_booth(text[..size])
   @booths.get(text, with_space)
 }
