@@ -4,14 +4,10 @@
 // printing. All but the listing go on from where the batch before left off, so each of those takes
 // one batch at a time, in order. Any core may run any stage, so one that's held up by the system
 // delays only the job that it has in hand.
-import ./clock { Ticks }
+import ./customers { Customers }
 import ./jukebox { Jukebox, Log }
 import ./page { Page }
 import ./report { Totals }
-import ./tape { Playback }
-import ./wall_boxes { WallBoxes }
-
-pub data Customers { playback: Playback, boxes: WallBoxes }
 
 // A job carries the state of its stage, and hands it back when it's done.
 pub type Job =
@@ -72,9 +68,6 @@ fn Agenda.next_stage(self) -> Stage? {
 fn Agenda.can_serve(self) -> Bool {
   @customers is some(customers) and not customers.have_left() and @served - @printed < window
 }
-
-// The last batch runs on to the end of time.
-fn Customers.have_left(self) -> Bool { @boxes.now == Ticks.max_value() }
 
 pub fn Agenda.has_job(self) -> Bool { @next_stage() is not none }
 

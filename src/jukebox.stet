@@ -6,7 +6,7 @@
 import ./carriage { Carriage, Play }
 import ./clock { Ticks }
 import ./pulses { Order, Rotor, Train }
-import ./wall_boxes { Coin, Refusal, WallBoxes }
+import ./wall_boxes { Coin, Refusal }
 
 pub type Action = insert(Coin) | select(side: Size)
 
@@ -21,7 +21,9 @@ pub spec fn Action.suits(self, rotor: Rotor) -> Bool {
 // exist.
 pub spec fn is_timeline(entries: [Entry], rotor: Rotor, start: Int) -> Bool {
   (every entry in entries {
-    start <= entry.at and entry.booth < rotor.booths and entry.action.suits(rotor)
+    start <= entry.at < Ticks.max_value()
+      and entry.booth < rotor.booths
+      and entry.action.suits(rotor)
   })
     and every j in 0..entries.size {
       every i in 0..j { entries[i].at <= entries[j].at }
@@ -58,33 +60,16 @@ pub fn Log.clear(edit self) {
   (@cents, @until, @previous) = (0, 0, none)
 }
 
-// Entries have to come in order of time.
-pub inline fn Log.serve(edit self, edit boxes: WallBoxes, entry: Entry) {
-  @run_boxes(edit boxes, entry.at)
-  match entry.action {
-    :insert(coin) => {
-      boxes.insert(entry.booth, coin)
-      @cents += coin.cents
-    }
-    :select(side) => {
-      order = Order { booth: entry.booth, side }
-      if boxes.press(order) is some(refusal) { @mishaps.push((entry.at, :refused(order, refusal))) }
-    }
-  }
+pub spec fn Log.garbled(self) -> [Train] { @mishaps.flat_map(item => garbled_in(item.1)) }
+
+pub spec fn Log.refused(self) -> [Train] { @mishaps.flat_map(item => refused_in(item.0, item.1)) }
+
+spec fn garbled_in(mishap: Mishap) -> [Train] {
+  if mishap is :garbled(trains) { trains } else { [] }
 }
 
-// Ends the wall boxes' part of a log. After the last entry, they run on to the end of time.
-pub fn Log.close(edit self, edit boxes: WallBoxes, is_last: Bool) {
-  if is_last { @run_boxes(edit boxes, Ticks.max_value()) }
-  @until = boxes.now
-}
-
-inline fn Log.run_boxes(edit self, edit boxes: WallBoxes, until: Ticks) {
-  verdict = boxes.run_until(until) else return
-  match take verdict.reading {
-    :accepted(train) => @orders.push(train)
-    :garbled(trains) => @mishaps.push((verdict.at, :garbled(trains)))
-  }
+spec fn refused_in(at: Ticks, mishap: Mishap) -> [Train] {
+  if mishap is :refused(order, _) { [Train { start: at, order }] } else { [] }
 }
 
 // Passes on the orders of a chain, from the last to the first.

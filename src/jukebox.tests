@@ -1,5 +1,8 @@
 import random
+import ./customers { Customers }
 import ./model { Happening }
+import ./samples
+import ./tape { Layout }
 
 type Story = List<(Ticks, Happening)>
 
@@ -11,12 +14,11 @@ fn record(
   batch_size: Size,
 ) -> (Story, Story, List<Size>) {
   rotor = Rotor { booths, slots: lengths.size / 2 }
-  var boxes = WallBoxes(rotor), jukebox = Jukebox(rotor, copy lengths)
+  var customers = Customers(samples.tape_of(Layout(rotor), entries))
+  var jukebox = Jukebox(rotor, copy lengths)
   var listed = Story(), accepted = Story(), log = Log {}
-  for number in 0..=entries.size / batch_size {
-    log.clear()
-    for entry in entries.chunk_up_to(number, batch_size) { log.serve(edit boxes, entry) }
-    log.close(edit boxes, number == entries.size / batch_size)
+  while not customers.have_left() {
+    customers.serve(batch_size, edit log)
     for train in log.orders {
       accepted.push((train.start + rotor.revolution(), :decoded(:accepted(train))))
     }
@@ -26,7 +28,7 @@ fn record(
     listed += story_of(log)
   }
 
-  (listed, accepted, boxes.credits)
+  (listed, accepted, customers.booths.boxes.credits)
 }
 
 fn story_of(log: Log) -> Story {

@@ -2,13 +2,13 @@
 import cores
 import io
 import tasks
-import ./agenda { Agenda, Customers, Done, Job }
+import ./agenda { Agenda, Done, Job }
+import ./customers { Customers }
 import ./diner { Diner }
-import ./jukebox { Jukebox, Log }
+import ./jukebox { Jukebox }
 import ./listing { Listing }
 import ./report { Totals }
-import ./tape { Playback, Tape }
-import ./wall_boxes { WallBoxes }
+import ./tape { Tape }
 
 // How the work is shared out. None of this changes what's printed.
 pub data Tuning {
@@ -40,7 +40,7 @@ fn Office.has_news(self) -> Bool { @agenda.has_job() or @agenda.is_over() }
 
 fn Office.results(self) -> (Totals, List<Size>) {
   customers = @agenda.customers else panic("every job has been handed in")
-  (@agenda.totals, customers.boxes.credits)
+  (@agenda.totals, customers.booths.boxes.credits)
 }
 
 // Prints the totals, after the listing if `is_listed`.
@@ -50,7 +50,7 @@ pub fn print_report(diner: Diner, take tape: Tape, is_listed: Bool, tuning: Tuni
 
   // A core is worth starting for a few batches.
   workers = min(min(tuning.cores, stages), tape.size() / (4 * batch_size) + 1)
-  customers = Customers { playback: Playback(tape), boxes: WallBoxes(diner.rotor()) }
+  customers = Customers(tape)
   machine = Jukebox(diner.rotor(), diner.songs.map(song => song.length))
   with Jobs = Office { agenda: Agenda(customers, machine) } {
     cores.each(workers, _ => work(tuning.patience, job => run(job, listing, is_listed, batch_size)))
@@ -83,10 +83,9 @@ fn run(take job: Job, listing: Listing, is_listed: Bool, batch_size: Size) -> Do
   match take job {
     :serve(waiting, spare, backlog) => {
       var customers = waiting, log = spare
-      log.clear()
 
       // The backlog is copied for each batch, so a long one calls for long batches.
-      serve(edit customers, max(batch_size, backlog), edit log)
+      customers.serve(max(batch_size, backlog), edit log)
       :served(customers, log)
     }
     :catch_up(behind, unfinished) => {
@@ -105,15 +104,6 @@ fn run(take job: Job, listing: Listing, is_listed: Bool, batch_size: Size) -> Do
       :printed(page)
     }
   }
-}
-
-simd fn serve(edit customers: Customers, entries: Size, edit log: Log) {
-  stop = customers.playback.position_after(entries)
-  while customers.playback.position < stop {
-    log.serve(edit customers.boxes, customers.playback.read() else continue)
-  }
-
-  log.close(edit customers.boxes, customers.playback.is_over())
 }
 
 // Each core has its own buffer, and this leaves nothing in it.

@@ -225,7 +225,7 @@ fn Reel.append(edit self, later: Reel) {
 
 // Reads a tape from its start.
 pub type Playback {
-  tape: Tape,
+  pub readonly tape: Tape,
   pub readonly position: Size,
   now: Ticks,
   pub readonly rest: ProofOnly<List<Entry>>,  // the entries that it has yet to give back

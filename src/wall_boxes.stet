@@ -50,6 +50,11 @@ pub type WallBoxes {
 
   // No rotor turns while the wire is silent, or goes on turning after the burst's last one is home.
   claim every home in @home_at { home <= (@silent_at else @now) }
+  claim every booth, home in @home_at {
+    home <= @now or any train in @burst() {
+      train.order.booth == booth and home == train.start + @revolution
+    }
+  }
   claim if @burst().last() is some(last) {
     @home_at[last.order.booth] == last.start + @rotor.revolution()
   }
@@ -115,7 +120,7 @@ pub fn WallBoxes.press(edit self, order: Order) -> Refusal? {
 // Turns the rotors up to and including a tick. No key is pressed meanwhile, so at most one burst
 // can end.
 pub inline fn WallBoxes.run_until(edit self, until: Ticks) -> Verdict? {
-  require until >= @now
+  proved require until >= @now
   claim @now == until and @home_at == old @home_at
 
   // A burst is judged when its last rotor is home, and no sooner.

@@ -1,0 +1,118 @@
+// Plays the tape's entries on the wall boxes, a batch at a time, and logs what comes of them.
+// Within a tick the decoder acts first, and then the customers.
+import ./clock { Ticks }
+import ./history { History }
+import ./jukebox { Entry, Log, is_timeline }
+import ./pulses { Order, Train }
+import ./tape { Playback, Tape }
+import ./wall_boxes { WallBoxes }
+
+pub type Customers { pub readonly playback: Playback, pub readonly booths: Booths }
+  claim is_timeline(@playback.rest, @booths.boxes.rotor, @booths.boxes.now)
+  claim if @have_left() {
+    @playback.rest.is_empty() and @booths.history.on_wire.is_empty()
+  }
+
+pub fn Customers.new(take tape: Tape) -> Customers {
+  claim result.playback.rest == (old tape).entries
+    and result.booths.boxes.rotor == (old tape).layout.rotor
+
+  boxes = WallBoxes(tape.layout.rotor)
+  history = History(boxes.rotor.revolution())
+  Customers { playback: Playback(tape), booths: Booths { boxes, history } }
+}
+
+// The last batch runs on to the end of time.
+pub fn Customers.have_left(self) -> Bool { @booths.boxes.now == Ticks.max_value() }
+
+// Fills in the wall boxes' part of a log, for about `count` entries.
+pub simd fn Customers.serve(edit self, count: Size, edit log: Log) {
+  // Each entry is served once, in its turn, and the log has just what came of them.
+  claim @booths.history.entries + @playback.rest == old @booths.history.entries + old @playback.rest
+  claim is_logged(old @booths, @booths, log)
+  claim log.until == @booths.boxes.now
+
+  log.clear()
+  stop = @playback.position_after(count)
+  while @playback.position < stop {
+    invariant @playback.tape == old @playback.tape
+    invariant is_timeline(@playback.rest, @booths.boxes.rotor, @booths.boxes.now)
+    invariant @booths.history.entries + @playback.rest
+      == old @booths.history.entries + old @playback.rest
+    invariant is_logged(old @booths, @booths, log)
+    invariant if @have_left() {
+      @playback.rest.is_empty() and @booths.history.on_wire.is_empty()
+    }
+
+    entry = @playback.read() else continue
+    @booths.run_until(entry.at, edit log, proof_only(old @booths))
+    @booths.serve(entry, edit log, proof_only(old @booths))
+  }
+
+  if @playback.is_over() {
+    @booths.run_until(Ticks.max_value(), edit log, proof_only(old @booths))
+  }
+
+  log.until = @booths.boxes.now
+}
+
+// Whether the log has what has been added to the history between two states.
+pub spec fn is_logged(before: Booths, after: Booths, log: Log) -> Bool {
+  after.history.accepted == before.history.accepted + log.orders
+    and after.history.garbled == before.history.garbled + log.garbled()
+    and after.history.refused == before.history.refused + log.refused()
+    and after.boxes.rotor == before.boxes.rotor
+    and before.boxes.now <= after.boxes.now
+    and log.plays.is_empty()
+    and log.earlier.is_empty()
+    and every train in log.orders { before.boxes.now < train.start + after.history.revolution }
+}
+
+// The wall boxes, and the history that they're proved to follow.
+pub type Booths { pub readonly boxes: WallBoxes, pub readonly history: History }
+  claim @history.revolution == @boxes.rotor.revolution() and @history.now == @boxes.now
+  claim @history.on_wire == @boxes.burst()
+  claim every booth, credit in @boxes.credits { credit == @history.credit(booth) }
+
+inline fn Booths.run_until(edit self, until: Ticks, edit log: Log, start: ProofOnly<Booths>) {
+  proved require until >= @boxes.now and is_logged(start, self, log)
+  claim is_logged(start, self, log)
+  claim @boxes.now == until and @history.entries == old @history.entries
+  claim if until == Ticks.max_value() { @history.on_wire.is_empty() }
+
+  @history.wait_until(until)
+  verdict = @boxes.run_until(until) else return
+  match take verdict.reading {
+    :accepted(train) => {
+      log.orders.push(train)
+      @history.accept()
+    }
+    :garbled(trains) => {
+      log.mishaps.push((verdict.at, :garbled(trains)))
+      @history.garble()
+    }
+  }
+}
+
+inline fn Booths.serve(edit self, entry: Entry, edit log: Log, start: ProofOnly<Booths>) {
+  proved require entry.at == @boxes.now and is_logged(start, self, log)
+  claim is_logged(start, self, log)
+  claim @boxes.now == old @boxes.now and @history.entries == old @history.entries + [entry]
+
+  match entry.action {
+    :insert(coin) => {
+      @boxes.insert(entry.booth, coin)
+      log.cents += coin.cents
+      @history.insert(entry)
+    }
+    :select(side) => {
+      press = Train { start: entry.at, order: Order { booth: entry.booth, side } }
+      if @boxes.press(press.order) is some(refusal) {
+        log.mishaps.push((entry.at, :refused(press.order, refusal)))
+        @history.refuse(entry, press)
+      } else {
+        @history.send(entry, press)
+      }
+    }
+  }
+}
