@@ -5,19 +5,19 @@
 // one batch at a time, in order. Any core may run any stage, so one that's held up by the system
 // delays only the job that it has in hand.
 import ./customers { Customers }
-import ./jukebox { Jukebox, Log }
+import ./jukebox { Batch, Jukebox, Log }
 import ./page { Page }
 import ./report { Totals }
 
 // A job carries the state of its stage, and hands it back when it's done.
 pub type Job =
   | serve(Customers, Log, backlog: Size)
-  | catch_up(Jukebox, Log)
+  | catch_up(Jukebox, Batch)
   | list(number: Int, Log, Page)
   | print(Page)
 
 pub type Done =
-  | served(Customers, Log)
+  | served(Customers, Batch)
   | caught_up(Jukebox, Log)
   | listed(number: Int, Log, Page, Totals)
   | printed(Page)
@@ -30,7 +30,7 @@ pub type Agenda {
   pub readonly totals: Totals,
   machine: Jukebox?,
   backlog: Size,  // the machine's, when it was last here
-  to_play: Deque<Log>,
+  to_play: Deque<Batch>,
   to_list: Deque<Log>,
   pages: Deque<Page?>,  // a place for each batch whose listing has begun and isn't yet printed
   spare_logs: List<Log>,
@@ -89,8 +89,8 @@ pub fn Agenda.start(edit self) -> Job? {
 
 pub fn Agenda.finish(edit self, take done: Done) {
   match take done {
-    :served(customers, log) => {
-      @to_play.push_back(log)
+    :served(customers, batch) => {
+      @to_play.push_back(batch)
       @customers = customers
       @served += 1
     }

@@ -36,6 +36,7 @@ pub type Carriage {
 }
   claim @lengths.size == 2 * @rack.slots.size and @raised_in.size == @lengths.size
   claim @pins.fits(@lengths.size)
+  claim every length in @lengths { length > 0 }
   claim every side: Int {
     if @pins.has(side) { 0 <= side < @lengths.size }
   }
@@ -61,7 +62,7 @@ spec fn Carriage.is_yet_to_read(self, side: Int) -> Bool {
 
 // The carriage starts parked at 1A.
 pub fn Carriage.new(take lengths: List<Ticks>) -> Carriage {
-  require lengths.size > 0 and lengths.size % 2 == 0
+  require lengths.size > 0 and lengths.size % 2 == 0 and lengths.all(length => length > 0)
 
   var pins = Bits()
   pins.reset(lengths.size)
@@ -86,6 +87,7 @@ pub inline fn Carriage.select(edit self, side: Size, now: Ticks) {
   claim if (old @pins).has(side) { self == old self } else { @raised_in[side] == @sweep }
 
   // No order disturbs the carriage, other than to wake it, or restarts another side's wait.
+  claim not @is_parked and @due > now and @lengths == old @lengths
   claim @rack == old @rack and @sweep == old @sweep
   claim @due == old @due or (@due == now + pin_ticks and (old @pins).next_set(0) is none)
   claim if old @due >= now + pin_ticks and not old @is_parked { @due == old @due }
@@ -132,7 +134,8 @@ pub inline fn Carriage.step(edit self, until: Ticks) -> Play? {
         @rack.brush < old @rack.brush
       })
 
-  claim @raised_in == old @raised_in
+  claim @raised_in == old @raised_in and @lengths == old @lengths
+  claim @is_parked or @due > old @due
 
   // Each direction has its own copy of the code, so that nothing else needs to ask which it is.
   if @sweep % 2 == 0 {

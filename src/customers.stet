@@ -2,7 +2,7 @@
 // Within a tick the decoder acts first, and then the customers.
 import ./clock { Ticks }
 import ./history { History }
-import ./jukebox { Entry, Log, is_timeline }
+import ./jukebox { Batch, Entry, Log, is_timeline }
 import ./pulses { Order, Train }
 import ./tape { Playback, Tape }
 import ./wall_boxes { WallBoxes }
@@ -25,13 +25,15 @@ pub fn Customers.new(take tape: Tape) -> Customers {
 // The last batch runs on to the end of time.
 pub fn Customers.have_left(self) -> Bool { @booths.boxes.now == Ticks.max_value() }
 
-// Fills in the wall boxes' part of a log, for about `count` entries.
-pub simd fn Customers.serve(edit self, count: Size, edit log: Log) {
+// Serves about `count` entries. It empties `log` first, and only takes it for its memory.
+pub simd fn Customers.serve(edit self, count: Size, take log: Log) -> Batch {
   // Each entry is served once, in its turn, and the log has just what came of them.
   claim @booths.history.entries + @playback.rest == old @booths.history.entries + old @playback.rest
-  claim is_logged(old @booths, @booths, log)
-  claim log.until == @booths.boxes.now
+  claim is_logged(old @booths, @booths, result.log)
+  claim result.since == old @booths.boxes.now and result.log.until == @booths.boxes.now
+  claim result.revolution == @booths.boxes.rotor.revolution()
 
+  since = @booths.boxes.now
   log.clear()
   stop = @playback.position_after(count)
   while @playback.position < stop {
@@ -54,6 +56,7 @@ pub simd fn Customers.serve(edit self, count: Size, edit log: Log) {
   }
 
   log.until = @booths.boxes.now
+  Batch(log, since, @booths.boxes.rotor.revolution())
 }
 
 // Whether the log has what has been added to the history between two states.

@@ -3,8 +3,11 @@
 //
 // The wall boxes can't see the carriage, so they run ahead of it for a batch of entries. It then
 // catches up, and gets each accepted order at the tick when the decoder read it.
+part proofs/jukebox
+
 import ./carriage { Carriage, Play }
 import ./clock { Ticks }
+import ./ledger { Answer, Ledger, for_side }
 import ./pulses { Order, Rotor, Train }
 import ./wall_boxes { Coin, Refusal }
 
@@ -46,9 +49,10 @@ pub data Log {
   until: Ticks = 0,
 
   // Then the carriage fills these in, and adds the orders that earlier logs left waiting.
-  previous: Ticks? = none,         // when the last play or mishap before this log was
+  previous: Ticks? = none,  // when the last play or mishap before this log was
   plays: List<(Play, Link)> = [],  // each with its last order
-  earlier: List<Link> = [],        // for each order, the one before it in its chain
+  earlier: List<Link> = [],  // for each order, the one before it in its chain
+  chains: ProofOnly<List<List<Train>>> = proof_only([]),  // and the whole chain that it ends
 }
 
 // Empties a log, and keeps its memory for the next batch.
@@ -81,127 +85,279 @@ pub inline fn Log.each_order(self, last: Link, handle: fn(Train)) {
   }
 }
 
+// Whether `chains` is what following the links gives.
+pub spec fn Log.is_linked(self) -> Bool { @is_linked_except(0, 0) }
+
+pub spec fn Log.trains_at(self, last: Int) -> [Train] {
+  if 0 <= last < @chains.size { @chains[last] } else { [] }
+}
+
+pub spec fn Log.answers(self) -> [Answer] {
+  @plays.map(item => Answer { play: item.0, orders: @trains_at(item.1) })
+}
+
 // Returns the orders of a chain, from the first to the last.
 pub fn Log.chain(self, last: Link) -> List<Train> {
+  claim if @is_linked() and @is_link(last, 0, 0) { result == @trains_at(last) }
+
   var trains = List<Train>()
-  @each_order(last, train => trains.push(train))
+  @push_backward(last, edit trains)
   trains.reverse()
   trains
 }
 
+inline fn Log.push_backward(self, last: Link, edit trains: List<Train>) {
+  claim if @is_linked() and @is_link(last, 0, 0) {
+    trains == old trains + @trains_at(last).reversed()
+  }
+
+  var link = last
+  while link != no_order {
+    invariant if @is_linked() and @is_link(last, 0, 0) {
+      @is_link(link, 0, 0)
+        and trains + @trains_at(link).reversed() == old trains + @trains_at(last).reversed()
+    }
+
+    trains.push(@orders[link])
+    link = @earlier[link]
+  }
+}
+
 // Adds an order to the end of a chain, and returns the new end.
 fn Log.extend_chain(edit self, last: Link, train: Train) -> Link {
+  @chains = proof_only(@chains + [@trains_at(last) + [train]])
   @orders.push(train)
   @earlier.push(last)
   @orders.size - 1
 }
 
+// A log that the wall boxes have filled in, from the tick after `since` on.
+pub type Batch { pub readonly log: Log, pub readonly since: Ticks, pub readonly revolution: Ticks }
+  claim is_batch(@log, @since, @revolution)
+
+pub spec fn is_batch(log: Log, since: Int, revolution: Int) -> Bool {
+  log.plays.is_empty()
+    and log.earlier.is_empty()
+    and since <= log.until
+    and (every train in log.orders { since < train.start + revolution <= log.until })
+    and every j in 0..log.orders.size {
+      every i in 0..j { log.orders[i].start < log.orders[j].start }
+    }
+}
+
+pub fn Batch.new(take log: Log, since: Ticks, revolution: Ticks) -> Batch {
+  proved require is_batch(log, since, revolution)
+
+  Batch { log, since, revolution }
+}
+
 // The machine itself remembers just the pins. The rest is for the report.
 pub type Jukebox {
-  carriage: Carriage,
-  revolution: Ticks,
+  pub readonly carriage: Carriage,
+  pub readonly ledger: Ledger,
+  pub readonly revolution: Ticks,
+  pub readonly now: Ticks,
+  owed: Owed,
+  last_logged: Ticks?,
+}
+  claim @ledger.delay == @revolution and is_caught_up(@carriage, @ledger, @now)
+  claim @owed.agrees_with(@ledger)
+
+  // At the end of time, no order is waiting and every play has been logged.
+  claim if @now == Ticks.max_value() {
+    @logged() == @ledger.answers and every side: Int { @ledger.waiting_for(side).is_empty() }
+  }
+
+// The plays that are in the logs so far.
+pub spec fn Jukebox.logged(self) -> [Answer] { @ledger.answers[..max(@owed.logged(@ledger), 0)] }
+
+// A pin is raised just while an order waits for its side.
+spec fn has_pins_for(carriage: Carriage, ledger: Ledger) -> Bool {
+  ledger.behind.size == carriage.lengths.size
+    and (carriage.is_parked or ledger.now < carriage.due)
+    and every side: Int {
+      carriage.pins.has(side) == not ledger.waiting_for(side).is_empty()
+    }
+}
+
+spec fn is_caught_up(carriage: Carriage, ledger: Ledger, now: Ticks) -> Bool {
+  has_pins_for(carriage, ledger) and ledger.now <= now and not carriage.is_due(now)
+}
+
+// The orders whose plays haven't been logged.
+type Owed {
   latest: List<Link>,            // the last order behind each pin, while a log is being made
   waiting: List<Train>,          // the orders behind the pins, between logs
   lifted: (Play, List<Train>)?,  // a play whose needle isn't down yet, and its orders
-  last_logged: Ticks?,
+}
+
+// This holds between logs.
+spec fn Owed.agrees_with(self, ledger: Ledger) -> Bool {
+  @latest.size == ledger.behind.size
+    and (every link in @latest { link == no_order })
+    and (every side: Int { for_side(@waiting, side) == ledger.waiting_for(side) })
+    and if @lifted is some((play, trains)) {
+      ledger.answers.last() is some(answer) and answer.play == play and answer.orders == trains
+    } else {
+      true
+    }
+}
+
+spec fn Owed.logged(self, ledger: Ledger) -> Int {
+  ledger.answers.size - if @lifted is none { 0 } else { 1 }
 }
 
 // `lengths` has each side's playing time.
 pub fn Jukebox.new(rotor: Rotor, take lengths: List<Ticks>) -> Jukebox {
   require lengths.size == 2 * rotor.slots
+  claim result.ledger.heard.is_empty() and result.logged().is_empty()
+  claim result.revolution == rotor.revolution() and result.now == 0
 
   Jukebox {
+    ledger: Ledger(lengths.size, rotor.revolution()),
     revolution: rotor.revolution(),
-    latest: List.filled(lengths.size, no_order),
+    now: 0,
+    owed: Owed { latest: List.filled(lengths.size, no_order), waiting: [], lifted: none },
     carriage: Carriage(lengths),
-    waiting: [],
-    lifted: none,
     last_logged: none,
   }
 }
 
 // How many orders `catch_up` will have to carry over into its log.
-pub fn Jukebox.backlog(self) -> Size { @waiting.size }
+pub fn Jukebox.backlog(self) -> Size { @owed.waiting.size }
 
-// Runs the carriage for as long as the wall boxes ran in this log, and completes it.
-pub fn Jukebox.catch_up(edit self, edit log: Log) {
+// Runs the carriage for as long as the wall boxes ran in this batch, and completes its log.
+pub fn Jukebox.catch_up(edit self, take batch: Batch) -> Log {
+  require batch.since == @now and batch.revolution == @revolution
+  claim @now == (old batch).log.until and @revolution == old @revolution
+  claim result.mishaps == (old batch).log.mishaps
+
+  // The carriage hears each of the batch's orders once, and each play goes into one log.
+  claim @ledger.heard == old @ledger.heard + (old batch).log.orders
+  claim result.is_linked() and @logged() == (old self).logged() + result.answers()
+
+  var log = take batch.log
   new_orders = log.orders.size
+  spec first = @owed.logged(@ledger)
   log.previous = @last_logged
   log.earlier.grow_to(new_orders, no_order)
-  @carry_in(edit log)
-  run_carriage(
-    edit @carriage,
-    log.orders[..new_orders],
-    @revolution,
-    log.until,
-    edit @latest,
-    edit log.earlier[..new_orders],
-    edit log.plays,
-  )
+  log.chains = proof_only(log.orders.map(_ => List<Train>()))
+  @owed.carry_in(edit log, @ledger)
+  run_carriage(edit @carriage, edit @ledger, new_orders, @revolution, edit @owed.latest, edit log)
+  @owed.carry_out(edit log, @carriage, @ledger)
 
-  @carry_out(edit log)
+  @now = log.until
+  if log.plays.last() is some((play, _)) { @last_logged = play.at }
+  if log.mishaps.last() is some((at, _)) { @last_logged = max(at, @last_logged else at) }
+  log
 }
 
-// Each order raises its pin `delay` after its start, when the decoder has read it.
+// Each of the log's first `count` orders raises its pin `delay` after its start, when the decoder
+// has read it.
 simd fn run_carriage(
   edit carriage: Carriage,
-  orders: [Train],
+  edit ledger: Ledger,
+  count: Size,
   delay: Ticks,
-  now: Ticks,
   edit latest: [Link],
-  edit earlier: [Link],
-  edit plays: List<(Play, Link)>,
+  edit log: Log,
 ) {
-  require earlier.size == orders.size
-
-  // A side is waiting, or has been played, exactly if it already was or is one of these orders'.
-  claim every side: Int {
-    is_heard(carriage, plays, side)
-      == (is_heard(old carriage, old plays, side)
-        or any train in orders { train.order.side == side })
+  proved require ledger.delay == delay
+    and has_pins_for(carriage, ledger)
+    and ledger.now <= log.until
+  proved require log.is_making(latest, ledger, 0, count)
+  proved require every j in 0..count {
+    ledger.now <= log.orders[j].start + delay <= log.until
+      and every i in 0..j { log.orders[i].start < log.orders[j].start }
   }
 
-  for link, train in orders {
-    orders.prefetch(link + 32)  // They were probably written by another core.
+  claim ledger.heard == old ledger.heard + log.orders[..count]
+  claim is_caught_up(carriage, ledger, log.until)
+  claim log.is_making(latest, ledger, count, count) and log.adds_plays(old log, ledger, old ledger)
+
+  for link in 0..count {
+    invariant ledger.heard == old ledger.heard + log.orders[..link]
+    invariant has_pins_for(carriage, ledger) and ledger.now <= log.until
+    invariant every i in link..count { ledger.now <= (old log).orders[i].start + delay }
+    invariant log.is_making(latest, ledger, link, count)
+      and log.adds_plays(old log, ledger, old ledger)
+
+    log.orders.prefetch(link + 32)  // They were probably written by another core.
+    train = log.orders[link]
     (side, read_at) = (train.order.side, train.start + delay)
-    run_until(edit carriage, read_at, edit latest, edit plays)
+    run_until(edit carriage, edit ledger, read_at, edit latest, edit log, proof_only((link, count)))
     carriage.select(side, read_at)
-    earlier[link] = replace(edit latest[side], link)
+    ledger.hear(train, read_at)
+    log.chains = proof_only(log.chains.with_item_at(link, log.trains_at(latest[side]) + [train]))
+    log.earlier[link] = replace(edit latest[side], link)
   }
 
-  run_until(edit carriage, now, edit latest, edit plays)
-}
-
-spec fn is_heard(carriage: Carriage, plays: [(Play, Link)], side: Int) -> Bool {
-  carriage.pins.has(side) or any item in plays { item.0.side == side }
+  run_until(
+    edit carriage,
+    edit ledger,
+    log.until,
+    edit latest,
+    edit log,
+    proof_only((count, count)),
+  )
 }
 
 inline fn run_until(
   edit carriage: Carriage,
+  edit ledger: Ledger,
   until: Ticks,
   edit latest: [Link],
-  edit plays: List<(Play, Link)>,
+  edit log: Log,
+  unread: ProofOnly<(Int, Int)>,
 ) {
-  claim not carriage.is_due(until)
-  claim every side: Int {
-    is_heard(carriage, plays, side) == is_heard(old carriage, old plays, side)
-  }
+  proved require has_pins_for(carriage, ledger) and ledger.now <= until
+  proved require log.is_making(latest, ledger, unread.0, unread.1)
+  claim is_caught_up(carriage, ledger, until) and ledger.heard == old ledger.heard
+  claim log.is_making(latest, ledger, unread.0, unread.1)
+    and log.adds_plays(old log, ledger, old ledger)
 
   while carriage.is_due(until) {
+    invariant has_pins_for(carriage, ledger)
+      and ledger.now <= until
+      and ledger.heard == old ledger.heard
+    invariant log.is_making(latest, ledger, unread.0, unread.1)
+      and log.adds_plays(old log, ledger, old ledger)
+
     play = carriage.step(until) else continue
-    plays.push((play, replace(edit latest[play.side], no_order)))
+    ledger.answer(play, proof_only(play.lifted_at()))
+    log.plays.push((play, replace(edit latest[play.side], no_order)))
   }
 }
 
 // Puts what the last log left over into this one.
-fn Jukebox.carry_in(edit self, edit log: Log) {
+fn Owed.carry_in(edit self, edit log: Log, ledger: Ledger) {
+  proved require @agrees_with(ledger)
+    and log.plays.is_empty()
+    and log.is_linked_except(0, log.orders.size)
+  claim log.is_making(@latest, ledger, 0, old log.orders.size) and log.follows(old log)
+  claim log.plays.size == ledger.answers.size - (old self).logged(ledger)
+  claim @waiting.is_empty() and @lifted is none
+
+  spec count = log.orders.size
   if @lifted.take() is some((play, trains)) {
     var last = no_order
-    for train in trains { last = log.extend_chain(last, train) }
+    for at, train in trains {
+      invariant log.is_linked_except(0, count) and log.follows(old log) and log.plays.is_empty()
+      invariant log.is_link(last, 0, count) and log.trains_at(last) == trains[..at]
+
+      last = log.extend_chain(last, train)
+    }
+
     log.plays.push((play, last))
   }
 
-  for train in @waiting {
+  for at, train in @waiting {
+    invariant log.is_linked_except(0, count) and log.follows(old log) and log.has_answers(ledger)
+    invariant log.plays.size == ledger.answers.size - (old self).logged(ledger)
+    invariant @latest.size == ledger.behind.size and every side, link in @latest {
+      log.is_link(link, 0, count) and log.trains_at(link) == for_side(@waiting[..at], side)
+    }
+
     @latest[train.order.side] = log.extend_chain(@latest[train.order.side], train)
   }
 
@@ -210,11 +366,31 @@ fn Jukebox.carry_in(edit self, edit log: Log) {
 
 // Keeps the orders that are still waiting. It also takes back the last play if its needle isn't
 // down by the log's end, as a mishap may yet come before it.
-fn Jukebox.carry_out(edit self, edit log: Log) {
+fn Owed.carry_out(edit self, edit log: Log, carriage: Carriage, ledger: Ledger) {
+  proved require @waiting.is_empty() and @lifted is none and has_pins_for(carriage, ledger)
+  proved require log.is_making(@latest, ledger, 0, 0)
+  claim @agrees_with(ledger) and log.is_linked() and log.follows(old log)
+  claim log.answers() == ledger.answers[ledger.answers.size - old log.plays.size..@logged(ledger)]
+  claim if log.until == Ticks.max_value() { @lifted is none }
+
   var from = 0
-  while @carriage.pins.next_set(from) is some(side) {
-    log.each_order(replace(edit @latest[side], no_order), train => @waiting.push(train))
+  while carriage.pins.next_set(from) is some(side) {
+    invariant @latest.size == ledger.behind.size and from >= 0 and every pin, link in @latest {
+      link == if pin < from { no_order } else { (old @latest)[pin] }
+    }
+
+    invariant every pin: Int {
+      for_side(@waiting, pin) == if pin < from { ledger.waiting_for(pin).reversed() } else { [] }
+    }
+
+    log.push_backward(replace(edit @latest[side], no_order), edit @waiting)
     from = side + 1
+  }
+
+  prove every side: Int {
+    for_side(@waiting.reversed(), side) == ledger.waiting_for(side)
+  } by {
+    reversed_for_side(@waiting, side)
   }
 
   @waiting.reverse()
@@ -222,7 +398,4 @@ fn Jukebox.carry_out(edit self, edit log: Log) {
     @lifted = (play, log.chain(last))
     log.plays.pop()
   }
-
-  if log.plays.last() is some((play, _)) { @last_logged = play.at }
-  if log.mishaps.last() is some((at, _)) { @last_logged = max(at, @last_logged else at) }
 }

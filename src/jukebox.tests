@@ -18,12 +18,12 @@ fn record(
   var jukebox = Jukebox(rotor, copy lengths)
   var listed = Story(), accepted = Story(), log = Log {}
   while not customers.have_left() {
-    customers.serve(batch_size, edit log)
-    for train in log.orders {
+    batch = customers.serve(batch_size, log)
+    for train in batch.log.orders {
       accepted.push((train.start + rotor.revolution(), :decoded(:accepted(train))))
     }
 
-    jukebox.catch_up(edit log)
+    log = jukebox.catch_up(batch)
     expect log.previous == listed.last()?.0
     listed += story_of(log)
   }

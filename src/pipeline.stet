@@ -82,15 +82,15 @@ fn work<E>(patience: Size, do: fn(take Job) -> Done fails E) {
 fn run(take job: Job, listing: Listing, is_listed: Bool, batch_size: Size) -> Done {
   match take job {
     :serve(waiting, spare, backlog) => {
-      var customers = waiting, log = spare
+      var customers = waiting
 
       // The backlog is copied for each batch, so a long one calls for long batches.
-      customers.serve(max(batch_size, backlog), edit log)
-      :served(customers, log)
+      batch = customers.serve(max(batch_size, backlog), spare)
+      :served(customers, batch)
     }
-    :catch_up(behind, unfinished) => {
-      var machine = behind, log = unfinished
-      machine.catch_up(edit log)
+    :catch_up(behind, batch) => {
+      var machine = behind
+      log = machine.catch_up(batch)
       :caught_up(machine, log)
     }
     :list(number, log, spare) => {
