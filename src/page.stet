@@ -6,6 +6,7 @@ pub type Offset = Int where 0 <= it <= window_size
 
 // The text is the first `size` bytes.
 pub type Page { bytes: List<u8>, size: Size }
+  claim @size <= @bytes.size
 
 pub fn Page.new() -> Page { Page { bytes: [], size: 0 } }
 

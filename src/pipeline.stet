@@ -80,6 +80,13 @@ fn work<E>(patience: Size, do: fn(take Job) -> Done fails E) {
 }
 
 fn run(take job: Job, listing: Listing, is_listed: Bool, batch_size: Size) -> Done {
+  claim if succeeds { result.is_end_of(old job) }
+
+  // Only a job to print prints anything, and it prints its own page once.
+  claim before print(text) { old job is :print(page) and text == page.text() }
+  claim print.calls.size == Int(old job is :print(_))
+  claim never uses Stdout except [print]
+
   match take job {
     :serve(waiting, spare, backlog) => {
       var customers = waiting
