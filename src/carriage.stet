@@ -60,6 +60,13 @@ spec fn Carriage.is_yet_to_read(self, side: Int) -> Bool {
   side == @rack.brush or (side > @rack.brush) == (@sweep % 2 == 0)
 }
 
+// How often the brush has read a pin, since the sweep began in which a side's pin went up.
+pub spec fn Carriage.reads_since(self, side: Int, pin: Int) -> Int {
+  claim if @pins.has(side) { 0 <= result <= 2 }
+
+  @sweep + Int(not @is_yet_to_read(pin)) - (@raised_in.get(side) else 0)
+}
+
 // The carriage starts parked at 1A.
 pub fn Carriage.new(take lengths: List<Ticks>) -> Carriage {
   require lengths.size > 0 and lengths.size % 2 == 0 and lengths.all(length => length > 0)
@@ -136,6 +143,13 @@ pub inline fn Carriage.step(edit self, until: Ticks) -> Play? {
 
   claim @raised_in == old @raised_in and @lengths == old @lengths
   claim @is_parked or @due > old @due
+
+  // Each play takes a read of its own pin.
+  claim every pin in 0..@lengths.size {
+    every side: Int {
+      @reads_since(side, pin) >= (old self).reads_since(side, pin) + Int(result?.side == pin)
+    }
+  }
 
   // Each direction has its own copy of the code, so that nothing else needs to ask which it is.
   if @sweep % 2 == 0 {

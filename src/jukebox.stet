@@ -7,7 +7,7 @@ part proofs/jukebox
 
 import ./carriage { Carriage, Play }
 import ./clock { Ticks }
-import ./ledger { Answer, Ledger, for_side }
+import ./ledger { Answer, Ledger, for_side, plays_after }
 import ./pulses { Order, Rotor, Train }
 import ./wall_boxes { Coin, Refusal }
 
@@ -174,10 +174,23 @@ pub spec fn Jukebox.logged(self) -> [Answer] { @ledger.answers[..max(@owed.logge
 // A pin is raised just while an order waits for its side.
 spec fn has_pins_for(carriage: Carriage, ledger: Ledger) -> Bool {
   ledger.behind.size == carriage.lengths.size
+    and counts_reads(carriage, ledger)
     and (carriage.is_parked or ledger.now < carriage.due)
     and every side: Int {
       carriage.pins.has(side) == not ledger.waiting_for(side).is_empty()
     }
+}
+
+// Each play that an order has waited through took a read of that play's pin.
+spec fn counts_reads(carriage: Carriage, ledger: Ledger) -> Bool {
+  every side, trains in ledger.behind {
+    every train in trains {
+      every pin in 0..ledger.behind.size {
+        plays_after(ledger.answers, pin, train.start + ledger.delay)
+          <= carriage.reads_since(side, pin)
+      }
+    }
+  }
 }
 
 spec fn is_caught_up(carriage: Carriage, ledger: Ledger, now: Ticks) -> Bool {

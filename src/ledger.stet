@@ -21,9 +21,12 @@ pub type Ledger {
 
   claim every answer in @answers { answer.was_ordered(@delay) }
   claim are_merged(@answers, @delay)
+  claim nobody_starves(@answers, @delay)
 
   // What's waiting came too late for the plays so far, and in time for the next.
-  claim every answer in @answers { answer.play.lifted_at() <= @now }
+  claim every answer in @answers {
+    answer.play.lifted_at() <= @now and 0 <= answer.play.side < @behind.size
+  }
   claim every answer in @answers {
     every train in @waiting_for(answer.play.side) {
       answer.play.lifted_at() <= train.start + @delay
@@ -66,6 +69,19 @@ pub spec fn are_merged(answers: [Answer], delay: Int) -> Bool {
   }
 }
 
+// No side plays more than twice between an order's being read and its own record's being lifted.
+pub spec fn nobody_starves(answers: [Answer], delay: Int) -> Bool {
+  every j, answer in answers {
+    every train in answer.orders {
+      every side: Int { plays_after(answers[..j], side, train.start + delay) <= 2 }
+    }
+  }
+}
+
+pub spec fn plays_after(answers: [Answer], side: Int, at: Int) -> Int {
+  answers.count(answer => answer.play.side == side and answer.play.lifted_at() > at)
+}
+
 pub fn Ledger.new(sides: Size, delay: Ticks) -> Ledger {
   Ledger {
     delay: proof_only(delay),
@@ -90,6 +106,9 @@ pub inline fn Ledger.answer(edit self, play: Play, lifted_at: ProofOnly<Ticks>) 
   proved require not @waiting_for(play.side).is_empty()
     and @now < lifted_at
     and lifted_at == play.lifted_at()
+  proved require every train in @waiting_for(play.side) {
+    every side: Int { plays_after(@answers, side, train.start + @delay) <= 2 }
+  }
 
   @now = lifted_at
   @answers = proof_only(@answers + [Answer { play, orders: @behind[play.side] }])
