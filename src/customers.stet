@@ -14,6 +14,7 @@ pub type Customers { pub readonly playback: Playback, pub readonly booths: Booth
   }
 
 pub fn Customers.new(take tape: Tape) -> Customers {
+  claim result.booths.history == History(result.booths.boxes.rotor.revolution())
   claim result.playback.rest == (old tape).entries
     and result.booths.boxes.rotor == (old tape).layout.rotor
 

@@ -23,13 +23,7 @@ pub type History {
         + @on_wire.count_of(train)
   }
 
-  // An accepted order overlaps no other that was sent.
-  claim every j in 0..@accepted.size {
-    every i in 0..j { @accepted[i].start + @revolution <= @accepted[j].start }
-  }
-  claim every train in @accepted {
-    every other in @garbled { not overlap(train, other, @revolution) }
-  }
+  claim have_the_wire(@accepted, @garbled, @revolution)
 
   // An order is garbled only if it overlaps another.
   claim every i in 0..@garbled.size { overlaps_a_neighbor(@garbled, i, @revolution) }
@@ -52,7 +46,15 @@ pub spec fn is_press(entry: Entry, train: Train) -> Bool {
     and entry.action == :select(train.order.side)
 }
 
-pub spec fn overlap(a: Train, b: Train, revolution: Int) -> Bool {
+// An accepted order overlaps no other that was sent.
+pub spec fn have_the_wire(accepted: [Train], garbled: [Train], revolution: Int) -> Bool {
+  every j, train in accepted {
+    (every i in 0..j { accepted[i].start + revolution <= train.start })
+      and every other in garbled { not overlap(train, other, revolution) }
+  }
+}
+
+spec fn overlap(a: Train, b: Train, revolution: Int) -> Bool {
   a.start < b.start + revolution and b.start < a.start + revolution
 }
 

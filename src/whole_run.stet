@@ -1,0 +1,102 @@
+// The rules from end to end: from the entries that were put on a tape to what the logs say.
+//
+// The command doesn't call this. It runs the same two stages on several cores, and src/agenda.stet
+// is proved to give them the batches in the order that they get here.
+import ./carriage { Play }
+import ./clock { Ticks }
+import ./customers { Customers }
+import ./history
+import ./jukebox { Jukebox, Log }
+import ./ledger { Answer }
+import ./pulses { Train }
+import ./tape { Tape }
+
+pub data Outcome {
+  accepted: List<Train> = [],
+  garbled: List<Train> = [],
+  refused: List<Train> = [],
+  plays: List<(Play, List<Train>)> = [],  // each with the orders that it answers
+  credits: List<Size> = [],
+}
+
+spec fn Outcome.answers(self) -> [Answer] {
+  @plays.map(item => Answer { play: item.0, orders: item.1 })
+}
+
+// The batches have the given sizes, and one entry each after those.
+pub fn play_tape(tape: Tape, lengths: [Ticks], batch_sizes: [Size]) -> Outcome {
+  spec entries = tape.entries
+  spec revolution = tape.layout.rotor.revolution()
+
+  // Every press is refused, garbled or accepted, just once and as it was keyed. Nothing else is.
+  claim every train: Train {
+    entries.count(entry => history.is_press(entry, train))
+      == result.refused.count_of(train)
+        + result.garbled.count_of(train)
+        + result.accepted.count_of(train)
+  }
+
+  // Keys are refused only while the booth's own rotor turns, or when its earlier coins are spent.
+  claim every press in result.refused {
+    history.is_turning(result.accepted + result.garbled, press, revolution)
+      or history.is_spent(entries, result.accepted, press, revolution)
+  }
+
+  // An order that's sent is accepted if it has the wire to itself, and is garbled if it doesn't.
+  claim history.have_the_wire(result.accepted, result.garbled, revolution)
+  claim every i in 0..result.garbled.size {
+    history.overlaps_a_neighbor(result.garbled, i, revolution)
+  }
+
+  // A booth pays one credit for each of its accepted orders, and for nothing else.
+  claim result.credits.size == tape.layout.rotor.booths
+  claim every booth, left in result.credits {
+    left + result.accepted.count(train => train.order.booth == booth)
+      == entries.sum(entry => history.plays_bought(entry, booth))
+  }
+
+  // Each accepted order is answered by exactly one play, of its own side.
+  claim every side: Int {
+    ledger.answered(result.answers(), side) == ledger.for_side(result.accepted, side)
+  }
+
+  // Nothing plays unless it was ordered first, orders merge, and none is kept waiting.
+  claim every answer in result.answers() { answer.was_ordered(revolution) }
+  claim ledger.are_merged(result.answers(), revolution)
+  claim ledger.nobody_starves(result.answers(), revolution)
+
+  var customers = Customers(tape), machine = Jukebox(tape.layout.rotor, copy lengths)
+  var outcome = Outcome {}, spare = Log {}, number = 0
+  while not customers.have_left() {
+    invariant customers.booths.history.entries + customers.playback.rest == entries
+    invariant customers.booths.boxes.rotor == tape.layout.rotor and machine.revolution == revolution
+    invariant machine.now == customers.booths.boxes.now
+    invariant outcome.accepted == customers.booths.history.accepted
+      and outcome.accepted == machine.ledger.heard
+    invariant outcome.garbled == customers.booths.history.garbled
+    invariant outcome.refused == customers.booths.history.refused
+    invariant outcome.answers() == machine.logged()
+
+    batch = customers.serve(max(batch_sizes.get(number) else 1, 1), spare)
+    outcome.accepted.extend(batch.log.orders)
+    spare = machine.catch_up(batch)
+    outcome.add(spare)
+    number += 1
+  }
+
+  Outcome { ..outcome, credits: customers.booths.boxes.credits }
+}
+
+fn Outcome.add(edit self, log: Log) {
+  proved require log.is_linked()
+  claim @garbled == old @garbled + log.garbled() and @refused == old @refused + log.refused()
+  claim @answers() == (old self).answers() + log.answers() and @accepted == old @accepted
+
+  for (play, last) in log.plays { @plays.push((play, log.chain(last))) }
+  for (at, mishap) in log.mishaps {
+    match mishap {
+      :garbled(trains) => @garbled.extend(trains)
+      :refused(order, _) => @refused.push(Train { start: at, order })
+    }
+  }
+}

@@ -1,0 +1,36 @@
+import ./jukebox { Entry }
+import ./pulses { Order, Rotor }
+import ./samples
+import ./tape { Layout }
+
+fn train(start: Ticks, booth: Size, side: Size) -> Train {
+  Train { start, order: Order { booth, side } }
+}
+
+// The claims are about runs that return, and this shows that one with every kind of ending does.
+test "a whole run has the same outcome however it's cut into batches" {
+  refused: List<Train> = [train(10, 0, 1), train(110, 0, 2)]
+  garbled: List<Train> = [train(100, 0, 3), train(120, 1, 1)]
+  accepted: List<Train> = [train(200, 0, 0), train(300, 1, 3), train(400, 0, 3)]
+  var entries = (refused + garbled + accepted).map(press => {
+    Entry { at: press.start, booth: press.order.booth, action: :select(press.order.side) }
+  })
+
+  for booth in 0..2 {
+    entries.push(Entry { at: 50, booth, action: :insert(:dime) })
+  }
+
+  tape =
+    samples.tape_of(Layout(Rotor { booths: 2, slots: 2 }), entries.sorted_by(entry => entry.at))
+
+  expect play_tape(tape, [500, 500, 500, 500], [each(1..10), each(1, 2, 9)]) == Outcome {
+    accepted,
+    garbled,
+    refused,
+    plays: [
+      (Play { side: 0, at: 334 }, copy accepted[..1]),
+      (Play { side: 3, at: 1099 }, copy accepted[1..]),
+    ],
+    credits: [0, 1],
+  }
+}
