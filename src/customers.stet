@@ -34,11 +34,18 @@ pub simd fn Customers.serve(edit self, count: Size, take log: Log) -> Batch {
   claim result.since == old @booths.boxes.now and result.log.until == @booths.boxes.now
   claim result.revolution == @booths.boxes.rotor.revolution()
 
+  // Every batch gets further along the tape, or is the last.
+  claim terminates
+  claim if count > 0 {
+    @have_left() or @playback.bytes_left() < (old @playback).bytes_left()
+  }
+
   since = @booths.boxes.now
   log.clear()
   stop = @playback.position_after(count)
   while @playback.position < stop {
-    invariant @playback.tape == old @playback.tape
+    decreases @playback.bytes_left()
+    invariant @playback.tape == old @playback.tape and @playback.position >= old @playback.position
     invariant is_timeline(@playback.rest, @booths.boxes.rotor, @booths.boxes.now)
     invariant @booths.history.entries + @playback.rest
       == old @booths.history.entries + old @playback.rest

@@ -98,7 +98,8 @@ pub spec fn Log.answers(self) -> [Answer] {
 
 // Returns the orders of a chain, from the first to the last.
 pub fn Log.chain(self, last: Link) -> List<Train> {
-  claim if @is_linked() and @is_link(last, 0, 0) { result == @trains_at(last) }
+  proved require @is_linked() and no_order <= last < @orders.size
+  claim result == @trains_at(last)
 
   var trains = List<Train>()
   @push_backward(last, edit trains)
@@ -107,16 +108,14 @@ pub fn Log.chain(self, last: Link) -> List<Train> {
 }
 
 inline fn Log.push_backward(self, last: Link, edit trains: List<Train>) {
-  claim if @is_linked() and @is_link(last, 0, 0) {
-    trains == old trains + @trains_at(last).reversed()
-  }
+  proved require @is_linked() and no_order <= last < @orders.size
+  claim trains == old trains + @trains_at(last).reversed()
 
   var link = last
   while link != no_order {
-    invariant if @is_linked() and @is_link(last, 0, 0) {
-      @is_link(link, 0, 0)
-        and trains + @trains_at(link).reversed() == old trains + @trains_at(last).reversed()
-    }
+    decreases @trains_at(link).size
+    invariant no_order <= link < @orders.size
+    invariant trains + @trains_at(link).reversed() == old trains + @trains_at(last).reversed()
 
     trains.push(@orders[link])
     link = @earlier[link]
@@ -330,6 +329,7 @@ inline fn run_until(
     and log.adds_plays(old log, ledger, old ledger)
 
   while carriage.is_due(until) {
+    decreases if carriage.is_due(until) { until - carriage.due + 1 } else { 0 }
     invariant has_pins_for(carriage, ledger)
       and ledger.now <= until
       and ledger.heard == old ledger.heard
@@ -388,6 +388,7 @@ fn Owed.carry_out(edit self, edit log: Log, carriage: Carriage, ledger: Ledger) 
 
   var from = 0
   while carriage.pins.next_set(from) is some(side) {
+    decreases carriage.lengths.size - from
     invariant @latest.size == ledger.behind.size and from >= 0 and every pin, link in @latest {
       link == if pin < from { no_order } else { (old @latest)[pin] }
     }

@@ -245,6 +245,8 @@ pub fn Playback.is_over(self) -> Bool {
   @position >= @tape.reel.end
 }
 
+pub spec fn Playback.bytes_left(self) -> Int { @tape.reel.end - @position }
+
 // Where it will be after reading about that many more entries.
 pub fn Playback.position_after(self, count: Size) -> Size {
   min(@tape.reel.end, @position + count * @tape.layout.width)

@@ -65,9 +65,12 @@ pub fn play_tape(tape: Tape, lengths: [Ticks], batch_sizes: [Size]) -> Outcome {
   claim ledger.are_merged(result.answers(), revolution)
   claim ledger.nobody_starves(result.answers(), revolution)
 
+  claim terminates
+
   var customers = Customers(tape), machine = Jukebox(tape.layout.rotor, copy lengths)
   var outcome = Outcome {}, spare = Log {}, number = 0
   while not customers.have_left() {
+    decreases (Int(not customers.have_left()), customers.playback.bytes_left())
     invariant customers.booths.history.entries + customers.playback.rest == entries
     invariant customers.booths.boxes.rotor == tape.layout.rotor and machine.revolution == revolution
     invariant machine.now == customers.booths.boxes.now
