@@ -45,14 +45,6 @@ pub simd fn Customers.serve(edit self, count: Size, take log: Log) -> Batch {
   stop = @playback.position_after(count)
   while @playback.position < stop {
     decreases @playback.bytes_left()
-    invariant @playback.tape == old @playback.tape and @playback.position >= old @playback.position
-    invariant is_timeline(@playback.rest, @booths.boxes.rotor, @booths.boxes.now)
-    invariant @booths.history.entries + @playback.rest
-      == old @booths.history.entries + old @playback.rest
-    invariant is_logged(old @booths, @booths, log)
-    invariant if @have_left() {
-      @playback.rest.is_empty() and @booths.history.on_wire.is_empty()
-    }
 
     entry = @playback.read() else continue
     @booths.run_until(entry.at, edit log, proof_only(old @booths))

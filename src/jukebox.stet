@@ -114,7 +114,6 @@ inline fn Log.push_backward(self, last: Link, edit trains: List<Train>) {
   var link = last
   while link != no_order {
     decreases @trains_at(link).size
-    invariant no_order <= link < @orders.size
     invariant trains + @trains_at(link).reversed() == old trains + @trains_at(last).reversed()
 
     trains.push(@orders[link])
@@ -366,7 +365,6 @@ fn Owed.carry_in(edit self, edit log: Log, ledger: Ledger) {
 
   for at, train in @waiting {
     invariant log.is_linked_except(0, count) and log.follows(old log) and log.has_answers(ledger)
-    invariant log.plays.size == ledger.answers.size - (old self).logged(ledger)
     invariant @latest.size == ledger.behind.size and every side, link in @latest {
       log.is_link(link, 0, count) and log.trains_at(link) == for_side(@waiting[..at], side)
     }

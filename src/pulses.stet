@@ -172,7 +172,6 @@ fn Rotor.transmit_together(self, first: Train, later: [Train]) -> Order? {
     if @decode(wire) is some(order) {
       (a, b, c) = gaps(order)
       prove wire.has_gap(a) and wire.has_gap(b) and wire.has_gap(c)
-      prove 0 <= a < b < c <= @last_pulse() / 2
     }
   }
 

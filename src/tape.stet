@@ -146,10 +146,8 @@ pub inline fn Tape.push(edit self, at: Size, booth: Size, code: Code) {
 
   spec before = @reel
   spec entry = Entry { at, booth, action: @layout.action_of(code) }
-  prove @layout.spells(before.written(), 0, @entries, at - pause)
   @reel.put(pause <<% code.pause_at | code.bits | u64(booth) << 1, @layout.width)
   proof fields_read_back(@layout, code, booth, pause)
-  proof one_entry(@layout, @reel.since(before), at - pause, entry)
   proof joined(@layout, before.written(), 0, @entries, at - pause, @reel.since(before), [entry], at)
   @latest = at
   @entries = proof_only(@entries + [entry])

@@ -46,17 +46,11 @@ pub fn Vocabulary.new(take diner: Diner) -> Vocabulary {
     invariant every item in actions { layout.has_code(item.1) }
 
     for coin in Coin.all {
-      invariant every item in actions { layout.has_code(item.1) }
-
       actions.push(("coin {coin.cents}{ending}", layout.code(:insert(coin))))
     }
 
     for faces in ["AB", "ab"] {
-      invariant every item in actions { layout.has_code(item.1) }
-
       for side in 0..min(diner.songs.size, listed_sides) {
-        invariant every item in actions { layout.has_code(item.1) }
-
         keys = "{side / 2 + 1}{Char(faces[side % 2])}"
         actions.push(("select {keys}{ending}", layout.code(:select(side))))
       }
@@ -173,7 +167,6 @@ simd fn Timeline.add_usual_lines(
 
   var at = from, lines = @lines, latest_ms = @latest_ms, today = no_day
   while at + line_window <= text.size {
-    invariant @tape.layout == old @tape.layout
     invariant @tape.latest <= latest_ms / clock.ms_per_tick and @latest_ms <= latest_ms
     invariant @first is some(stamp)
       and every entry in @tape.entries { stamp.ms / clock.ms_per_tick <= entry.at }

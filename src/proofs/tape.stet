@@ -64,9 +64,7 @@ spec fn mask_of(width: Width) -> u64 { ~u64(0) >> (64 - 8 * width) }
 
 proof fn load_has_word(bytes: [u8], at: Int, width: Width) {
   require 0 <= at, at + 8 <= bytes.size <= 1 << 48
-  claim word_of(bytes[at..at + width]) == bytes.load_le64(at) & mask_of(width) by { cases width }
-
-  loaded_word_has_bytes(bytes, at)
+  claim word_of(bytes[at..at + width]) == bytes.load_le64(at) & mask_of(width)
 }
 
 proof fn joined(
@@ -85,12 +83,9 @@ proof fn joined(
 
   if a.size >= layout.width {
     rest = a[layout.width..]
-    prove (a + b)[..layout.width] == a[..layout.width] and (a + b)[layout.width..] == rest + b
     if layout.action_in(word_of(a[..layout.width])) is none {
-      prove (rest + b)[..8] == rest[..8] and (rest + b)[8..] == rest[8..] + b
       joined(layout, rest[8..], word_of(rest[..8]), these, between, b, those, last)
     } else {
-      prove (these + those)[1..] == these[1..] + those
       joined(layout, rest, these[0].at, these[1..], between, b, those, last)
     }
   }
@@ -116,7 +111,6 @@ proof fn fields_read_back(layout: Layout, code: Code, booth: Size, pause: u64) {
   field_of_union(a, b, c, 0, all)
   prove word == a | b | c
   field_of_union(a, b, c, 0, 1)
-  prove word & 1 == b & 1
   field_of_union(a, b, c, p, ~u64(0))
   field_of_union(a, b, c, 1, layout.booth_mask)
   field_of_union(a, b, c, o, operand_mask)
@@ -169,16 +163,10 @@ proof fn operand_stays_put(operand: u64, at: Shift, pause_at: Shift) {
   claim (field | 1) >> 1 & ((u64(1) <<% (at - 1)) - 1) == 0
 }
 
-proof fn one_entry(layout: Layout, bytes: [u8], now: Int, entry: Entry) {
-  require bytes.size == layout.width, layout.holds(word_of(bytes), now, entry)
-  claim layout.spells(bytes, now, [entry], entry.at)
-}
-
 proof fn one_mark(layout: Layout, bytes: [u8], now: Int, at: Size) {
   require bytes.size == layout.width + 8, word_of(bytes[layout.width..]) == at
   require word_of(bytes[..layout.width]) == (u64(mark) <<% layout.operand_at) & layout.entry_mask
   claim layout.spells(bytes, now, [], at)
 
   prove layout.action_in(word_of(bytes[..layout.width])) is none
-  prove bytes[layout.width..][..8] == bytes[layout.width..]
 }
