@@ -77,6 +77,7 @@ pub type Booths { pub readonly boxes: WallBoxes, pub readonly history: History }
   claim @history.on_wire == @boxes.burst()
   claim every booth, credit in @boxes.credits { credit == @history.credit(booth) }
 
+// `start` is how things stood when the log was empty.
 inline fn Booths.run_until(edit self, until: Ticks, edit log: Log, start: ProofOnly<Booths>) {
   proved require until >= @boxes.now and is_logged(start, self, log)
   claim is_logged(start, self, log)

@@ -179,18 +179,6 @@ spec fn has_pins_for(carriage: Carriage, ledger: Ledger) -> Bool {
     }
 }
 
-// Each play that an order has waited through took a read of that play's pin.
-spec fn counts_reads(carriage: Carriage, ledger: Ledger) -> Bool {
-  every side, trains in ledger.behind {
-    every train in trains {
-      every pin in 0..ledger.behind.size {
-        plays_after(ledger.answers, pin, train.start + ledger.delay)
-          <= carriage.reads_since(side, pin)
-      }
-    }
-  }
-}
-
 spec fn is_caught_up(carriage: Carriage, ledger: Ledger, now: Ticks) -> Bool {
   has_pins_for(carriage, ledger) and ledger.now <= now and not carriage.is_due(now)
 }
@@ -200,22 +188,6 @@ type Owed {
   latest: List<Link>,            // the last order behind each pin, while a log is being made
   waiting: List<Train>,          // the orders behind the pins, between logs
   lifted: (Play, List<Train>)?,  // a play whose needle isn't down yet, and its orders
-}
-
-// This holds between logs.
-spec fn Owed.agrees_with(self, ledger: Ledger) -> Bool {
-  @latest.size == ledger.behind.size
-    and (every link in @latest { link == no_order })
-    and (every side: Int { for_side(@waiting, side) == ledger.waiting_for(side) })
-    and if @lifted is some((play, trains)) {
-      ledger.answers.last() is some(answer) and answer.play == play and answer.orders == trains
-    } else {
-      true
-    }
-}
-
-spec fn Owed.logged(self, ledger: Ledger) -> Int {
-  ledger.answers.size - if @lifted is none { 0 } else { 1 }
 }
 
 // `lengths` has each side's playing time.
@@ -249,7 +221,6 @@ pub fn Jukebox.catch_up(edit self, take batch: Batch) -> Log {
 
   var log = take batch.log
   new_orders = log.orders.size
-  spec first = @owed.logged(@ledger)
   log.previous = @last_logged
   log.earlier.grow_to(new_orders, no_order)
   log.chains = proof_only(log.orders.map(_ => List<Train>()))
@@ -313,6 +284,7 @@ simd fn run_carriage(
   )
 }
 
+// `unread` is the range of the log's orders that the decoder has yet to read.
 inline fn run_until(
   edit carriage: Carriage,
   edit ledger: Ledger,

@@ -1,4 +1,4 @@
-// How a log's links stand for the ledger's lists of orders.
+// How a log's links, and what's carried between logs, stand for the ledger's lists of orders.
 part of jukebox
 
 // Whether a link is `no_order`, or leads to an order. Those in `from..to` aren't in a chain yet.
@@ -54,6 +54,34 @@ spec fn Log.follows(self, before: Log) -> Bool {
     and @mishaps == before.mishaps
     and @until == before.until
     and @cents == before.cents
+}
+
+// This holds between logs.
+spec fn Owed.agrees_with(self, ledger: Ledger) -> Bool {
+  @latest.size == ledger.behind.size
+    and (every link in @latest { link == no_order })
+    and (every side: Int { for_side(@waiting, side) == ledger.waiting_for(side) })
+    and if @lifted is some((play, trains)) {
+      ledger.answers.last() is some(answer) and answer.play == play and answer.orders == trains
+    } else {
+      true
+    }
+}
+
+spec fn Owed.logged(self, ledger: Ledger) -> Int {
+  ledger.answers.size - if @lifted is none { 0 } else { 1 }
+}
+
+// Each play that an order has waited through took a read of that play's pin.
+spec fn counts_reads(carriage: Carriage, ledger: Ledger) -> Bool {
+  every side, trains in ledger.behind {
+    every train in trains {
+      every pin in 0..ledger.behind.size {
+        plays_after(ledger.answers, pin, train.start + ledger.delay)
+          <= carriage.reads_since(side, pin)
+      }
+    }
+  }
 }
 
 proof fn reversed_for_side(trains: [Train], side: Int) {
