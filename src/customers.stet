@@ -99,6 +99,7 @@ inline fn Booths.run_until(edit self, until: Ticks, edit log: Log, start: ProofO
 }
 
 inline fn Booths.serve(edit self, entry: Entry, edit log: Log, start: ProofOnly<Booths>) {
+  proved require entry.booth < @boxes.rotor.booths and entry.action.suits(@boxes.rotor)
   proved require entry.at == @boxes.now and is_logged(start, self, log)
   claim is_logged(start, self, log)
   claim @boxes.now == old @boxes.now and @history.entries == old @history.entries + [entry]

@@ -244,6 +244,7 @@ simd fn run_carriage(
   edit latest: [Link],
   edit log: Log,
 ) {
+  require count <= log.orders.size and log.earlier.size == log.orders.size
   proved require ledger.delay == delay
     and has_pins_for(carriage, ledger)
     and ledger.now <= log.until

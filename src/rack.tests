@@ -5,7 +5,7 @@ test "a record's slot is empty while it's out, and it's flipped only for a B sid
   rack.lift()
   rack.flip_for_b_side()
   expect rack.slots.map(slot => slot is none) == List.filled_by(3, slot => slot == side / 2)
-  expect rack.in_hand == Record { number: side / 2, is_flipped: side % 2 == 1 }
+  expect rack.in_hand == Record { side_up: side }
   expect rack.side_up() == side
 
   rack.flip_for_b_side()

@@ -78,7 +78,7 @@ pub fn WallBoxes.new(rotor: Rotor) -> WallBoxes {
 }
 
 pub fn WallBoxes.insert(edit self, booth: Size, coin: Coin) {
-  require booth < @credits.size
+  proved require booth < @credits.size
   claim @burst() == (old self).burst() and @now == old @now and @home_at == old @home_at
   claim every i in 0..@credits.size {
     @credits[i] == (old @credits)[i] + if i == booth { coin.credits } else { 0 }
@@ -89,7 +89,7 @@ pub fn WallBoxes.insert(edit self, booth: Size, coin: Coin) {
 
 // Starts the booth's rotor, unless the box refuses.
 pub fn WallBoxes.press(edit self, order: Order) -> Refusal? {
-  require @rotor.can_send(order)
+  proved require @rotor.can_send(order)
   claim @credits == old @credits and @now == old @now
   claim (result is none) == (@now >= (old @home_at)[order.booth] and @credits[order.booth] > 0)
   claim (result == :rotor_turning) == (@now < (old @home_at)[order.booth])
