@@ -39,8 +39,8 @@ pipe is read by one core.
 | Step | Module | Cores |
 |-|-|-|
 | Read the lines, and pack them onto a tape | input, timeline, tape | all, on parts of the file |
-| Run the wall boxes and the decoder | wall_boxes, pulses | one batch at a time |
-| Run the pins and the carriage | jukebox, carriage | one batch at a time |
+| Run the wall boxes and the decoder | customers, wall_boxes, pulses | one batch at a time |
+| Run the pins and the carriage | jukebox, carriage, rack | one batch at a time |
 | Write the listing | listing, page | any number of batches |
 | Print it | pipeline | one batch at a time |
 
@@ -76,24 +76,59 @@ it. It plays both sides in either direction, and parks where it is when no pin i
 
 ## What's proved
 These hold for any number of booths and records.
-- Trains that overlap on the wire raise no pin and spend no credit, even if they're in step.
-- A train that has the wire to itself is read as the booth and the side that were pressed. It costs
-  that booth one credit and the others nothing. A booth with no credit can't send.
-- An order for a side that's already waiting changes nothing in the carriage or its pins.
-- A raised pin drops only as its own side is played, and no later than the sweep after the one in
-  which it went up. The carriage reads no other pin until that song is over.
-- The carriage plays a side only for a raised pin, and never parks while one is raised.
-- When the carriage has caught up with a batch of accepted orders, each one's side is waiting or has
-  been played, and no other side has been added to those.
-- After every play, every record is back in its own slot, the right way round.
+
+**From end to end** (src/whole_run.stet). These start from the entries that were put on the tape,
+and stop at the logs that the report is written from. They hold however the tape is cut up.
+- Every press of the keys is refused, garbled or accepted, just once, and as the booth and the side
+  that were pressed. No order comes from anywhere else.
+- Keys are refused only while that booth's rotor turns, or when it has spent all that it bought
+  before that tick.
+- An order that's sent is accepted if it has the wire to itself, and garbled if it overlaps another,
+  even in step.
+- A booth's credit is what its coins bought, less one for each of its accepted orders. So a garbled
+  order costs nothing, and nobody pays for another booth's.
+- The run comes to an end, and by then each accepted order has been answered by exactly one play, of
+  its own side.
+- Every play answers at least one order, and only ones that were read before its record was lifted.
+- An order never waits through a play of its own side, so orders for a waiting side merge.
+- While an order waits, no other side plays more than twice.
+
+**Of the machine's parts.**
+- A press keeps its box busy for one revolution, and a booth with no credit can't send. The verdict
+  on a burst comes at the tick when its last rotor is home.
+- A pin is raised just while an order waits for its side. It drops only as that side is played, and
+  no later than the sweep after the one in which it went up. The carriage never parks meanwhile.
+- After each move of the gripper, every record is in its own slot with its A side up, apart from one
+  that's in hand. That one's slot is empty, the carriage stays there, and it's flipped only for a B
+  side. The needle plays the side whose pin dropped, and the carriage reads no other pin until the
+  song is over and the record is back.
+
+**Of the code around it.**
+- A tape gives back just the entries that were put on it, in order, even if it was spliced. Whatever
+  the input, they're in order of time, and name only the diner's own booths and sides.
+- The quick reader of times agrees with the plain one on any bytes, and both accept just the times
+  of a 24-hour clock, with up to three decimals.
+- If each job that it gives out is done and handed in, the agenda gives every stage each batch once
+  and in order, and prints their pages in that order. It doesn't stall, or stop with any left.
+
+The command doesn't call src/whole_run.stet, which runs the same two stages in a plain loop. The
+proofs keep a history of the wall boxes (src/history.stet) and a ledger of the carriage
+(src/ledger.stet), whose rules hold in the command too. A build keeps neither.
 
 ## What's only tested
-- The code that joins those parts: that it drives them at the right ticks, hands each of the
-  decoder's readings to the pins, runs on until the music stops, and matches orders and waits to
-  plays. It's compared with a plain model that takes every tick in turn and counts single pulses
+- Just when a record is lifted: the carriage's speed along the rack, and where it parks. The whole
+  machine is compared with a plain model that takes every tick in turn and counts single pulses
   (src/model.tests).
-- Reading the two inputs, packing the timeline and writing the report. The timeline's reader and the
-  report are compared with a plain version (src/plain.tests), on made-up and damaged input.
-- That the answer is the same however the work is cut up and shared among the cores.
+- That the diner's file is read rightly, and that each line of the timeline becomes the entry that
+  it spells, or the right mistake.
+- Writing the report from the logs: the order of its lines, its walk along each play's orders, the
+  waits and the totals. The timeline's reader and the report are compared with a plain version
+  (src/plain.tests), on made-up and damaged input.
+- That the cores do each job that they take and hand in its result (src/pipeline.stet), and that the
+  answer is the same however the work is shared among them.
 
-Indexes, sums and the conditions on calls that aren't proved are checked as the program runs.
+## What's checked at run time
+- That a job which is handed in is one that the agenda gave out, and is still waiting for.
+- That each batch which reaches the carriage begins at the tick where the one before it ended.
+- Indexes, sums and the other conditions on calls that aren't proved. A failed check stops the
+  program, and the claims above are about runs in which none fails.
