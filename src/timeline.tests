@@ -90,3 +90,11 @@ test "a side that the vocabulary leaves out is read too" {
   expect outcome(diner, "1 00:00:00 a select 2001B" + padding)
     == :entries([Entry { at: 0, booth: 0, action: :select(4001) }])
 }
+
+test "zero bytes after a long name aren't a coin" {
+  name = "the-big-round-booth-by-the-kitchen-door"
+  diner = samples.diner_of("booths {name}\nrecord A | X 1:00 | Y 1:00")
+  zeroed = "1 19:00:01 {name} ".pad_end(65, '\0')
+  expect outcome(diner, "1 19:00:00 {name} coin 25\n{zeroed}{padding}")
+    == :mistake(Mistake { line: 2, problem: :bad_line })
+}
