@@ -10,7 +10,11 @@ type Key { low: u64, high: u64 }
 pub type Slot<V> { key: Key, pub readonly value: V }
 type Shift = Int where 0 <= it < 64
 
-pub type Lexicon<V> { pub readonly slots: List<Slot<V>>, shift: Shift }
+pub type Lexicon<V> {
+  pub readonly slots: List<Slot<V>>,
+  shift: Shift,
+  pub readonly words: ProofOnly<List<(Text, V)>>,  // that it was made of
+}
 
 const no_key = Key { low: 0, high: 0 }
 
@@ -23,6 +27,7 @@ const key_masks = List.filled_by(longest_word + 1, size => {
 // Leaves out any word that's too long. The words that come first are the quickest to find.
 pub fn Lexicon.of<V: Plain>(words: [(Text, V)]) -> Lexicon<V> {
   require words.size > 0
+  claim identical(result.words, words)
   claim every slot in result.slots {
     any word in words { identical(slot.value, word.1) }
   }
@@ -32,6 +37,7 @@ pub fn Lexicon.of<V: Plain>(words: [(Text, V)]) -> Lexicon<V> {
   var lexicon = Lexicon {
     slots: List.filled(1 << bits, Slot { key: no_key, value: words[0].1 }),
     shift: 64 - bits,
+    words: proof_only(words),
   }
 
   for (word, value) in words {
@@ -48,6 +54,11 @@ pub inline fn Lexicon.get<V: Plain>(self, text: [u8], size: WordSize) -> V? {
   require text.size >= longest_word
   claim if result is some(value) {
     any slot in @slots { identical(slot.value, value) }
+  }
+
+  // Whatever the bytes, it never takes them for a word that they don't spell.
+  claim if result is some(value) {
+    any word in @words { word.0.bytes == text[..size] and identical(word.1, value) }
   }
 
   key = key_of(text, size)

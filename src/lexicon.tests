@@ -2,7 +2,7 @@ type Letter = u8 where it < 3
 type Word = List<Letter> where it.size < 20
 
 // With so few letters, and 0 among them, many words are nearly alike.
-fn spelled(word: Word) -> Text { word.map(letter => "{Char(letter)}").join("") + " " }
+fn spelled(word: Word) -> Text { word.map(letter => "{Char(letter)}").join("") }
 
 test "a lexicon agrees with a Map" (known: List<Word>, first: Word, others: List<Word>) {
   var numbers = Map<Text, Int>()

@@ -78,14 +78,15 @@ fn any_action(edit rng: Rng, diner: Diner) -> Text {
   "select {zeros(edit rng)}{slot}{pick(edit rng, ["A", "A", "B", "B", "a", "b"])}"
 }
 
-// Changes, adds or removes one byte.
+// Changes, adds or removes one byte, or overwrites a run of them.
 pub fn damage(edit rng: Rng, edit text: List<u8>) {
   if text.is_empty() { return }
   at = rng.below(text.size)
   byte = if rng.below(4) == 0 { u8(rng.below(256)) } else { pick(edit rng, " \n\0/0269:.#".bytes) }
-  match rng.below(4) {
+  match rng.below(5) {
     0 => text.insert(at, byte)
     1 => text.remove(at)
+    2 => text[at..min(at + 2 + rng.below(80), text.size)].fill(byte)
     else => text[at] = byte
   }
 }
