@@ -1,36 +1,49 @@
-// A hash table for words of up to 16 bytes, which compares a word as two numbers.
-//
-// A word includes the byte that ends it, such as a space, and that mustn't be 0. So padding with
-// zeros can't make two words alike, or make one look like an empty slot.
+// A hash table for words of up to 16 bytes, which compares a word as two numbers and its size.
 
 pub const longest_word = 16
 pub type WordSize = Int where 1 <= it <= longest_word
 
-type Key { low: u64, high: u64 }
-pub type Slot<V> { key: Key, pub readonly value: V }
+// A word's bytes, padded with zeros. Only an empty slot's key has a size of 0.
+type Key { low: u64, high: u64, size: Size }
+
+spec fn Key.spells(self, word: [u8]) -> Bool {
+  word.size == @size and every i in 0..word.size { word[i] == @byte(i) }
+}
+
+spec fn Key.byte(self, at: Int) -> Int {
+  if at < 8 { byte_in(@low, at) } else { byte_in(@high, at - 8) }
+}
+
+spec fn byte_in(number: u64, at: Int) -> Int {
+  if 0 <= at < 8 { Int(number >> (8 * at) & 0xff) } else { 0 }
+}
+
+type Slot<V> { key: Key, value: V }
 type Shift = Int where 0 <= it < 64
 
 pub type Lexicon<V> {
-  pub readonly slots: List<Slot<V>>,
+  slots: List<Slot<V>>,
   shift: Shift,
   pub readonly words: ProofOnly<List<(Text, V)>>,  // that it was made of
 }
+  claim every slot in @slots {
+    slot.key == no_key or any word in @words {
+      slot.key.spells(word.0.bytes) and identical(slot.value, word.1)
+    }
+  }
 
-const no_key = Key { low: 0, high: 0 }
+const no_key = Key { low: 0, high: 0, size: 0 }
 
 // For each size, the bits of the two numbers that a word covers.
 const key_masks = List.filled_by(longest_word + 1, size => {
   bytes = List.filled_by(longest_word, i => if i < size { u8(255) } else { u8(0) })
-  Key { low: bytes.load_le64(0), high: bytes.load_le64(8) }
+  (bytes.load_le64(0), bytes.load_le64(8))
 })
 
 // Leaves out any word that's too long. The words that come first are the quickest to find.
 pub fn Lexicon.of<V: Plain>(words: [(Text, V)]) -> Lexicon<V> {
   require words.size > 0
   claim identical(result.words, words)
-  claim every slot in result.slots {
-    any word in words { identical(slot.value, word.1) }
-  }
 
   // It's mostly empty, so that a search seldom needs a second try.
   bits = u64(words.size).bit_width() + 2
@@ -52,9 +65,6 @@ pub fn Lexicon.of<V: Plain>(words: [(Text, V)]) -> Lexicon<V> {
 // Looks up the first `size` bytes of `text`.
 pub inline fn Lexicon.get<V: Plain>(self, text: [u8], size: WordSize) -> V? {
   require text.size >= longest_word
-  claim if result is some(value) {
-    any slot in @slots { identical(slot.value, value) }
-  }
 
   // Whatever the bytes, it never takes them for a word that they don't spell.
   claim if result is some(value) {
@@ -87,7 +97,10 @@ inline fn Lexicon.home_of<V: Plain>(self, key: Key) -> Int {
 
 inline fn key_of(text: [u8], size: WordSize) -> Key {
   require text.size >= longest_word
+  claim result.spells(text[..size])
 
-  mask = key_masks[size]
-  Key { low: text.load_le64(0) & mask.low, high: text.load_le64(8) & mask.high }
+  (low_mask, high_mask) = key_masks[size]
+  proof loaded_word_has_bytes(text, 0)
+  proof loaded_word_has_bytes(text, 8)
+  Key { low: text.load_le64(0) & low_mask, high: text.load_le64(8) & high_mask, size }
 }

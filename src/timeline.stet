@@ -32,8 +32,8 @@ pub type Vocabulary {
   actions: Lexicon<Code>,
 }
   claim @layout.rotor == @diner.rotor()
-  claim every slot in @booths.slots { slot.value < @layout.rotor.booths }
-  claim every slot in @actions.slots { @layout.has_code(slot.value) }
+  claim every word in @booths.words { word.1 < @layout.rotor.booths }
+  claim every word in @actions.words { @layout.has_code(word.1) }
 
 // A vocabulary leaves out the sides beyond these, so that it stays small for a huge rack.
 const listed_sides = 4000
