@@ -1,5 +1,6 @@
 // These tests run the real main on a simulated machine.
 import random
+import sim
 import server/scenarios { CommandResult, run_command, start_command }
 import ./plain
 import ./samples
@@ -144,4 +145,37 @@ test "made-up evenings agree with the plain version" (seed: u32, is_damaged: Boo
   var text = samples.any_timeline(edit rng, samples.diner_of(diner_file), 40).into_bytes()
   if is_damaged { samples.damage(edit rng, edit text) }
   expect_same_as_plain(diner_file, text)
+}
+
+// A command that reads the timeline in tiny parts, and prints the cents in it.
+fn count_cents() -> u8 {
+  vocabulary = Vocabulary(samples.diner_of(diner_text)) catch _ { return 1 }
+  whole = input.read_timeline("timeline", vocabulary, 1) catch _ { return 1 }
+  entries = samples.entries_on(whole.tape)
+  Console.print(
+    "{entries.sum(entry => if entry.action is :insert(coin) { coin.cents } else { 0 })}"
+  )
+  0
+}
+
+fn coins(count: Size, cents: Int) -> Text { "1 19:00:00 window coin {cents}\n".repeat(count) }
+
+// Counts two dimes, while another program makes a change before one of the file operations.
+fn count_during(change: concurrent fn()) -> Text {
+  var printed = ""
+  scenarios.run(count_cents, autostart: false, () => {
+    scenarios.write_file("timeline", coins(2, 10))
+    operation = each(1..=30)
+    (command, changed) =
+      sim.pause_at_file_operation(operation, 1m, () => scenarios.run_command(""), _ => change())
+
+    if operation is 1 | 30 { expect (changed is none) == (operation == 30) }  // It tries them all.
+    printed = command.stdout
+  })
+
+  printed
+}
+
+test "a timeline that's replaced by a longer one isn't cut to the old size" with scenarios {
+  expect count_during(() => io.save("timeline", coins(3, 25))) is "20\n" | "75\n"
 }
