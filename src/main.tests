@@ -179,3 +179,13 @@ fn count_during(change: concurrent fn()) -> Text {
 test "a timeline that's replaced by a longer one isn't cut to the old size" with scenarios {
   expect count_during(() => io.save("timeline", coins(3, 25))) is "20\n" | "75\n"
 }
+
+test "a timeline is read as one whole version, whenever another is saved" with scenarios {
+  (count, cents) = (each(0..4), each(5, 25))
+  printed = count_during(() => io.save("timeline", coins(count, cents)))
+  expect printed == "20\n" or printed == "{count * cents}\n"
+}
+
+test "lines that are added to a timeline are read all or not at all" with scenarios {
+  expect count_during(() => io.append_lines("timeline", coins(2, 25))) is "20\n" | "70\n"
+}
