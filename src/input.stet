@@ -10,8 +10,10 @@ const byte_order_mark = "\u{feff}"
 pub fn read_timeline(path: Path?, vocabulary: Vocabulary, part_size: Size = 1 << 20) -> Timeline {
   require part_size > 0
 
-  reader = io.reader_or_stdin(path)
-  if reader.size() is some(size) and size > part_size and open(path) is some(file) {
+  // It's opened just once, since its name may lead to another file a moment later.
+  opened = open(path)
+  reader = if opened is some(file) { file.reader() } else { io.stdin() }
+  if opened is some(file) and reader.size() is some(size) and size > part_size {
     return read_in_parts(file, size, vocabulary, part_size)
   }
 
