@@ -219,6 +219,9 @@ pub fn Jukebox.catch_up(edit self, take batch: Batch) -> Log {
   claim @ledger.heard == old @ledger.heard + (old batch).log.orders
   claim result.is_linked() and @logged() == (old self).logged() + result.answers()
 
+  // It copies no more orders than the backlog says, so batches of that size keep the work linear.
+  claim result.orders.size == (old batch).log.orders.size + (old self).backlog()
+
   var log = take batch.log
   new_orders = log.orders.size
   log.previous = @last_logged
