@@ -207,7 +207,11 @@ pub fn Jukebox.new(rotor: Rotor, take lengths: List<Ticks>) -> Jukebox {
 }
 
 // How many orders `catch_up` will have to carry over into its log.
-pub fn Jukebox.backlog(self) -> Size { @owed.waiting.size }
+pub fn Jukebox.backlog(self) -> Size { @owed.size() }
+
+fn Owed.size(self) -> Size {
+  @waiting.size + if @lifted is some((_, trains)) { trains.size } else { 0 }
+}
 
 // Runs the carriage for as long as the wall boxes ran in this batch, and completes its log.
 pub fn Jukebox.catch_up(edit self, take batch: Batch) -> Log {
@@ -325,6 +329,7 @@ fn Owed.carry_in(edit self, edit log: Log, ledger: Ledger) {
   claim log.is_making(@latest, ledger, 0, old log.orders.size) and log.follows(old log)
   claim log.plays.size == ledger.answers.size - (old self).logged(ledger)
   claim @waiting.is_empty() and @lifted is none
+  claim log.orders.size == old log.orders.size + (old self).size()
 
   spec count = log.orders.size
   if @lifted.take() is some((play, trains)) {
