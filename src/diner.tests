@@ -40,3 +40,9 @@ test "a bad diner is refused" {
   expect diner_of("record A | X 1:00 | Y 1:00") fails :no_booths
   expect diner_of("booths a") fails :no_records
 }
+
+test "a comment needn't be UTF-8" {
+  var diner = Diner()
+  diner.add_line(concat(["# caf", [0xe9]]))
+  expect diner == Diner()
+}
