@@ -46,3 +46,9 @@ test "a comment needn't be UTF-8" {
   diner.add_line(concat(["# caf", [0xe9]]))
   expect diner == Diner()
 }
+
+test "a comment changes nothing, whatever its bytes" (bytes: List<u8>) {
+  var diner = diner_of(two_records)
+  diner.add_line(concat([each("#", " \t#"), bytes]))
+  expect diner == diner_of(two_records)
+}
