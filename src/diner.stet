@@ -28,8 +28,9 @@ pub table Problem | message: LogLine {
 pub fn Diner.new() -> Diner { Diner { booths: [], songs: [], numbers: Map() } }
 
 pub fn Diner.add_line(edit self, bytes: [u8]) {
-  line = bytes.trim().utf8() else fail Problem.not_text
-  if line.is_empty() or line.starts_with("#") { return }
+  trimmed = bytes.trim()
+  if trimmed.is_empty() or trimmed.starts_with("#") { return }
+  line = trimmed.utf8() else fail Problem.not_text
   if line.chars.any(c => c != '\t' and c.is_unsafe_to_print()) { fail Problem.not_text }
 
   if after_word(line, "booths") is some(names) {
