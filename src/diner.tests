@@ -52,3 +52,7 @@ test "a comment changes nothing, whatever its bytes" (bytes: List<u8>) {
   diner.add_line(concat([each("#", " \t#"), bytes]))
   expect diner == diner_of(two_records)
 }
+
+test "a title can't contain a tab" {
+  expect diner_of("booths a\nrecord A | Blue\tNeon 1:00 | Y 1:00") fails _
+}
