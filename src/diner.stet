@@ -5,10 +5,13 @@
 import ./clock { Ticks }
 import ./pulses { Rotor }
 
-pub data Song { artist: Text, title: Text, length: Ticks }
+// Text from the diner's file that the report prints.
+pub type Name = Text where not it.chars.any(c => c.is_unsafe_to_print())
+
+pub data Song { artist: Name, title: Name, length: Ticks }
 
 pub type Diner {
-  pub readonly booths: List<Text>,
+  pub readonly booths: List<Name>,
   pub readonly songs: List<Song>,  // one for each side: 1A, 1B, 2A and so on
   numbers: Map<List<u8>, Size>,    // of the booths, by name
 }
