@@ -23,6 +23,7 @@ pub table Problem | message: LogLine {
   unknown_line    | "a line has to begin with booths or record"
   repeated_booth  | "two booths have the same name"
   bad_record      | "expected record ARTIST | TITLE M:SS | TITLE M:SS"
+  bad_name        | "a name or a title can't contain a tab or another control character"
   bad_length      | "expected a playing time from 0:01 to 999999:59 after each title"
   no_booths       | "the diner has no booths"
   no_records      | "the rack has no records"
@@ -37,7 +38,8 @@ pub fn Diner.add_line(edit self, bytes: [u8]) {
   if line.chars.any(c => c != '\t' and c.is_unsafe_to_print()) { fail Problem.not_text }
 
   if after_word(line, "booths") is some(names) {
-    for name in names.words() {
+    for word in names.words() {
+      name = parse_name(word)
       if @numbers.has(name.bytes) { fail Problem.repeated_booth }
       @numbers[copy name.bytes] = @booths.size
       @booths.push(name)
@@ -83,5 +85,7 @@ fn parse_song(artist: Str, text: Str) -> Song {
   length = clock.parse_length(time) else fail Problem.bad_length
   title = text.trim_suffix(time).trim()
   if artist.is_empty() or title.is_empty() { fail Problem.bad_record }
-  Song { artist, title, length }
+  Song { artist: parse_name(artist), title: parse_name(title), length }
 }
+
+fn parse_name(text: Str) -> Name { Name.of(text) else fail Problem.bad_name }

@@ -54,5 +54,5 @@ test "a comment changes nothing, whatever its bytes" (bytes: List<u8>) {
 }
 
 test "a title can't contain a tab" {
-  expect diner_of("booths a\nrecord A | Blue\tNeon 1:00 | Y 1:00") fails _
+  expect diner_of("booths a\nrecord A | Blue\tNeon 1:00 | Y 1:00") fails :bad_name
 }
