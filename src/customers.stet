@@ -64,6 +64,7 @@ pub spec fn is_logged(before: Booths, after: Booths, log: Log) -> Bool {
   after.history.accepted == before.history.accepted + log.orders
     and after.history.garbled == before.history.garbled + log.garbled()
     and after.history.refused == before.history.refused + log.refused()
+    and after.history.takings() == before.history.takings() + log.cents
     and after.boxes.rotor == before.boxes.rotor
     and before.boxes.now <= after.boxes.now
     and log.plays.is_empty()
@@ -103,6 +104,15 @@ inline fn Booths.serve(edit self, entry: Entry, edit log: Log, start: ProofOnly<
   proved require entry.at == @boxes.now and is_logged(start, self, log)
   claim is_logged(start, self, log)
   claim @boxes.now == old @boxes.now and @history.entries == old @history.entries + [entry]
+
+  // A refusal gives the true reason.
+  claim every item in log.mishaps[old log.mishaps.size..] {
+    item.1 is :refused(order, reason) and match reason {
+      :rotor_turning =>
+        history.is_turning(@history.on_wire, Train { start: item.0, order }, @history.revolution)
+      :no_credit => @history.credit(order.booth) == 0
+    }
+  }
 
   match entry.action {
     :insert(coin) => {

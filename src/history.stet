@@ -100,6 +100,17 @@ pub spec fn History.credit(self, booth: Int) -> Int {
     - @accepted.count(train => train.order.booth == booth)
 }
 
+pub spec fn History.takings(self) -> Int { @entries.sum(entry => cents_paid(entry)) }
+
+pub spec fn cents_paid(entry: Entry) -> Int {
+  match entry.action {
+    :insert(:nickel) => 5
+    :insert(:dime) => 10
+    :insert(:quarter) => 25
+    :select(_) => 0
+  }
+}
+
 pub fn History.new(revolution: Ticks) -> History {
   proved require revolution > 0
 

@@ -217,7 +217,7 @@ fn Owed.size(self) -> Size {
 pub fn Jukebox.catch_up(edit self, take batch: Batch) -> Log {
   require batch.since == @now and batch.revolution == @revolution
   claim @now == (old batch).log.until and @revolution == old @revolution
-  claim result.mishaps == (old batch).log.mishaps
+  claim result.mishaps == (old batch).log.mishaps and result.cents == (old batch).log.cents
 
   // The carriage hears each of the batch's orders once, and each play goes into one log.
   claim @ledger.heard == old @ledger.heard + (old batch).log.orders

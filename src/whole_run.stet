@@ -17,6 +17,7 @@ pub data Outcome {
   refused: List<Train> = [],
   plays: List<(Play, List<Train>)> = [],  // each with the orders that it answers
   credits: List<Size> = [],
+  cents: Int = 0,
 }
 
 spec fn Outcome.answers(self) -> [Answer] {
@@ -55,6 +56,9 @@ pub fn play_tape(tape: Tape, lengths: [Ticks], batch_sizes: [Size]) -> Outcome {
       == entries.sum(entry => history.plays_bought(entry, booth))
   }
 
+  // The logs have every cent that was paid, and no more.
+  claim result.cents == entries.sum(entry => history.cents_paid(entry))
+
   // Each accepted order is answered by exactly one play, of its own side.
   claim every side: Int {
     ledger.answered(result.answers(), side) == ledger.for_side(result.accepted, side)
@@ -78,6 +82,7 @@ pub fn play_tape(tape: Tape, lengths: [Ticks], batch_sizes: [Size]) -> Outcome {
       and outcome.accepted == machine.ledger.heard
     invariant outcome.garbled == customers.booths.history.garbled
     invariant outcome.refused == customers.booths.history.refused
+    invariant outcome.cents == customers.booths.history.takings()
     invariant outcome.answers() == machine.logged()
 
     batch = customers.serve(max(batch_sizes.get(number) else 1, 1), spare)
@@ -94,7 +99,9 @@ fn Outcome.add(edit self, log: Log) {
   proved require log.is_linked()
   claim @garbled == old @garbled + log.garbled() and @refused == old @refused + log.refused()
   claim @answers() == (old self).answers() + log.answers() and @accepted == old @accepted
+  claim @cents == old @cents + log.cents
 
+  @cents += log.cents
   for (play, last) in log.plays { @plays.push((play, log.chain(last))) }
   for (at, mishap) in log.mishaps {
     match mishap {

@@ -32,5 +32,6 @@ test "a whole run has the same outcome however it's cut into batches" {
       (Play { side: 3, at: 1099 }, copy accepted[1..]),
     ],
     credits: [0, 1],
+    cents: 20,
   }
 }
