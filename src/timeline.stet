@@ -165,6 +165,9 @@ simd fn Timeline.add_usual_lines(
 ) -> Size {
   proved require vocabulary.layout == @tape.layout and @first is not none
 
+  // Each line that it counts puts one entry on the tape.
+  claim @tape.entries.size - old @tape.entries.size == @lines - old @lines
+
   var at = from, lines = @lines, latest_ms = @latest_ms, today = no_day
   while at + line_window <= text.size {
     invariant @tape.latest <= latest_ms / clock.ms_per_tick and @latest_ms <= latest_ms
