@@ -10,6 +10,8 @@ SPEC.md leaves these open. Each has the answer that the program gives today.
   order that arrives after that gets a play of its own.
 - **What is a sweep?** One pass along the rack, in either direction. A side plays in the sweep
   during which its pin was raised, or in the next one.
+- **Does a carriage return by itself end a line?** No, only LF or CR LF does. So a timeline with old
+  Mac line endings is one line, and if that begins with `#`, the report is empty and the exit code 0.
 
 ## Rules that must always hold
 1. If my order overlaps another on the wire, no song is selected by it and I keep my credit.
@@ -30,6 +32,8 @@ SPEC.md leaves these open. Each has the answer that the program gives today.
   then the customers in the order of their lines.
 - The carriage starts parked at 1A, heading up the rack. Pins run 1A, 1B, 2A and so on, and a record
   goes back to its slot even between its two sides.
+- The carriage parks just past the side that it played last, and keeps its heading. So to play that
+  side again, it goes to the end of the rack and back.
 - The jukebox never closes: credit, waiting sides and the carriage's place carry over to the next
   day, and it plays on after the last line until no side waits.
 - A wait runs from pressing the keys until the needle comes down, and is shown to the nearest
@@ -38,4 +42,5 @@ SPEC.md leaves these open. Each has the answer that the program gives today.
   After any mistake nothing is played. Keys may be in lower case.
 - A day's number and a song's minutes go up to 999999, so that the clock can't overflow. A time has
   at most three decimals, and a side lasts at least a second.
-- A booth's name is one word. Artists and titles can't contain `|` or control characters.
+- A booth's name is one word. Artists and titles can't contain `|` or control characters, even tabs.
+  A comment may hold any bytes.

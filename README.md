@@ -60,7 +60,8 @@ happens there, in order of time. A coin of 5, 10 or 25 cents buys 1, 2 or 6 play
     1 19:00:05.5 window select 1B
 
 Both may have blank lines, and lines that begin with `#`. The exit code is 1 for a mistake in
-either, 2 for a bad option or a file that can't be read, and 3 if output was lost.
+either, 2 for a bad option or a file that can't be read, and 3 if output was lost. A pipe that's
+closed early, as by `| head`, ends the command quietly with 141.
 
 ## The machine
 Everything runs on one clock, with ticks of 20 ms. A rotor sends 25 pulses a second, in four groups:
@@ -78,7 +79,9 @@ it. It plays both sides in either direction, and parks where it is when no pin i
 These hold for any number of booths and records.
 
 **From end to end** (src/whole_run.stet). These start from the entries that were put on the tape,
-and stop at the logs that the report is written from. They hold however the tape is cut up.
+and stop at the logs that the report is written from. They hold however the tape is cut up. Here an
+order waits from when the decoder has read it until its record is lifted. The report's waits are
+longer, as they run from the keys to the needle.
 - Every press of the keys is refused, garbled or accepted, just once, and as the booth and the side
   that were pressed. No order comes from anywhere else.
 - Keys are refused only while that booth's rotor turns, or when it has spent all that it bought
@@ -87,6 +90,7 @@ and stop at the logs that the report is written from. They hold however the tape
   even in step.
 - A booth's credit is what its coins bought, less one for each of its accepted orders. So a garbled
   order costs nothing, and nobody pays for another booth's.
+- The logs have every cent that was paid, and no more.
 - The run comes to an end, and by then each accepted order has been answered by exactly one play, of
   its own side.
 - Every play answers at least one order, and only ones that were read before its record was lifted.
@@ -95,7 +99,8 @@ and stop at the logs that the report is written from. They hold however the tape
 
 **Of the machine's parts.**
 - A press keeps its box busy for one revolution, and a booth with no credit can't send. The verdict
-  on a burst comes at the tick when its last rotor is home.
+  on a burst comes at the tick when its last rotor is home. A refusal is logged with a reason
+  that's true at that moment.
 - A pin is raised just while an order waits for its side. It drops only as that side is played, and
   no later than the sweep after the one in which it went up. The carriage never parks meanwhile.
 - After each move of the gripper, every record is in its own slot with its A side up, apart from one
@@ -108,6 +113,8 @@ and stop at the logs that the report is written from. They hold however the tape
   the input, they're in order of time, and name only the diner's own booths and sides.
 - The quick reader of times agrees with the plain one on any bytes, and both accept just the times
   of a 24-hour clock, with up to three decimals.
+- The quick reader of lines makes one entry of each line that it counts, and its table of words never
+  takes any bytes for a word that they don't spell.
 - If each job that it gives out is done and handed in, the agenda gives every stage each batch once
   and in order, and prints their pages in that order. It doesn't stall, or stop with any left.
 
@@ -119,8 +126,9 @@ proofs keep a history of the wall boxes (src/history.stet) and a ledger of the c
 - Just when a record is lifted: the carriage's speed along the rack, and where it parks. The whole
   machine is compared with a plain model that takes every tick in turn and counts single pulses
   (src/model.tests).
-- That the diner's file is read rightly, and that each line of the timeline becomes the entry that
-  it spells, or the right mistake.
+- That the diner's file is read rightly, and that the carriage is given its playing times.
+- That each line of the timeline becomes the entry that it spells, or the right mistake, and that a
+  timeline which is replaced during a run is read as one whole version.
 - Writing the report from the logs: the order of its lines, its walk along each play's orders, the
   waits and the totals. The timeline's reader and the report are compared with a plain version
   (src/plain.tests), on made-up and damaged input.
