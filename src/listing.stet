@@ -4,6 +4,7 @@ import ./clock { Ticks, ticks_per_day, ticks_per_second }
 import ./diner { Diner }
 import ./jukebox { Link, Log, Mishap, no_order }
 import ./page { Page, Phrase }
+import ./pulses { Train }
 import ./report { Totals }
 
 pub type Listing {
@@ -60,9 +61,10 @@ pub simd fn Listing.write(self, edit out: Page, log: Log) -> Totals {
 
     loop {
       train = log.orders[link]
-      totals.add_wait(play.at - train.start)
+      wait = play.at - train.pressed_at()
+      totals.add_wait(wait)
       ending = if merged.is_empty() { end_of_list } else { comma }
-      write_wait(edit out, @waiters[train.order.booth], play.at - train.start, ending)
+      write_wait(edit out, @waiters[train.order.booth], wait, ending)
       link = merged.pop() else break
     }
   }
@@ -84,11 +86,11 @@ simd fn Listing.write_mishap(
   match mishap {
     :garbled(trains) => {
       today = begin_line(edit out, midnight, at, garbled, @keys[trains[0].order.side])
-      out.put(@booths[trains[0].order.booth])
+      @write_sender(edit out, trains[0])
       for train in trains[1..] {
         out.put(separator)
         out.put(@keys[train.order.side])
-        out.put(@booths[train.order.booth])
+        @write_sender(edit out, train)
       }
 
       out.put(newline)
@@ -105,6 +107,11 @@ simd fn Listing.write_mishap(
       today
     }
   }
+}
+
+inline fn Listing.write_sender(self, edit out: Page, train: Train) {
+  out.put(@booths[train.order.booth])
+  if train.attempt > 1 { out.add(" (try {train.attempt})") }
 }
 
 const separator = Phrase.of<2>(", ")

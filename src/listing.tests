@@ -1,6 +1,5 @@
 import ./carriage { Play }
 import ./plain
-import ./pulses { Train }
 import ./samples { early, small_log }
 
 fn text_of(diner: Diner, log: Log) -> Text {
@@ -20,6 +19,23 @@ test "happenings are listed under their days" {
       23:59:59.98  garbled  1B from window, 1B from corner
     Day 2
       00:00:00.00  refused  1B from window: no credit
+
+    """
+}
+
+test "a train that's sent again is numbered, and its wait runs from the press" {
+  again = Train { start: 500, order: early.order, lag: 400, attempt: 1000 }
+  log = Log {
+    mishaps: [(600, :garbled([again, early]))],
+    plays: [(Play { side: 1, at: 3000 }, 0)],
+    orders: [again],
+    earlier: [no_order],
+  }
+
+  expect text_of(small_diner(), log) == """
+    Day 1
+      00:00:12.00  garbled  1B from window (try 1000), 1B from window
+      00:01:00.00  playing  1B Last Call, by The Comets (window waited 0:58)
 
     """
 }

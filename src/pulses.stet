@@ -18,7 +18,15 @@ const release_ticks = 10
 // Booths and sides count from 0. Side 2n is the A side of the record in slot n, and 2n + 1 its B.
 pub data Order { booth: Size, side: Size }
 
-pub data Train { start: Ticks, order: Order }
+// One sending of an order. Only the order goes down the wire, and the rest is for the report.
+pub data Train {
+  start: Ticks,
+  order: Order,
+  lag: Ticks = 0,    // from the press of the keys until `start`
+  attempt: Int = 1,  // how often the order has been on the wire, with this time
+}
+
+pub inline fn Train.pressed_at(self) -> Ticks { @start - @lag }
 
 // All of a diner's rotors are alike, with enough contacts for its booths and its rack.
 pub data Rotor { booths: Size, slots: Size }
