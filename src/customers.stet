@@ -13,12 +13,12 @@ pub type Customers { pub readonly playback: Playback, pub readonly booths: Booth
     @playback.rest.is_empty() and @booths.history.on_wire.is_empty()
   }
 
-pub fn Customers.new(take tape: Tape) -> Customers {
+pub fn Customers.new(take tape: Tape, resends: Bool = false) -> Customers {
   claim result.booths.history == History(result.booths.boxes.rotor.revolution())
   claim result.playback.rest == (old tape).entries
     and result.booths.boxes.rotor == (old tape).layout.rotor
 
-  boxes = WallBoxes(tape.layout.rotor)
+  boxes = WallBoxes(tape.layout.rotor, resends)
   history = History(boxes.rotor.revolution())
   Customers { playback: Playback(tape), booths: Booths { boxes, history } }
 }
@@ -85,18 +85,21 @@ inline fn Booths.run_until(edit self, until: Ticks, edit log: Log, start: ProofO
   claim @boxes.now == until and @history.entries == old @history.entries
   claim if until == Ticks.max_value() { @history.on_wire.is_empty() }
 
-  @history.wait_until(until)
-  verdict = @boxes.run_until(until) else return
-  match take verdict.reading {
-    :accepted(train) => {
-      log.orders.push(train)
-      @history.accept()
-    }
-    :garbled(trains) => {
-      log.mishaps.push((verdict.at, :garbled(trains)))
-      @history.garble()
+  while @boxes.run_until(until) is some(verdict) {
+    @history.wait_until(verdict.at)
+    match take verdict.reading {
+      :accepted(train) => {
+        log.orders.push(train)
+        @history.accept()
+      }
+      :garbled(trains) => {
+        log.mishaps.push((verdict.at, :garbled(trains)))
+        @history.garble()
+      }
     }
   }
+
+  @history.wait_until(until)
 }
 
 inline fn Booths.serve(edit self, entry: Entry, edit log: Log, start: ProofOnly<Booths>) {
@@ -110,7 +113,9 @@ inline fn Booths.serve(edit self, entry: Entry, edit log: Log, start: ProofOnly<
     item.1 is :refused(order, reason) and match reason {
       :rotor_turning =>
         history.is_turning(@history.on_wire, Train { start: item.0, order }, @history.revolution)
+      :already_held => any press in @boxes.memory.presses() { press.order == order }
       :no_credit => @history.credit(order.booth) == 0
+      :no_spare_credit => @history.credit(order.booth) == @boxes.memory.counts[order.booth]
     }
   }
 

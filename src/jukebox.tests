@@ -12,9 +12,10 @@ fn record(
   lengths: [Ticks],
   entries: [Entry],
   batch_size: Size,
+  resends: Bool,
 ) -> (Story, Story, List<Size>) {
   rotor = Rotor { booths, slots: lengths.size / 2 }
-  var customers = Customers(samples.tape_of(Layout(rotor), entries))
+  var customers = Customers(samples.tape_of(Layout(rotor), entries), resends)
   var jukebox = Jukebox(rotor, copy lengths)
   var listed = Story(), accepted = Story(), log = Log {}
   while not customers.have_left() {
@@ -47,15 +48,15 @@ fn story_of(log: Log) -> Story {
 }
 
 // Checks from the log alone that nobody was cheated.
-fn expect_fair(log: Story, entries: [Entry], credits: [Size]) {
+fn expect_fair(log: Story, entries: [Entry], credits: [Size], resends: Bool) {
   var owed = List<Train>(), spent = List.filled(credits.size, 0), answered = 0
   for (_, happening) in log {
     match happening {
       :refused(_, _) => answered += 1
-      :decoded(:garbled(trains)) => answered += trains.size
+      :decoded(:garbled(trains)) => if not resends { answered += trains.size }
       :decoded(:accepted(train)) => {
         expect entries.has(Entry {
-          at: train.start,
+          at: train.pressed_at(),
           booth: train.order.booth,
           action: :select(train.order.side),
         })
@@ -85,13 +86,17 @@ fn expect_fair(log: Story, entries: [Entry], credits: [Size]) {
 }
 
 fn expect_right(booths: Size, lengths: [Ticks], entries: [Entry]) {
-  (log, model_credits) = model.run(booths, lengths, entries)
+  for resends in [false, true] { expect_as_model(booths, lengths, entries, resends) }
+}
+
+fn expect_as_model(booths: Size, lengths: [Ticks], entries: [Entry], resends: Bool) {
+  (log, model_credits) = model.run(booths, lengths, entries, resends)
   for batch_size in [1, 7, 1000] {
-    (listed, accepted, credits) = record(booths, lengths, entries, batch_size)
+    (listed, accepted, credits) = record(booths, lengths, entries, batch_size, resends)
     expect listed == log.filter(item => item.1 is not :decoded(:accepted(_)))
     expect accepted == log.filter(item => item.1 is :decoded(:accepted(_)))
     expect credits == model_credits
-    expect_fair((listed + accepted).sorted_by(item => item.0), entries, credits)
+    expect_fair((listed + accepted).sorted_by(item => item.0), entries, credits, resends)
   }
 }
 
@@ -160,4 +165,6 @@ test "three booths that order at any moments close together agree with the model
   }
 }
 
-test "nothing happens in an empty diner" { expect record(2, [1, 1], [], 1) == ([], [], [0, 0]) }
+test "nothing happens in an empty diner" {
+  expect record(2, [1, 1], [], 1, each(false, true)) == ([], [], [0, 0])
+}

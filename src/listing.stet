@@ -101,7 +101,9 @@ simd fn Listing.write_mishap(
       out.put(@booths[order.booth])
       match refusal {
         :rotor_turning => out.put(still_sending)
+        :already_held => out.put(already_holding)
         :no_credit => out.put(no_credit)
+        :no_spare_credit => out.put(no_spare_credit)
       }
 
       today
@@ -117,7 +119,9 @@ inline fn Listing.write_sender(self, edit out: Page, train: Train) {
 const separator = Phrase.of<2>(", ")
 const newline = Phrase.of<1>("\n")
 const still_sending = Phrase.of<32>(": still sending its last order\n")
+const already_holding = Phrase.of<32>(": already holding it\n")
 const no_credit = Phrase.of<16>(": no credit\n")
+const no_spare_credit = Phrase.of<32>(": no credit to spare\n")
 
 // From here on, text is held in little-endian numbers.
 fn packed(text: Str) -> u64 { text.bytes.load_le64_padded() }

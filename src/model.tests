@@ -9,10 +9,14 @@ pub type Happening =
   | decoded(Reading)
   | played(side: Size, orders: List<Train>)
 
-type Sender { credit: Size = 0, signal: Deque<Bool> = Deque() }
+type Sender { credit: Size = 0, signal: Deque<Bool> = Deque(), held: List<Held> = [] }
+
+// `line` is the press's place in the timeline.
+type Held { order: Order, line: Int, pressed_at: Int, tries: Int = 0 }
 
 type Model {
   lengths: List<Int>,
+  resends: Bool,
   now: Int = 0,
   log: List<(Int, Happening)> = [],
   senders: List<Sender>,
@@ -32,9 +36,15 @@ type Model {
 }
 
 // Returns all that happened, and the credit that's left.
-pub fn run(booths: Size, lengths: [Int], entries: [Entry]) -> (List<(Int, Happening)>, List<Size>) {
+pub fn run(
+  booths: Size,
+  lengths: [Int],
+  entries: [Entry],
+  resends: Bool,
+) -> (List<(Int, Happening)>, List<Size>) {
   var model = Model {
     lengths: copy lengths,
+    resends,
     senders: List.filled(booths, Sender {}),
     waiting: List.filled(lengths.size, List<Train>()),
   }
@@ -46,7 +56,7 @@ pub fn run(booths: Size, lengths: [Int], entries: [Entry]) -> (List<(Int, Happen
     model.move_carriage()
     model.release_decoder()
     while entries.get(next) is some(entry) and entry.at == model.now {
-      model.serve(entry)
+      model.serve(entry, next)
       next += 1
     }
 
@@ -59,12 +69,13 @@ pub fn run(booths: Size, lengths: [Int], entries: [Entry]) -> (List<(Int, Happen
 
 fn Model.pulses_in_a_train(self) -> Int { @senders.size + @lengths.size / 2 + 3 }
 
-fn Model.serve(edit self, entry: Entry) {
+fn Model.serve(edit self, entry: Entry, line: Int) {
   edit sender = @senders[entry.booth]
   match entry.action {
     :insert(:nickel) => sender.credit += 1
     :insert(:dime) => sender.credit += 2
     :insert(:quarter) => sender.credit += 6
+    :select(side) if @resends => @hold(Order { booth: entry.booth, side }, line)
     :select(side) => @press(Order { booth: entry.booth, side })
   }
 }
@@ -75,12 +86,39 @@ fn Model.press(edit self, order: Order) {
   } else if @senders[order.booth].credit == 0 {
     @log.push((@now, :refused(order, :no_credit)))
   } else {
-    var counts: List<Int> = [order.booth + 1, order.side / 2 + 1, order.side % 2 + 1]
-    counts.push(@pulses_in_a_train() - counts.sum())
-    signal = counts.map(count => "|.".repeat(count)).join("..") + ".".repeat(9)
-    for byte in signal.bytes { @senders[order.booth].signal.push_back(byte == '|') }
-    @sent.push(Train { start: @now, order })
+    @send(Train { start: @now, order })
   }
+}
+
+fn Model.hold(edit self, order: Order, line: Int) {
+  sender = @senders[order.booth]
+  if sender.held.any(held => held.order == order) {
+    @log.push((@now, :refused(order, :already_held)))
+  } else if sender.credit == 0 {
+    @log.push((@now, :refused(order, :no_credit)))
+  } else if sender.held.size >= sender.credit {
+    @log.push((@now, :refused(order, :no_spare_credit)))
+  } else {
+    @senders[order.booth].held.push(Held { order, line, pressed_at: @now })
+    if sender.held.is_empty() { @send_held(order) }
+  }
+}
+
+fn Model.send_held(edit self, order: Order) {
+  edit held = @senders[order.booth].held.first_where(item => item.order == order)
+    else panic("the box holds it")
+  held.tries += 1
+  train = Train { start: @now, order, lag: @now - held.pressed_at, attempt: held.tries }
+  @send(train)
+}
+
+fn Model.send(edit self, train: Train) {
+  order = train.order
+  var counts: List<Int> = [order.booth + 1, order.side / 2 + 1, order.side % 2 + 1]
+  counts.push(@pulses_in_a_train() - counts.sum())
+  signal = counts.map(count => "|.".repeat(count)).join("..") + ".".repeat(9)
+  for byte in signal.bytes { @senders[order.booth].signal.push_back(byte == '|') }
+  @sent.push(train)
 }
 
 fn Model.turn_rotors(edit self) {
@@ -104,8 +142,9 @@ fn Model.release_decoder(edit self) {
   pulses = @pulses_in_a_train()
   if @groups is [booth, slot, face, _] and @groups.sum() == pulses and @elapsed == 2 * pulses + 15 {
     order = Order { booth: booth - 1, side: 2 * (slot - 1) + face - 1 }
-    train = Train { start: @now - @elapsed, order }
+    train = Train { ..@sent[0], start: @now - @elapsed, order }
     @senders[order.booth].credit -= 1
+    @senders[order.booth].held.retain(held => held.order != order)
     @waiting[order.side].push(train)
     if @next_read is none { @next_read = @now + 5 }
     @log.push((@now, :decoded(:accepted(train))))
@@ -116,6 +155,9 @@ fn Model.release_decoder(edit self) {
   @groups.clear()
   @sent.clear()
   @elapsed = 0
+
+  all_held = @senders.flat_map(sender => sender.held)
+  if all_held.min_by(held => held.line) is some(oldest) { @send_held(oldest.order) }
 }
 
 fn Model.move_carriage(edit self) {

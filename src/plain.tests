@@ -47,7 +47,8 @@ fn read_action(diner: Diner, verb: [u8], operand: [u8]) -> Action {
 
 // Returns the listing and the totals.
 pub fn report(diner: Diner, entries: [Entry]) -> (Text, Text) {
-  (log, credits) = model.run(diner.booths.size, diner.songs.map(song => song.length), entries)
+  (log, credits) =
+    model.run(diner.booths.size, diner.songs.map(song => song.length), entries, false)
   (listing(diner, log), totals(diner, entries, log, credits))
 }
 
@@ -74,6 +75,8 @@ fn describe(diner: Diner, at: Int, happening: Happening) -> Text? {
       "garbled  {trains.map(train => from(diner, train.order)).join(", ")}"
     :refused(order, :no_credit) => "refused  {from(diner, order)}: no credit"
     :refused(order, :rotor_turning) => "refused  {from(diner, order)}: still sending its last order"
+    :refused(order, :already_held) => "refused  {from(diner, order)}: already holding it"
+    :refused(order, :no_spare_credit) => "refused  {from(diner, order)}: no credit to spare"
     :played(side, orders) => {
       song = diner.songs[side]
       waits =

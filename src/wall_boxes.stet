@@ -1,6 +1,10 @@
 // The booths' wall boxes and the wire that they share. A box holds its booth's credit, and only
 // spends it when the decoder reads that booth's number.
+//
+// Boxes that resend also hold each order until it's accepted. Every verdict calls the oldest, so
+// the wire is never silent while one is held, and only the oldest can have it to itself.
 import ./clock { Ticks }
+import ./memory { Memory }
 import ./pulses { Order, Rotor, Train }
 
 pub table Coin | cents: Size | credits: Size {
@@ -10,7 +14,7 @@ pub table Coin | cents: Size | credits: Size {
 }
 
 // Why a box ignores its keys.
-pub type Refusal = rotor_turning | no_credit
+pub type Refusal = rotor_turning | already_held | no_credit | no_spare_credit
 
 pub type Reading = accepted(Train) | garbled(List<Train>)
 
@@ -19,8 +23,10 @@ pub data Verdict { at: Ticks, reading: Reading }
 
 pub type WallBoxes {
   pub readonly rotor: Rotor,
+  pub readonly resends: Bool,
   pub readonly now: Ticks,
   pub readonly credits: List<Size>,
+  pub readonly memory: Memory,
   home_at: List<Ticks>,  // when each booth's rotor ends its latest revolution
   revolution: Ticks,
   silent_at: Ticks?,   // when the burst on the wire will be over, if there is one
@@ -64,11 +70,13 @@ pub spec fn WallBoxes.burst(self) -> [Train] {
   if @silent_at is none { [] } else { [@first] + @later }
 }
 
-pub fn WallBoxes.new(rotor: Rotor) -> WallBoxes {
+pub fn WallBoxes.new(rotor: Rotor, resends: Bool = false) -> WallBoxes {
   WallBoxes {
     rotor,
+    resends,
     now: 0,
     credits: List.filled(rotor.booths, 0),
+    memory: Memory(rotor.booths),
     home_at: List.filled(rotor.booths, 0),
     revolution: rotor.revolution(),
     silent_at: none,
@@ -87,7 +95,17 @@ pub fn WallBoxes.insert(edit self, booth: Size, coin: Coin) {
   @credits[booth] += coin.credits
 }
 
-// Starts the booth's rotor, unless the box refuses.
+inline fn WallBoxes.refusal(self, order: Order) -> Refusal? {
+  proved require @rotor.can_send(order)
+
+  if not @resends and @now < @home_at[order.booth] { return :rotor_turning }
+  if @resends and @memory.has(order) { return :already_held }
+  if @credits[order.booth] == 0 { return :no_credit }
+  if @resends and @memory.counts[order.booth] == @credits[order.booth] { return :no_spare_credit }
+  none
+}
+
+// Takes an order, unless the box refuses. Its rotor starts at once, unless it holds an older one.
 pub fn WallBoxes.press(edit self, order: Order) -> Refusal? {
   proved require @rotor.can_send(order)
   claim @credits == old @credits and @now == old @now
@@ -108,8 +126,8 @@ pub fn WallBoxes.press(edit self, order: Order) -> Refusal? {
       (old self).burst()
     }
 
-  if @now < @home_at[order.booth] { return :rotor_turning }
-  if @credits[order.booth] == 0 { return :no_credit }
+  if @refusal(order) is some(reason) { return reason }
+  if @resends and not @memory.hold(order, @now) { return none }
   train = Train { start: @now, order }
   if @silent_at is none { @first = train } else { @later.push(train) }
   @home_at[order.booth] = @now + @revolution
@@ -117,11 +135,12 @@ pub fn WallBoxes.press(edit self, order: Order) -> Refusal? {
   none
 }
 
-// Turns the rotors up to and including a tick. No key is pressed meanwhile, so at most one burst
-// can end.
+// Turns the rotors up to and including a tick, but stops at the first verdict. That may have called
+// another train, so run them again until there's none.
 pub inline fn WallBoxes.run_until(edit self, until: Ticks) -> Verdict? {
   proved require until >= @now
-  claim @now == until and @home_at == old @home_at
+  claim @now == (result?.at else until)
+  claim if not @resends { @home_at == old @home_at }
 
   // A burst is judged when its last rotor is home, and no sooner.
   claim (result is not none)
@@ -151,17 +170,25 @@ pub inline fn WallBoxes.run_until(edit self, until: Ticks) -> Verdict? {
     }
   }
 
-  @now = until
-  at = try @silent_at
-  if until < at { return none }
+  @now = min(until, @silent_at else until)
+  if @silent_at != @now { return none }
 
   @silent_at = none
-  order = @rotor.transmit(@first, @later) else {
+  reading: Reading = if @rotor.transmit(@first, @later) is some(order) {
+    @credits[order.booth] -= 1
+    if @resends { @memory.release_oldest() }
+    :accepted(Train { ..@first, order })
+  } else {
     trains = [@first] + @later
     @later.clear()
-    return Verdict { at, reading: :garbled(trains) }
+    :garbled(trains)
   }
 
-  @credits[order.booth] -= 1
-  Verdict { at, reading: :accepted(Train { start: @first.start, order }) }
+  if @resends and @memory.call(@now) is some(train) {
+    @first = train
+    @home_at[train.order.booth] = @now + @revolution
+    @silent_at = @now + @revolution
+  }
+
+  Verdict { at: @now, reading }
 }
