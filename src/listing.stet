@@ -61,10 +61,9 @@ pub simd fn Listing.write(self, edit out: Page, log: Log) -> Totals {
 
     loop {
       train = log.orders[link]
-      wait = play.at - train.pressed_at()
-      totals.add_wait(wait)
+      totals.add_order(train, play.at)
       ending = if merged.is_empty() { end_of_list } else { comma }
-      write_wait(edit out, @waiters[train.order.booth], wait, ending)
+      write_wait(edit out, @waiters[train.order.booth], play.at - train.pressed_at(), ending)
       link = merged.pop() else break
     }
   }

@@ -14,6 +14,7 @@ data Options {
   diner: cli.File,      // the booths and the rack of records
   timeline: cli.File?,  // the coins and selections, or else standard input
   totals: Bool,         // print only the totals
+  resend: Bool,         // let wall boxes hold each order, and send it again until it's accepted
 }
 
 Options is cli.Cli {
@@ -47,7 +48,13 @@ fn run(options: Options) {
   diner = read_diner(options.diner)
   timeline = read_timeline(options.timeline, diner)
   tuning = pipeline.Tuning { cores: cores.count() }
-  pipeline.print_report(diner, timeline.tape, not options.totals, tuning) catch reason {
+  pipeline.print_report(
+    diner,
+    timeline.tape,
+    not options.totals,
+    options.resend,
+    tuning,
+  ) catch reason {
     fail OutputLost { reason }
   }
 }

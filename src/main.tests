@@ -125,9 +125,12 @@ fn expect_same_as_plain(diner_file: Str, timeline_file: [u8]) {
       return
     }
 
-    (listing, totals) = plain.report(described, entries)
-    expect run_command("diner evening") == CommandResult { stdout: listing + totals }
-    expect run_command("-t diner", input: timeline_file) == CommandResult { stdout: totals }
+    for (option, resends) in [("", false), ("--resend ", true)] {
+      (listing, totals) = plain.report(described, entries, resends)
+      expect run_command("{option}diner evening") == CommandResult { stdout: listing + totals }
+      expect run_command("{option}-t diner", input: timeline_file)
+        == CommandResult { stdout: totals }
+    }
   })
 }
 

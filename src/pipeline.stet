@@ -44,20 +44,20 @@ fn Office.results(self) -> (Totals, List<Size>) {
 }
 
 // Prints the totals, after the listing if `is_listed`.
-pub fn print_report(diner: Diner, take tape: Tape, is_listed: Bool, tuning: Tuning) {
+pub fn print_report(diner: Diner, take tape: Tape, is_listed: Bool, resends: Bool, tuning: Tuning) {
   listing = Listing(diner)
   batch_size = max(tuning.batch_bytes / listing.longest_play(), 1)
 
   // A core is worth starting for a few batches.
   workers = min(min(tuning.cores, stages), tape.size() / (4 * batch_size) + 1)
-  customers = Customers(tape)
+  customers = Customers(tape, resends)
   machine = Jukebox(diner.rotor(), diner.songs.map(song => song.length))
   with Jobs = Office { agenda: Agenda(customers, machine) } {
     cores.each(workers, _ => work(tuning.patience, job => run(job, listing, is_listed, batch_size)))
 
     (totals, credits) = Jobs.results()
     var text = ""
-    totals.write(edit text, diner, credits)
+    totals.write(edit text, diner, credits, resends)
     print(text)
   }
 }

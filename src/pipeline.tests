@@ -28,13 +28,14 @@ test "any number of cores and any batches print what the plain version does" (
   seed: u32,
   batch_bytes: u16,
   is_listed: Bool,
+  resends: Bool,
 ) with Stdout = Printer {} {
   set_time_limit(120s)
   (diner, entries, recorded) = any_evening(seed, 60)
   tuning = Tuning { cores: 1 + Int(seed % 5), batch_bytes: batch_bytes % 2000, patience: 2 }
-  print_report(diner, recorded, is_listed, tuning)
+  print_report(diner, recorded, is_listed, resends, tuning)
 
-  (lines, totals) = plain.report(diner, entries)
+  (lines, totals) = plain.report(diner, entries, resends)
   expect Stdout.out.utf8_lossy() == if is_listed { lines + totals } else { totals }
 }
 
@@ -42,17 +43,18 @@ test "the cores print in order, however they're scheduled" with Stdout = Printer
   set_time_limit(120s)
   (diner, entries, recorded) = any_evening(1, 16)
   tuning = Tuning { cores: 4, batch_bytes: 1, patience: 1 }
-  simulate(only: [], () => print_report(diner, recorded, true, tuning))
+  resends = each(false, true)
+  simulate(only: [], () => print_report(diner, recorded, true, resends, tuning))
 
-  (lines, totals) = plain.report(diner, entries)
+  (lines, totals) = plain.report(diner, entries, resends)
   expect Stdout.out.utf8_lossy() == lines + totals
 }
 
 test "lost output stops every core" with Stdout = Printer { room: 100 } {
   (diner, entries, recorded) = any_evening(1, 40)
   tuning = Tuning { cores: 4, batch_bytes: 1, patience: 1 }
-  expect print_report(diner, recorded, true, tuning) fails io.Error { reason: :full, .. }
+  expect print_report(diner, recorded, true, false, tuning) fails io.Error { reason: :full, .. }
 
   printed = Stdout.out.utf8_lossy()
-  expect plain.report(diner, entries).0.starts_with(printed) and printed.size < 500
+  expect plain.report(diner, entries, false).0.starts_with(printed) and printed.size < 500
 }

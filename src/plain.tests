@@ -4,7 +4,7 @@ import ./clock
 import ./diner { Diner }
 import ./jukebox { Action, Entry }
 import ./model { Happening }
-import ./pulses { Order }
+import ./pulses { Order, Train }
 import ./timeline { Mistake, Problem }
 
 pub fn read_entries(diner: Diner, text: [u8]) -> List<Entry> {
@@ -46,10 +46,10 @@ fn read_action(diner: Diner, verb: [u8], operand: [u8]) -> Action {
 }
 
 // Returns the listing and the totals.
-pub fn report(diner: Diner, entries: [Entry]) -> (Text, Text) {
+pub fn report(diner: Diner, entries: [Entry], resends: Bool) -> (Text, Text) {
   (log, credits) =
-    model.run(diner.booths.size, diner.songs.map(song => song.length), entries, false)
-  (listing(diner, log), totals(diner, entries, log, credits))
+    model.run(diner.booths.size, diner.songs.map(song => song.length), entries, resends)
+  (listing(diner, log), totals(diner, entries, log, credits, resends))
 }
 
 pub fn listing(diner: Diner, log: [(Int, Happening)]) -> Text {
@@ -72,15 +72,16 @@ fn describe(diner: Diner, at: Int, happening: Happening) -> Text? {
   match happening {
     :decoded(:accepted(_)) => none
     :decoded(:garbled(trains)) =>
-      "garbled  {trains.map(train => from(diner, train.order)).join(", ")}"
+      "garbled  {trains.map(train => numbered(diner, train)).join(", ")}"
     :refused(order, :no_credit) => "refused  {from(diner, order)}: no credit"
     :refused(order, :rotor_turning) => "refused  {from(diner, order)}: still sending its last order"
     :refused(order, :already_held) => "refused  {from(diner, order)}: already holding it"
     :refused(order, :no_spare_credit) => "refused  {from(diner, order)}: no credit to spare"
     :played(side, orders) => {
       song = diner.songs[side]
-      waits =
-        orders.map(train => "{diner.booths[train.order.booth]} waited {length(at - train.start)}")
+      waits = orders.map(
+        train => "{diner.booths[train.order.booth]} waited {length(since_press(train, at))}"
+      )
 
       "playing  {keys(side)} {song.title}, by {song.artist} ({waits.join(", ")})"
     }
@@ -93,28 +94,52 @@ fn from(diner: Diner, order: Order) -> Text {
   "{keys(order.side)} from {diner.booths[order.booth]}"
 }
 
+fn numbered(diner: Diner, train: Train) -> Text {
+  from(diner, train.order) + if train.attempt == 1 { "" } else { " (try {train.attempt})" }
+}
+
+fn since_press(train: Train, at: Int) -> Int { at - train.start + train.lag }
+
 fn length(ticks: Int) -> Text {
   seconds = (ticks + 25) / 50
   "{seconds / 60}:{(seconds % 60).zero_pad(2)}"
 }
 
-fn totals(diner: Diner, entries: [Entry], log: [(Int, Happening)], credits: [Size]) -> Text {
-  var accepted = 0, garbled = 0, refused = 0, plays = 0, waits = List<Int>()
+fn totals(
+  diner: Diner,
+  entries: [Entry],
+  log: [(Int, Happening)],
+  credits: [Size],
+  resends: Bool,
+) -> Text {
+  var accepted = 0, garbled = 0, refused = 0, plays = 0, waits = List<Int>(), held = List<Int>()
   for (at, happening) in log {
     match happening {
-      :decoded(:accepted(_)) => accepted += 1
+      :decoded(:accepted(train)) => {
+        accepted += 1
+        held.push(since_press(train, at))
+      }
       :decoded(:garbled(trains)) => garbled += trains.size
       :refused(_, _) => refused += 1
       :played(_, orders) => {
         plays += 1
-        waits += orders.map(train => at - train.start)
+        waits += orders.map(train => since_press(train, at))
       }
     }
   }
 
   merged = accepted - plays
-  var out = "Totals\n  orders   {accepted + garbled + refused}: "
-  out.add("{accepted} accepted, {garbled} garbled, {refused} refused\n")
+  var out = "Totals\n  orders   {entries.count(entry => entry.action is :select(_))}: "
+  if resends {
+    out.add("{accepted} accepted, {refused} refused\n")
+    out.add("  trains   {accepted + garbled} sent, {garbled} garbled\n")
+    if held.max() is some(longest) {
+      out.add("  held     {length(held.sum() / accepted)} on average, {length(longest)} at most\n")
+    }
+  } else {
+    out.add("{accepted} accepted, {garbled} garbled, {refused} refused\n")
+  }
+
   out.add("  plays    {plays}, with {merged} order{if merged == 1 { "" } else { "s" }} merged\n")
   if waits.max() is some(longest) {
     out.add("  waits    {length(waits.sum() / accepted)} on average, {length(longest)} at most\n")

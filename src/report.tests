@@ -10,7 +10,7 @@ fn small_diner() -> Diner {
 test "the totals count every order, and each one's wait" {
   var totals = Totals {}, out = ""
   totals.add(Totals.of(small_log()))
-  totals.write(edit out, small_diner(), [0, 19])
+  totals.write(edit out, small_diner(), [0, 19], resends: false)
   expect out == """
     Totals
       orders   5: 2 accepted, 2 garbled, 1 refused
@@ -24,6 +24,6 @@ test "the totals count every order, and each one's wait" {
 
 test "large counts are all written without commas" {
   var out = ""
-  Totals { accepted: 5000, plays: 2000 }.write(edit out, small_diner(), [0, 0])
+  Totals { accepted: 5000, plays: 2000 }.write(edit out, small_diner(), [0, 0], resends: false)
   expect out.contains("5000 accepted") and out.contains("2000, with 3000 orders merged")
 }
