@@ -42,21 +42,27 @@ pub simd fn Customers.serve(edit self, count: Size, take log: Log) -> Batch {
 
   since = @booths.boxes.now
   log.clear()
+
+  // Each kind of box has its own copy of the code, so that nothing else needs to ask which it is.
+  if @booths.boxes.resends { @play(count, true, edit log) } else { @play(count, false, edit log) }
+
+  log.until = @booths.boxes.now
+  Batch(log, since, @booths.boxes.rotor.revolution())
+}
+
+inline fn Customers.play(edit self, count: Size, resends: Bool, edit log: Log) {
   stop = @playback.position_after(count)
   while @playback.position < stop {
     decreases @playback.bytes_left()
 
     entry = @playback.read() else continue
-    @booths.run_until(entry.at, edit log, proof_only(old @booths))
-    @booths.serve(entry, edit log, proof_only(old @booths))
+    @booths.run_until(entry.at, resends, edit log, proof_only(old @booths))
+    @booths.serve(entry, resends, edit log, proof_only(old @booths))
   }
 
   if @playback.is_over() {
-    @booths.run_until(Ticks.max_value(), edit log, proof_only(old @booths))
+    @booths.run_until(Ticks.max_value(), resends, edit log, proof_only(old @booths))
   }
-
-  log.until = @booths.boxes.now
-  Batch(log, since, @booths.boxes.rotor.revolution())
 }
 
 // Whether the log has what has been added to the history between two states.
@@ -79,30 +85,54 @@ pub type Booths { pub readonly boxes: WallBoxes, pub readonly history: History }
   claim every booth, credit in @boxes.credits { credit == @history.credit(booth) }
 
 // `start` is how things stood when the log was empty.
-inline fn Booths.run_until(edit self, until: Ticks, edit log: Log, start: ProofOnly<Booths>) {
+inline fn Booths.run_until(
+  edit self,
+  until: Ticks,
+  resends: Bool,
+  edit log: Log,
+  start: ProofOnly<Booths>,
+) {
   proved require until >= @boxes.now and is_logged(start, self, log)
   claim is_logged(start, self, log)
   claim @boxes.now == until and @history.entries == old @history.entries
   claim if until == Ticks.max_value() { @history.on_wire.is_empty() }
 
-  while @boxes.run_until(until) is some(verdict) {
-    @history.wait_until(verdict.at)
-    match take verdict.reading {
-      :accepted(train) => {
-        log.orders.push(train)
-        @history.accept()
-      }
-      :garbled(trains) => {
-        log.mishaps.push((verdict.at, :garbled(trains)))
-        @history.garble()
-      }
-    }
+  loop {
+    @step(until, resends, edit log, start)
+    if not resends or @boxes.now == until { return }
   }
-
-  @history.wait_until(until)
 }
 
-inline fn Booths.serve(edit self, entry: Entry, edit log: Log, start: ProofOnly<Booths>) {
+// Goes as far as `until`, or as a verdict that calls another train.
+inline fn Booths.step(
+  edit self,
+  until: Ticks,
+  resends: Bool,
+  edit log: Log,
+  start: ProofOnly<Booths>,
+) {
+  verdict = @boxes.run_until(until, resends) else return @history.wait_until(until)
+  @history.wait_until(@boxes.now)
+  match take verdict.reading {
+    :accepted(train) => {
+      log.orders.push(train)
+      if resends { log.add_hold(verdict.at - train.pressed_at()) }
+      @history.accept()
+    }
+    :garbled(trains) => {
+      log.mishaps.push((verdict.at, :garbled(trains)))
+      @history.garble()
+    }
+  }
+}
+
+inline fn Booths.serve(
+  edit self,
+  entry: Entry,
+  resends: Bool,
+  edit log: Log,
+  start: ProofOnly<Booths>,
+) {
   proved require entry.booth < @boxes.rotor.booths and entry.action.suits(@boxes.rotor)
   proved require entry.at == @boxes.now and is_logged(start, self, log)
   claim is_logged(start, self, log)
@@ -127,7 +157,7 @@ inline fn Booths.serve(edit self, entry: Entry, edit log: Log, start: ProofOnly<
     }
     :select(side) => {
       press = Train { start: entry.at, order: Order { booth: entry.booth, side } }
-      if @boxes.press(press.order) is some(refusal) {
+      if @boxes.press(press.order, resends) is some(refusal) {
         log.mishaps.push((entry.at, :refused(press.order, refusal)))
         @history.refuse(entry, press)
       } else {

@@ -45,6 +45,8 @@ pub data Log {
   // The wall boxes fill these in.
   orders: List<Train> = [],  // that were accepted
   mishaps: List<(Ticks, Mishap)> = [],
+  total_hold: i128 = 0,  // from each order's press to its acceptance, if the boxes resend
+  longest_hold: Ticks = 0,
   cents: Int = 0,
   until: Ticks = 0,
 
@@ -61,7 +63,13 @@ pub fn Log.clear(edit self) {
   @mishaps.clear()
   @plays.clear()
   @earlier.clear()
+  (@total_hold, @longest_hold) = (0, 0)
   (@cents, @until, @previous) = (0, 0, none)
+}
+
+pub fn Log.add_hold(edit self, hold: Ticks) {
+  @total_hold += hold
+  @longest_hold = max(@longest_hold, hold)
 }
 
 pub spec fn Log.garbled(self) -> [Train] { @mishaps.flat_map(item => garbled_in(item.1)) }

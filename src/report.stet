@@ -2,7 +2,6 @@
 import ./clock { Ticks }
 import ./diner { Diner }
 import ./jukebox { Log }
-import ./pulses { Train }
 
 pub data Totals {
   accepted: Int = 0,
@@ -11,22 +10,28 @@ pub data Totals {
   plays: Int = 0,
   total_wait: i128 = 0,
   longest_wait: Ticks = 0,
-  total_lag: i128 = 0,  // of the accepted trains
-  longest_lag: Ticks = 0,
+  total_hold: i128 = 0,
+  longest_hold: Ticks = 0,
   cents: Int = 0,
 }
 
 pub fn Totals.of(log: Log) -> Totals {
   var totals = Totals.without_waits(log)
   for (play, last) in log.plays {
-    log.each_order(last, train => totals.add_order(train, play.at))
+    log.each_order(last, train => totals.add_wait(play.at - train.pressed_at()))
   }
 
   totals
 }
 
 pub fn Totals.without_waits(log: Log) -> Totals {
-  var totals = Totals { plays: log.plays.size, cents: log.cents }
+  var totals = Totals {
+    plays: log.plays.size,
+    total_hold: log.total_hold,
+    longest_hold: log.longest_hold,
+    cents: log.cents,
+  }
+
   for (_, mishap) in log.mishaps {
     match mishap {
       :garbled(trains) => totals.garbled += trains.size
@@ -38,15 +43,10 @@ pub fn Totals.without_waits(log: Log) -> Totals {
 }
 
 // Counts an accepted order. Its wait runs from pressing the keys until the needle comes down.
-pub inline fn Totals.add_order(edit self, train: Train, played_at: Ticks) {
-  wait = played_at - train.pressed_at()
+pub inline fn Totals.add_wait(edit self, wait: Ticks) {
   @accepted += 1
   @total_wait += wait
   @longest_wait = max(@longest_wait, wait)
-  if train.lag > 0 {
-    @total_lag += train.lag
-    @longest_lag = max(@longest_lag, train.lag)
-  }
 }
 
 pub fn Totals.add(edit self, more: Totals) {
@@ -56,8 +56,8 @@ pub fn Totals.add(edit self, more: Totals) {
   @plays += more.plays
   @total_wait += more.total_wait
   @longest_wait = max(@longest_wait, more.longest_wait)
-  @total_lag += more.total_lag
-  @longest_lag = max(@longest_lag, more.longest_lag)
+  @total_hold += more.total_hold
+  @longest_hold = max(@longest_hold, more.longest_hold)
   @cents += more.cents
 }
 
@@ -73,10 +73,7 @@ pub fn Totals.write(self, edit out: Text, diner: Diner, credits: [Size], resends
   }
 
   if resends and @accepted > 0 {
-    // An order is held until its last train starts, and for that train's revolution.
-    revolution = diner.rotor().revolution()
-    average = Ticks(@total_lag / @accepted) + revolution
-    write_times(edit out, "held", average, @longest_lag + revolution)
+    write_times(edit out, "held", Ticks(@total_hold / @accepted), @longest_hold)
   }
 
   merged = @accepted - @plays

@@ -23,7 +23,7 @@ pub data Verdict { at: Ticks, reading: Reading }
 
 pub type WallBoxes {
   pub readonly rotor: Rotor,
-  pub readonly resends: Bool,
+  pub readonly resends: Bool,  // Callers pass this back as a literal, which saves testing it.
   pub readonly now: Ticks,
   pub readonly credits: List<Size>,
   pub readonly memory: Memory,
@@ -95,19 +95,19 @@ pub fn WallBoxes.insert(edit self, booth: Size, coin: Coin) {
   @credits[booth] += coin.credits
 }
 
-inline fn WallBoxes.refusal(self, order: Order) -> Refusal? {
+inline fn WallBoxes.refusal(self, order: Order, resends: Bool) -> Refusal? {
   proved require @rotor.can_send(order)
 
-  if not @resends and @now < @home_at[order.booth] { return :rotor_turning }
-  if @resends and @memory.has(order) { return :already_held }
+  if not resends and @now < @home_at[order.booth] { return :rotor_turning }
+  if resends and @memory.has(order) { return :already_held }
   if @credits[order.booth] == 0 { return :no_credit }
-  if @resends and @memory.counts[order.booth] == @credits[order.booth] { return :no_spare_credit }
+  if resends and @memory.counts[order.booth] == @credits[order.booth] { return :no_spare_credit }
   none
 }
 
 // Takes an order, unless the box refuses. Its rotor starts at once, unless it holds an older one.
-pub fn WallBoxes.press(edit self, order: Order) -> Refusal? {
-  proved require @rotor.can_send(order)
+pub inline fn WallBoxes.press(edit self, order: Order, resends: Bool = false) -> Refusal? {
+  proved require @rotor.can_send(order) and resends == @resends
   claim @credits == old @credits and @now == old @now
   claim (result is none) == (@now >= (old @home_at)[order.booth] and @credits[order.booth] > 0)
   claim (result == :rotor_turning) == (@now < (old @home_at)[order.booth])
@@ -126,8 +126,8 @@ pub fn WallBoxes.press(edit self, order: Order) -> Refusal? {
       (old self).burst()
     }
 
-  if @refusal(order) is some(reason) { return reason }
-  if @resends and not @memory.hold(order, @now) { return none }
+  if @refusal(order, resends) is some(reason) { return reason }
+  if resends and not @memory.hold(order, @now) { return none }
   train = Train { start: @now, order }
   if @silent_at is none { @first = train } else { @later.push(train) }
   @home_at[order.booth] = @now + @revolution
@@ -135,11 +135,11 @@ pub fn WallBoxes.press(edit self, order: Order) -> Refusal? {
   none
 }
 
-// Turns the rotors up to and including a tick, but stops at the first verdict. That may have called
-// another train, so run them again until there's none.
-pub inline fn WallBoxes.run_until(edit self, until: Ticks) -> Verdict? {
-  proved require until >= @now
-  claim @now == (result?.at else until)
+// Turns the rotors up to and including a tick, and returns the first verdict. If that calls another
+// train, they stop there, and have to be run again.
+pub inline fn WallBoxes.run_until(edit self, until: Ticks, resends: Bool = false) -> Verdict? {
+  proved require until >= @now and resends == @resends
+  claim @now == if result is some(verdict) and not @burst().is_empty() { verdict.at } else { until }
   claim if not @resends { @home_at == old @home_at }
 
   // A burst is judged when its last rotor is home, and no sooner.
@@ -170,13 +170,14 @@ pub inline fn WallBoxes.run_until(edit self, until: Ticks) -> Verdict? {
     }
   }
 
-  @now = min(until, @silent_at else until)
-  if @silent_at != @now { return none }
+  @now = until
+  at = try @silent_at
+  if until < at { return none }
 
   @silent_at = none
   reading: Reading = if @rotor.transmit(@first, @later) is some(order) {
     @credits[order.booth] -= 1
-    if @resends { @memory.release_oldest() }
+    if resends { @memory.release_oldest() }
     :accepted(Train { ..@first, order })
   } else {
     trains = [@first] + @later
@@ -184,11 +185,12 @@ pub inline fn WallBoxes.run_until(edit self, until: Ticks) -> Verdict? {
     :garbled(trains)
   }
 
-  if @resends and @memory.call(@now) is some(train) {
+  if resends and @memory.call(at) is some(train) {
+    @now = at
     @first = train
-    @home_at[train.order.booth] = @now + @revolution
-    @silent_at = @now + @revolution
+    @home_at[train.order.booth] = at + @revolution
+    @silent_at = at + @revolution
   }
 
-  Verdict { at: @now, reading }
+  Verdict { at, reading }
 }

@@ -54,22 +54,22 @@ test "a booth can use its credit again while the garbled burst goes on" {
 test "a box that resends gives the first reason that applies" {
   var boxes = two_booths(resends: true)
   other = Order { booth: 0, side: 0 }
-  expect boxes.press(first) is none
-  expect boxes.press(first) == :already_held and boxes.press(other) == :no_spare_credit
-  expect boxes.run_until(31)?.reading is :accepted(_)
-  expect boxes.press(first) == :no_credit
+  expect boxes.press(first, true) is none
+  expect boxes.press(first, true) == :already_held and boxes.press(other, true) == :no_spare_credit
+  expect boxes.run_until(31, true)?.reading is :accepted(_)
+  expect boxes.press(first, true) == :no_credit
   boxes.insert(0, :dime)
-  expect boxes.press(first) is none and boxes.press(other) is none
+  expect boxes.press(first, true) is none and boxes.press(other, true) is none
 }
 
 test "garbled orders are called oldest first, and cost one credit each" {
   var boxes = two_booths(resends: true)
-  expect boxes.press(second) is none and boxes.press(first) is none
-  expect boxes.run_until(1000)?.reading is :garbled([_, _]) and boxes.credits == [1, 6]
+  expect boxes.press(second, true) is none and boxes.press(first, true) is none
+  expect boxes.run_until(1000, true)?.reading is :garbled([_, _]) and boxes.credits == [1, 6]
   for (start, order) in [(31, second), (62, first)] {
     train = Train { start, order, lag: start, attempt: 2 }
-    expect boxes.run_until(1000) == Verdict { at: start + 31, reading: :accepted(train) }
+    expect boxes.run_until(1000, true) == Verdict { at: start + 31, reading: :accepted(train) }
   }
 
-  expect boxes.run_until(1000) is none and boxes.credits == [0, 5]
+  expect boxes.run_until(1000, true) is none and boxes.credits == [0, 5]
 }
