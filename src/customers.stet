@@ -14,12 +14,12 @@ pub type Customers { pub readonly playback: Playback, pub readonly booths: Booth
   }
 
 pub fn Customers.new(take tape: Tape, resends: Bool = false) -> Customers {
-  claim result.booths.history == History(result.booths.boxes.rotor.revolution())
+  claim result.booths.history == History(result.booths.boxes.rotor.revolution(), resends)
   claim result.playback.rest == (old tape).entries
     and result.booths.boxes.rotor == (old tape).layout.rotor
 
   boxes = WallBoxes(tape.layout.rotor, resends)
-  history = History(boxes.rotor.revolution())
+  history = History(boxes.rotor.revolution(), resends)
   Customers { playback: Playback(tape), booths: Booths { boxes, history } }
 }
 
@@ -51,6 +51,13 @@ pub simd fn Customers.serve(edit self, count: Size, take log: Log) -> Batch {
 }
 
 inline fn Customers.play(edit self, count: Size, resends: Bool, edit log: Log) {
+  proved require resends == @booths.boxes.resends and is_logged(@booths, @booths, log)
+  claim @booths.history.entries + @playback.rest == old @booths.history.entries + old @playback.rest
+  claim is_logged(old @booths, @booths, log)
+  claim if count > 0 {
+    @have_left() or @playback.bytes_left() < (old @playback).bytes_left()
+  }
+
   stop = @playback.position_after(count)
   while @playback.position < stop {
     decreases @playback.bytes_left()
@@ -72,6 +79,7 @@ pub spec fn is_logged(before: Booths, after: Booths, log: Log) -> Bool {
     and after.history.refused == before.history.refused + log.refused()
     and after.history.takings() == before.history.takings() + log.cents
     and after.boxes.rotor == before.boxes.rotor
+    and after.boxes.resends == before.boxes.resends
     and before.boxes.now <= after.boxes.now
     and log.plays.is_empty()
     and log.earlier.is_empty()
@@ -82,6 +90,7 @@ pub spec fn is_logged(before: Booths, after: Booths, log: Log) -> Bool {
 pub type Booths { pub readonly boxes: WallBoxes, pub readonly history: History }
   claim @history.revolution == @boxes.rotor.revolution() and @history.now == @boxes.now
   claim @history.on_wire == @boxes.burst()
+  claim @history.resends == @boxes.resends and @history.held() == @boxes.memory.presses()
   claim every booth, credit in @boxes.credits { credit == @history.credit(booth) }
 
 // `start` is how things stood when the log was empty.
@@ -92,12 +101,14 @@ inline fn Booths.run_until(
   edit log: Log,
   start: ProofOnly<Booths>,
 ) {
-  proved require until >= @boxes.now and is_logged(start, self, log)
+  proved require until >= @boxes.now and resends == @boxes.resends and is_logged(start, self, log)
   claim is_logged(start, self, log)
   claim @boxes.now == until and @history.entries == old @history.entries
   claim if until == Ticks.max_value() { @history.on_wire.is_empty() }
 
   loop {
+    decreases until - @boxes.now
+
     @step(until, resends, edit log, start)
     if not resends or @boxes.now == until { return }
   }
@@ -111,6 +122,10 @@ inline fn Booths.step(
   edit log: Log,
   start: ProofOnly<Booths>,
 ) {
+  proved require until >= @boxes.now and resends == @boxes.resends and is_logged(start, self, log)
+  claim is_logged(start, self, log) and @history.entries == old @history.entries
+  claim @boxes.now == until or (resends and old @boxes.now < @boxes.now < until)
+
   verdict = @boxes.run_until(until, resends) else return @history.wait_until(until)
   @history.wait_until(@boxes.now)
   match take verdict.reading {
@@ -124,6 +139,8 @@ inline fn Booths.step(
       @history.garble()
     }
   }
+
+  @history.call(proof_only(copy @boxes.burst()))
 }
 
 inline fn Booths.serve(
@@ -134,7 +151,9 @@ inline fn Booths.serve(
   start: ProofOnly<Booths>,
 ) {
   proved require entry.booth < @boxes.rotor.booths and entry.action.suits(@boxes.rotor)
-  proved require entry.at == @boxes.now and is_logged(start, self, log)
+  proved require entry.at == @boxes.now
+    and resends == @boxes.resends
+    and is_logged(start, self, log)
   claim is_logged(start, self, log)
   claim @boxes.now == old @boxes.now and @history.entries == old @history.entries + [entry]
 
@@ -161,7 +180,7 @@ inline fn Booths.serve(
         log.mishaps.push((entry.at, :refused(press.order, refusal)))
         @history.refuse(entry, press)
       } else {
-        @history.send(entry, press)
+        @history.take_order(entry, press, proof_only(@boxes.burst() != @history.on_wire))
       }
     }
   }

@@ -2,26 +2,42 @@
 // this has to obey. It's only for proofs: a build keeps none of it.
 import ./clock { Ticks }
 import ./jukebox { Entry }
-import ./pulses { Train }
+import ./pulses { Press, Train }
 
 pub type History {
   pub readonly revolution: ProofOnly<Ticks>,
+  pub readonly resends: ProofOnly<Bool>,
   pub readonly now: ProofOnly<Ticks>,
   pub readonly entries: ProofOnly<List<Entry>>,
   pub readonly refused: ProofOnly<List<Train>>,
+  pub readonly taken: ProofOnly<List<Press>>,
   pub readonly on_wire: ProofOnly<List<Train>>,
   pub readonly accepted: ProofOnly<List<Train>>,
   pub readonly garbled: ProofOnly<List<Train>>,
 }
-  // Every press is refused, accepted or garbled just once, or is still on the wire. Nothing else
-  // is.
-  claim every train: Train {
-    @entries.count(entry => is_press(entry, train))
-      == @refused.count_of(train)
-        + @accepted.count_of(train)
-        + @garbled.count_of(train)
-        + @on_wire.count_of(train)
+  // Every press is refused or taken just once, in its turn. Nothing else is.
+  claim every press: Press {
+    @entries.count(entry => is_press(entry, press))
+      == times_in(@refused, press) + @taken.count_of(press)
   }
+  claim are_in_order(@taken, @entries)
+
+  // Boxes that don't resend start one train for each order, as they take it.
+  claim if not @resends {
+    every press: Press {
+      @taken.count_of(press)
+        == times_in(@accepted, press) + times_in(@garbled, press) + times_in(@on_wire, press)
+    }
+  }
+  claim are_first_tries(@refused)
+  claim if not @resends {
+    are_first_tries(@accepted) and are_first_tries(@garbled) and are_first_tries(@on_wire)
+  }
+
+  // Boxes that do resend have their orders accepted as they were taken, and send no others.
+  claim if @resends { @accepted.map(train => train.press()).is_prefix_of(@taken) }
+  claim every train in @garbled { @taken.has(train.press()) }
+  claim every train in @on_wire { @taken.has(train.press()) }
 
   claim have_the_wire(@accepted, @garbled, @revolution)
 
@@ -29,21 +45,49 @@ pub type History {
   claim every i in 0..@garbled.size { overlaps_a_neighbor(@garbled, i, @revolution) }
 
   // Keys are refused only while the booth's own rotor turns, or when its earlier coins are spent.
-  claim every press in @refused {
-    is_turning(@accepted + @garbled + @on_wire, press, @revolution)
-      or is_spent(@entries, @accepted, press, @revolution)
+  claim if not @resends {
+    every press in @refused {
+      is_turning(@accepted + @garbled + @on_wire, press, @revolution)
+        or is_spent(@entries, @accepted, press, @revolution)
+    }
+  }
+
+  // A box that resends refuses only an order that it holds, or one beyond what it has been paid
+  // for.
+  claim if @resends {
+    every press in @refused {
+      is_held(@taken, @accepted, press, @revolution) or is_spoken_for(@entries, @taken, press)
+    }
   }
 
   // What has been judged is in the past.
   claim every press in @refused { press.start <= @now }
+  claim every press in @taken { press.at <= @now }
   claim every train in @accepted { is_past(train, @on_wire, @now, @revolution) }
   claim every train in @garbled { is_past(train, @on_wire, @now, @revolution) }
   claim @revolution > 0
 
-pub spec fn is_press(entry: Entry, train: Train) -> Bool {
-  entry.at == train.start
-    and entry.booth == train.order.booth
-    and entry.action == :select(train.order.side)
+pub spec fn is_press(entry: Entry, press: Press) -> Bool {
+  entry.at == press.at
+    and entry.booth == press.order.booth
+    and entry.action == :select(press.order.side)
+}
+
+pub spec fn times_in(trains: [Train], press: Press) -> Int {
+  trains.count(train => train.press() == press)
+}
+
+pub spec fn are_first_tries(trains: [Train]) -> Bool {
+  every train in trains { train.lag == 0 and train.attempt == 1 }
+}
+
+// Whether each press has an entry of its own, which comes after that of the press before.
+pub spec fn are_in_order(presses: [Press], entries: [Entry]) -> Bool {
+  press = presses.last() else return true
+  entry = entries.last() else return false
+  earlier = entries[..entries.size - 1]
+  are_in_order(presses, earlier)
+    or (is_press(entry, press) and are_in_order(presses[..presses.size - 1], earlier))
 }
 
 // An accepted order overlaps no other that was sent.
@@ -78,6 +122,22 @@ pub spec fn is_spent(entries: [Entry], accepted: [Train], press: Train, revoluti
     )
 }
 
+// Whether the same order had been taken by that tick, and not yet accepted.
+pub spec fn is_held(taken: [Press], accepted: [Train], press: Train, revolution: Int) -> Bool {
+  any i in 0..taken.size {
+    taken[i].order == press.order
+      and taken[i].at <= press.start
+      and (i >= accepted.size or press.start < accepted[i].start + revolution)
+  }
+}
+
+// Whether the box has taken an order for each play that its booth bought before that tick.
+pub spec fn is_spoken_for(entries: [Entry], taken: [Press], press: Train) -> Bool {
+  booth = press.order.booth
+  entries.sum(entry => if entry.at < press.start { plays_bought(entry, booth) } else { 0 })
+    <= taken.count(other => other.order.booth == booth and other.at <= press.start)
+}
+
 spec fn is_past(train: Train, on_wire: [Train], now: Int, revolution: Int) -> Bool {
   train.start + revolution <= now
     and every later in on_wire { train.start + revolution <= later.start }
@@ -100,6 +160,10 @@ pub spec fn History.credit(self, booth: Int) -> Int {
     - @accepted.count(train => train.order.booth == booth)
 }
 
+pub spec fn History.held(self) -> [Press] {
+  if @resends { @taken[min(@accepted.size, @taken.size)..] } else { [] }
+}
+
 pub spec fn History.takings(self) -> Int { @entries.sum(entry => cents_paid(entry)) }
 
 pub spec fn cents_paid(entry: Entry) -> Int {
@@ -111,14 +175,16 @@ pub spec fn cents_paid(entry: Entry) -> Int {
   }
 }
 
-pub fn History.new(revolution: Ticks) -> History {
+pub fn History.new(revolution: Ticks, resends: Bool) -> History {
   proved require revolution > 0
 
   History {
     revolution: proof_only(revolution),
+    resends: proof_only(resends),
     now: proof_only(0),
     entries: proof_only([]),
     refused: proof_only([]),
+    taken: proof_only([]),
     on_wire: proof_only([]),
     accepted: proof_only([]),
     garbled: proof_only([]),
@@ -137,16 +203,47 @@ pub inline fn History.insert(edit self, entry: Entry) {
   @entries = proof_only(@entries + [entry])
 }
 
-pub inline fn History.send(edit self, entry: Entry, train: Train) {
-  proved require entry.at == @now and is_press(entry, train)
+// `train` starts now if `is_sent`. Otherwise its order waits to be called.
+pub inline fn History.take_order(edit self, entry: Entry, train: Train, is_sent: ProofOnly<Bool>) {
+  proved require entry.at == @now and is_press(entry, train.press()) and are_first_tries([train])
+  proved require is_sent or @resends
 
   @entries = proof_only(@entries + [entry])
-  @on_wire = proof_only(@on_wire + [train])
+  @taken = proof_only(@taken + [train.press()])
+  @on_wire = proof_only(@on_wire + if is_sent { [train] } else { [] })
+}
+
+pub inline fn History.call(edit self, trains: ProofOnly<List<Train>>) {
+  proved require @on_wire.is_empty()
+  proved require every train in trains { train.start == @now and @held().has(train.press()) }
+
+  @on_wire = trains
 }
 
 pub inline fn History.refuse(edit self, entry: Entry, press: Train) {
-  proved require entry.at == @now and is_press(entry, press)
-  proved require is_turning(@on_wire, press, @revolution) or @credit(entry.booth) <= 0
+  proved require entry.at == @now and is_press(entry, press.press()) and are_first_tries([press])
+  proved require if @resends {
+    (any other in @held() { other.order == press.order })
+      or @credit(entry.booth) <= @held().count(other => other.order.booth == entry.booth)
+  } else {
+    is_turning(@on_wire, press, @revolution) or @credit(entry.booth) <= 0
+  }
+
+  spec booth = entry.booth
+  prove if @resends { @taken == @accepted.map(train => train.press()) + @held() }
+  prove if @resends {
+    @taken.count(other => other.order.booth == booth)
+      == @accepted.count(train => train.order.booth == booth)
+        + @held().count(other => other.order.booth == booth)
+  }
+
+  prove @taken.count(other => other.order.booth == booth and other.at <= press.start)
+    == @taken.count(other => other.order.booth == booth)
+  prove @entries.sum(e => if e.at < press.start { plays_bought(e, booth) } else { 0 })
+    <= @entries.sum(e => plays_bought(e, booth))
+  prove if @resends {
+    is_held(@taken, @accepted, press, @revolution) or is_spoken_for(@entries, @taken, press)
+  }
 
   @entries = proof_only(@entries + [entry])
   @refused = proof_only(@refused + [press])
@@ -154,6 +251,8 @@ pub inline fn History.refuse(edit self, entry: Entry, press: Train) {
 
 pub inline fn History.accept(edit self) {
   proved require @on_wire is [train] and train.start + @revolution <= @now
+  proved require if @resends { @held().first() == @on_wire[0].press() }
+  proved require every press in @refused { press.start < @on_wire[0].start + @revolution }
 
   @accepted = proof_only(@accepted + @on_wire)
   @on_wire = proof_only([])

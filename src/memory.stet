@@ -2,7 +2,7 @@
 // diner's oldest is ever called or accepted, so one queue serves for all of the boxes. Nothing here
 // searches it, as it may be as long as the timeline.
 import ./clock { Ticks }
-import ./pulses { Order, Train }
+import ./pulses { Order, Press, Train }
 
 pub type Memory {
   pub readonly counts: List<Size>,  // of the orders that each booth's box holds
@@ -22,8 +22,8 @@ pub type Memory {
 type Held { pressed_at: Ticks, order: Order, attempts: Int }
 
 // What's held, from the oldest on.
-pub spec fn Memory.presses(self) -> [Train] {
-  @queue.items().map(held => Train { start: held.pressed_at, order: held.order })
+pub spec fn Memory.presses(self) -> [Press] {
+  @queue.items().map(held => Press { at: held.pressed_at, order: held.order })
 }
 
 pub fn Memory.new(booths: Size) -> Memory {
@@ -41,7 +41,7 @@ pub fn Memory.has(self, order: Order) -> Bool {
 // Returns whether the order is to be sent at once, which it is if its box holds nothing else.
 pub fn Memory.hold(edit self, order: Order, now: Ticks) -> Bool {
   proved require order.booth < @counts.size and not @has(order)
-  claim @presses() == (old self).presses() + [Train { start: now, order }]
+  claim @presses() == (old self).presses() + [Press { at: now, order }]
   claim @counts == (old @counts).with_item_at(order.booth, (old @counts)[order.booth] + 1)
   claim result == every press in (old self).presses() { press.order.booth != order.booth }
 

@@ -28,8 +28,10 @@ pub data Train {
 
 pub inline fn Train.pressed_at(self) -> Ticks { @start - @lag }
 
-// Claims describe a press of the keys by the train that it would start, if it were sent at once.
-pub spec fn Train.press(self) -> Train { Train { start: @start - @lag, order: @order } }
+// A press of the keys. However many trains carry its order, they all have this in common.
+pub spec data Press { at: Int, order: Order }
+
+pub spec fn Train.press(self) -> Press { Press { at: @start - @lag, order: @order } }
 
 // All of a diner's rotors are alike, with enough contacts for its booths and its rack.
 pub data Rotor { booths: Size, slots: Size }

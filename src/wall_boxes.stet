@@ -5,7 +5,7 @@
 // the wire is never silent while one is held, and only the oldest can have it to itself.
 import ./clock { Ticks }
 import ./memory { Memory }
-import ./pulses { Order, Rotor, Train }
+import ./pulses { Order, Press, Rotor, Train }
 
 pub table Coin | cents: Size | credits: Size {
   nickel       | 5           | 1
@@ -65,6 +65,23 @@ pub type WallBoxes {
     @home_at[last.order.booth] == last.start + @rotor.revolution()
   }
 
+  // A box never holds more orders than its booth has credits.
+  claim @memory.counts.size == @rotor.booths
+  claim every booth, count in @memory.counts { count <= @credits[booth] }
+  claim every press in @memory.presses() { @rotor.can_send(press.order) and press.at <= @now }
+
+  // The wire is busy just while an order is held, and each burst begins with the oldest.
+  claim if @resends and @burst().first() is some(first) {
+    @memory.presses().first() == first.press()
+  } else {
+    @memory.presses().is_empty()
+  }
+
+  // An order is still held while it's on the wire.
+  claim if @resends {
+    every train in @burst() { @memory.presses().has(train.press()) }
+  }
+
 // The trains since the wire was last silent.
 pub spec fn WallBoxes.burst(self) -> [Train] {
   if @silent_at is none { [] } else { [@first] + @later }
@@ -109,22 +126,36 @@ inline fn WallBoxes.refusal(self, order: Order, resends: Bool) -> Refusal? {
 pub inline fn WallBoxes.press(edit self, order: Order, resends: Bool = false) -> Refusal? {
   proved require @rotor.can_send(order) and resends == @resends
   claim @credits == old @credits and @now == old @now
-  claim (result is none) == (@now >= (old @home_at)[order.booth] and @credits[order.booth] > 0)
-  claim (result == :rotor_turning) == (@now < (old @home_at)[order.booth])
+  spec held = (old @memory).presses()
+  spec is_turning = old @now < (old @home_at)[order.booth]
+  spec is_repeat = any other in held { other.order == order }
+  spec holding = held.count(other => other.order.booth == order.booth)
+  spec credit = (old @credits)[order.booth]
 
-  // A press keeps its own box busy for one revolution. One that's refused changes nothing.
-  claim if result is none {
-    @home_at == (old @home_at).with_item_at(order.booth, @now + @rotor.revolution())
+  // It refuses for the first reason that applies. A box that doesn't resend holds nothing.
+  claim (result is none) == ((resends or not is_turning) and not is_repeat and credit > holding)
+  claim (result == :rotor_turning) == (not resends and is_turning)
+  claim (result == :already_held) == is_repeat
+  claim (result == :no_spare_credit) == (not is_repeat and 0 < credit and credit == holding)
+
+  // A press that's refused changes nothing. A train keeps its own box busy for one revolution.
+  claim if result is not none { identical(self, old self) }
+  claim @memory.presses()
+    == held + if resends and result is none { [Press { at: @now, order }] } else { [] }
+  claim if result is none and holding == 0 {
+    not is_turning
+      and @burst() == (old self).burst() + [Train { start: @now, order }]
+      and @home_at == (old @home_at).with_item_at(order.booth, @now + @rotor.revolution())
   } else {
-    self == old self
+    @burst() == (old self).burst() and @home_at == old @home_at
   }
 
-  claim @burst()
-    == if result is none {
-      (old self).burst() + [Train { start: @now, order }]
-    } else {
-      (old self).burst()
+  prove if resends and holding == 0 { not is_turning } by {
+    prove every other in held { other.order.booth != order.booth }
+    prove every train in @burst() { train.order.booth != order.booth } by {
+      prove held.has(train.press())
     }
+  }
 
   if @refusal(order, resends) is some(reason) { return reason }
   if resends and not @memory.hold(order, @now) { return none }
@@ -140,20 +171,31 @@ pub inline fn WallBoxes.press(edit self, order: Order, resends: Bool = false) ->
 pub inline fn WallBoxes.run_until(edit self, until: Ticks, resends: Bool = false) -> Verdict? {
   proved require until >= @now and resends == @resends
   claim @now == if result is some(verdict) and not @burst().is_empty() { verdict.at } else { until }
-  claim if not @resends { @home_at == old @home_at }
 
   // A burst is judged when its last rotor is home, and no sooner.
   claim (result is not none)
     == ((old self).burst().last() is some(last) and last.start + @rotor.revolution() <= until)
-  claim if result is some(verdict) { verdict.at == @home_at.max() }
+  claim if result is some(verdict) { verdict.at == (old @home_at).max() }
   claim if result is some(verdict) {
     (old self).burst().last() is some(last) and verdict.at == last.start + @rotor.revolution()
   }
 
   claim if result is none {
-    @burst() == (old self).burst() and @credits == old @credits
-  } else {
-    @burst().is_empty()
+    @burst() == (old self).burst() and @credits == old @credits and @home_at == old @home_at
+  }
+
+  // An order is let go only when it's accepted. Each verdict calls the oldest that's left, at once.
+  claim @memory.presses()
+    == (old @memory).presses()[Int(resends and result?.reading is :accepted(_))..]
+  claim if result is some(verdict) {
+    if @memory.presses().first() is some(oldest) {
+      @burst() is [called]
+        and called.press() == oldest
+        and called.start == verdict.at
+        and @home_at == (old @home_at).with_item_at(oldest.order.booth, @now + @rotor.revolution())
+    } else {
+      @burst().is_empty() and @home_at == old @home_at
+    }
   }
 
   // Trains that overlap select nothing, and spend nothing.

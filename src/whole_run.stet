@@ -5,10 +5,10 @@
 import ./carriage { Play }
 import ./clock { Ticks }
 import ./customers { Customers }
-import ./history
+import ./history { times_in }
 import ./jukebox { Jukebox, Log }
 import ./ledger { Answer }
-import ./pulses { Train }
+import ./pulses { Press, Train }
 import ./tape { Tape }
 
 pub data Outcome {
@@ -24,26 +24,50 @@ spec fn Outcome.answers(self) -> [Answer] {
   @plays.map(item => Answer { play: item.0, orders: item.1 })
 }
 
+spec fn Outcome.presses(self) -> [Press] { @accepted.map(train => train.press()) }
+
 // The batches have the given sizes, and one entry each after those.
-pub fn play_tape(tape: Tape, lengths: [Ticks], batch_sizes: [Size]) -> Outcome {
+pub fn play_tape(
+  tape: Tape,
+  lengths: [Ticks],
+  batch_sizes: [Size],
+  resends: Bool = false,
+) -> Outcome {
   spec entries = tape.entries
   spec revolution = tape.layout.rotor.revolution()
 
-  // Every press is refused, garbled or accepted, just once and as it was keyed. Nothing else is.
-  claim every train: Train {
-    entries.count(entry => history.is_press(entry, train))
-      == result.refused.count_of(train)
-        + result.garbled.count_of(train)
-        + result.accepted.count_of(train)
+  // Every press is refused, garbled or accepted, just once and as it was keyed. Nothing else is. If
+  // the boxes resend, being garbled is never the end of it.
+  claim every press: Press {
+    entries.count(entry => history.is_press(entry, press))
+      == times_in(result.refused, press)
+        + (if resends { 0 } else { times_in(result.garbled, press) })
+        + times_in(result.accepted, press)
   }
 
-  // Keys are refused only while the booth's own rotor turns, or when its earlier coins are spent.
+  claim history.are_first_tries(result.refused)
+  claim resends or history.are_first_tries(result.accepted + result.garbled)
+
+  // If the boxes resend, orders are accepted in the order of their lines, and so is each that was
+  // ever garbled.
+  claim if resends { history.are_in_order(result.presses(), entries) }
+  claim if resends {
+    every train in result.garbled { result.presses().has(train.press()) }
+  }
+
+  // Keys are refused only while the booth's own rotor turns, or when its earlier coins are spent. A
+  // box that resends refuses only an order that it holds, or one beyond what it has been paid for.
   claim every press in result.refused {
-    history.is_turning(result.accepted + result.garbled, press, revolution)
-      or history.is_spent(entries, result.accepted, press, revolution)
+    if resends {
+      history.is_held(result.presses(), result.accepted, press, revolution)
+        or history.is_spoken_for(entries, result.presses(), press)
+    } else {
+      history.is_turning(result.accepted + result.garbled, press, revolution)
+        or history.is_spent(entries, result.accepted, press, revolution)
+    }
   }
 
-  // An order that's sent is accepted if it has the wire to itself, and is garbled if it doesn't.
+  // A train is accepted if it has the wire to itself, and is garbled if it doesn't.
   claim history.have_the_wire(result.accepted, result.garbled, revolution)
   claim every i in 0..result.garbled.size {
     history.overlaps_a_neighbor(result.garbled, i, revolution)
@@ -71,13 +95,14 @@ pub fn play_tape(tape: Tape, lengths: [Ticks], batch_sizes: [Size]) -> Outcome {
 
   claim terminates
 
-  var customers = Customers(tape), machine = Jukebox(tape.layout.rotor, copy lengths)
+  var customers = Customers(tape, resends), machine = Jukebox(tape.layout.rotor, copy lengths)
   var outcome = Outcome {}, spare = Log {}, number = 0
   while not customers.have_left() {
     decreases (Int(not customers.have_left()), customers.playback.bytes_left())
     invariant customers.booths.history.entries + customers.playback.rest == entries
     invariant customers.booths.boxes.rotor == tape.layout.rotor and machine.revolution == revolution
     invariant machine.now == customers.booths.boxes.now
+      and customers.booths.boxes.resends == resends
     invariant outcome.accepted == customers.booths.history.accepted
       and outcome.accepted == machine.ledger.heard
     invariant outcome.garbled == customers.booths.history.garbled

@@ -35,3 +35,23 @@ test "a whole run has the same outcome however it's cut into batches" {
     cents: 20,
   }
 }
+
+test "held orders outlast their batches, and the last line" {
+  presses: List<Train> = [train(100, 0, 3), train(110, 0, 3), train(110, 0, 0), train(120, 1, 3)]
+  entries = List.filled_by(2, booth => Entry { at: 50, booth, action: :insert(:dime) })
+    + presses.map(press => {
+      Entry { at: press.start, booth: press.order.booth, action: :select(press.order.side) }
+    })
+
+  tape = samples.tape_of(Layout(Rotor { booths: 2, slots: 2 }), entries)
+  accepted: List<Train> = [
+    Train { ..train(149, 0, 3), lag: 49, attempt: 2 },
+    Train { ..train(178, 0, 0), lag: 68 },
+    Train { ..train(207, 1, 3), lag: 87, attempt: 2 },
+  ]
+
+  outcome = play_tape(tape, [500, 500, 500, 500], [each(1..7), each(1, 9)], resends: true)
+  expect outcome.accepted == accepted and outcome.credits == [0, 1]
+  expect outcome.garbled == [presses[0], presses[3]] and outcome.refused == [presses[1]]
+  expect outcome.plays.map(item => item.0.side) == [3, 3, 0]
+}
