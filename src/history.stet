@@ -160,6 +160,7 @@ pub spec fn History.credit(self, booth: Int) -> Int {
     - @accepted.count(train => train.order.booth == booth)
 }
 
+// The orders that have been taken and not yet accepted, from the oldest on.
 pub spec fn History.held(self) -> [Press] {
   if @resends { @taken[min(@accepted.size, @taken.size)..] } else { [] }
 }
@@ -213,6 +214,7 @@ pub inline fn History.take_order(edit self, entry: Entry, train: Train, is_sent:
   @on_wire = proof_only(@on_wire + if is_sent { [train] } else { [] })
 }
 
+// `trains` has the one that a verdict called, if it called any.
 pub inline fn History.call(edit self, trains: ProofOnly<List<Train>>) {
   proved require @on_wire.is_empty()
   proved require every train in trains { train.start == @now and @held().has(train.press()) }
@@ -229,6 +231,7 @@ pub inline fn History.refuse(edit self, entry: Entry, press: Train) {
     is_turning(@on_wire, press, @revolution) or @credit(entry.booth) <= 0
   }
 
+  // Each order that the box has taken has either been paid for, or is still held.
   spec booth = entry.booth
   prove if @resends { @taken == @accepted.map(train => train.press()) + @held() }
   prove if @resends {
@@ -239,8 +242,8 @@ pub inline fn History.refuse(edit self, entry: Entry, press: Train) {
 
   prove @taken.count(other => other.order.booth == booth and other.at <= press.start)
     == @taken.count(other => other.order.booth == booth)
-  prove @entries.sum(e => if e.at < press.start { plays_bought(e, booth) } else { 0 })
-    <= @entries.sum(e => plays_bought(e, booth))
+  prove @entries.sum(coin => if coin.at < press.start { plays_bought(coin, booth) } else { 0 })
+    <= @entries.sum(coin => plays_bought(coin, booth))
   prove if @resends {
     is_held(@taken, @accepted, press, @revolution) or is_spoken_for(@entries, @taken, press)
   }

@@ -65,10 +65,11 @@ pub type WallBoxes {
     @home_at[last.order.booth] == last.start + @rotor.revolution()
   }
 
-  // A box never holds more orders than its booth has credits.
   claim @memory.counts.size == @rotor.booths
-  claim every booth, count in @memory.counts { count <= @credits[booth] }
   claim every press in @memory.presses() { @rotor.can_send(press.order) and press.at <= @now }
+
+  // A box never holds more orders than its booth has credits.
+  claim every booth, count in @memory.counts { count <= @credits[booth] }
 
   // The wire is busy just while an order is held, and each burst begins with the oldest.
   claim if @resends and @burst().first() is some(first) {
@@ -151,7 +152,6 @@ pub inline fn WallBoxes.press(edit self, order: Order, resends: Bool = false) ->
   }
 
   prove if resends and holding == 0 { not is_turning } by {
-    prove every other in held { other.order.booth != order.booth }
     prove every train in @burst() { train.order.booth != order.booth } by {
       prove held.has(train.press())
     }
