@@ -25,6 +25,32 @@ This makes up a month of evenings, and prints only its totals:
 
 That month takes a few milliseconds.
 
+## Sending orders again
+An order that's garbled, or meets a turning rotor, is lost. `--resend` gives the diner wall boxes
+with a memory, so that you can compare one timeline both ways:
+
+    $ tmp/main --resend --totals examples/diner.txt examples/evening.txt
+    Totals
+      orders   7: 6 accepted, 1 refused
+      trains   8 sent, 2 garbled
+      held     0:02 on average, 0:03 at most
+      plays    3, with 3 orders merged
+      waits    2:14 on average, 4:34 at most
+      takings  $0.40
+      credit   window 3
+
+- A box holds each order from the press until the decoder accepts it, and spends the credit then.
+- It takes its keys even while its rotor turns. It refuses them if it's `already holding it`, if the
+  booth has `no credit`, or if it holds an order for each credit and so has `no credit to spare`.
+- A box that holds nothing else sends a new order at once, whatever is on the wire. Otherwise the
+  order waits to be called.
+- Whenever the decoder accepts an order or finishes with a garbled chain, it calls the oldest order
+  that any box holds. A new press can garble that train too. The order then keeps its place, and the
+  listing numbers the try: `garbled  1A from window (try 2), 2A from counter`.
+
+`orders` counts presses, and `trains` counts every try. `held` runs from the press to acceptance, and
+a wait still runs from the press to the needle.
+
 ## Speed
 This makes 30,000 evenings in a busy diner, which is 8.6 million lines and 303 MB:
 
@@ -36,10 +62,13 @@ Writing their 424 MB listing took 0.25 s and 34 MB on four cores, or 0.75 s and 
 printed until all of it has been checked. Lines with single spaces are the quickest to read, and a
 pipe is read by one core.
 
+With `--resend` it took 0.5 s. A press or a call takes no more steps when many orders are held. Two
+million that were held at once took 1.2 s and 460 MB.
+
 | Step | Module | Cores |
 |-|-|-|
 | Read the lines, and pack them onto a tape | input, timeline, tape | all, on parts of the file |
-| Run the wall boxes and the decoder | customers, wall_boxes, pulses | one batch at a time |
+| Run the wall boxes and the decoder | customers, wall_boxes, memory, pulses | one batch at a time |
 | Run the pins and the carriage | jukebox, carriage, rack | one batch at a time |
 | Write the listing | listing, page | any number of batches |
 | Print it | pipeline | one batch at a time |
@@ -76,20 +105,22 @@ The carriage passes a pin every 0.1 s. It takes 2 s to lift a record or return i
 it. It plays both sides in either direction, and parks where it is when no pin is raised.
 
 ## What's proved
-These hold for any number of booths and records.
+These hold for any number of booths and records, and with or without `--resend` unless they say.
 
 **From end to end** (src/whole_run.stet). These start from the entries that were put on the tape,
 and stop at the logs that the report is written from. They hold however the tape is cut up. Here an
 order waits from when the decoder has read it until its record is lifted. The report's waits are
 longer, as they run from the keys to the needle.
-- Every press of the keys is refused, garbled or accepted, just once, and as the booth and the side
-  that were pressed. No order comes from anywhere else.
-- Keys are refused only while that booth's rotor turns, or when it has spent all that it bought
-  before that tick.
-- An order that's sent is accepted if it has the wire to itself, and garbled if it overlaps another,
-  even in step.
+- Without `--resend`, every press of the keys is refused, garbled or accepted, just once, and as the
+  booth and the side that were pressed. Keys are refused only while that booth's rotor turns, or
+  when it has spent all that it bought before that tick.
+- With `--resend`, every press is refused or accepted, just once and as it was keyed, and orders are
+  accepted in the order of their lines. Keys are refused only if the box holds that order, or has
+  taken one for each play that it bought before that tick.
+- No order comes from anywhere else.
+- A train is accepted if it has the wire to itself, and garbled if it overlaps another, even in step.
 - A booth's credit is what its coins bought, less one for each of its accepted orders. So a garbled
-  order costs nothing, and nobody pays for another booth's.
+  train costs nothing, and nobody pays for another booth's.
 - The logs have every cent that was paid, and no more.
 - The run comes to an end, and by then each accepted order has been answered by exactly one play, of
   its own side.
@@ -98,9 +129,12 @@ longer, as they run from the keys to the needle.
 - While an order waits, no other side plays more than twice.
 
 **Of the machine's parts.**
-- A press keeps its box busy for one revolution, and a booth with no credit can't send. The verdict
+- A train keeps its box busy for one revolution, and a booth with no credit can't send. The verdict
   on a burst comes at the tick when its last rotor is home. A refusal is logged with a reason
   that's true at that moment.
+- With `--resend`, a box never holds more orders than its booth has credits, or two for one side. It
+  refuses for the first reason that applies, and sends a new order at once just if it holds no other.
+  Each verdict calls the oldest order that's still held, in the same tick.
 - A pin is raised just while an order waits for its side. It drops only as that side is played, and
   no later than the sweep after the one in which it went up. The carriage never parks meanwhile.
 - After each move of the gripper, every record is in its own slot with its A side up, apart from one
@@ -126,6 +160,8 @@ proofs keep a history of the wall boxes (src/history.stet) and a ledger of the c
 - Just when a record is lifted: the carriage's speed along the rack, and where it parks. The whole
   machine is compared with a plain model that takes every tick in turn and counts single pulses
   (src/model.tests).
+- The number of each try, the times that orders are held, and that a run's time stays in proportion
+  to the held orders (test/held.sh).
 - That the diner's file is read rightly, and that the carriage is given its playing times.
 - That each line of the timeline becomes the entry that it spells, or the right mistake, and that a
   timeline which is replaced during a run is read as one whole version.
