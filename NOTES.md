@@ -1,7 +1,10 @@
 # Notes
 
 ## Open questions
-None.
+- **Should a `clear` also cancel the credit of a train that turns out to be garbled?** Today it
+  doesn't. Without `--resend`, a `clear` while the booth's rotor turns leaves one credit for that
+  train (rule 2). If the train is garbled, the booth keeps that credit (rule 1), so the next party
+  can use it unless the box is cleared again.
 
 ## Rules that must always hold
 1. If my train overlaps another on the wire, no song is selected by it and I keep my credit.
@@ -14,6 +17,9 @@ None.
 7. With `--resend`, every order that a box takes is accepted exactly once, as it was keyed, and in
    the order of the presses across the whole diner. It costs one credit, however often it's sent.
 8. A box never holds more orders than its booth has credits.
+9. Every play that a booth's coins bought is counted just once: it's spent on an accepted order, or
+   cleared, or still that booth's credit at the end.
+10. A `clear` takes credit from its own booth alone.
 
 ## Other rules
 - A rotor has a contact for each booth and each slot, so a larger diner has longer trains and more
@@ -27,6 +33,9 @@ None.
   `no credit` and `no credit to spare`.
 - A box that holds nothing else sends a new order at once, and can garble any train. Each verdict of
   the decoder calls the oldest order that's held, whose train starts ahead of that tick's lines.
+- A `clear` stops no order. It leaves one credit for each order that the box holds or, without
+  `--resend`, one while its rotor turns. Once the rotor is home that credit is unused again, even if
+  the garbled chain goes on.
 - An order that merges with a waiting one still costs a credit.
 - The side that's playing isn't waiting. Its pin drops when the record is lifted, so an order that
   arrives after that gets a play of its own.
