@@ -1,5 +1,5 @@
 // The booths' wall boxes and the wire that they share. A box holds its booth's credit, and only
-// spends it when the decoder reads that booth's number.
+// spends it when the decoder reads that booth's number. Clearing a box cancels what no order needs.
 //
 // Boxes that resend also hold each order until it's accepted. Every verdict calls the oldest, so
 // the wire is never silent while one is held, and only the oldest can have it to itself.
@@ -42,8 +42,10 @@ pub type WallBoxes {
   claim @credits.size == @rotor.booths and @home_at.size == @rotor.booths
   claim @rotor.is_burst(@burst())
 
-  // Nobody orders without credit.
-  claim every train in @burst() { @credits[train.order.booth] > 0 }
+  // Nobody orders without credit, and it stays for as long as the order is being sent or is held.
+  claim every train in @burst() {
+    if @resends or @now < @home_at[train.order.booth] { @credits[train.order.booth] > 0 }
+  }
   claim every train in @burst() {
     train.start <= @now and train.start < @home_at[train.order.booth]
   }
@@ -111,6 +113,32 @@ pub fn WallBoxes.insert(edit self, booth: Size, coin: Coin) {
   }
 
   @credits[booth] += coin.credits
+}
+
+// Cancels a booth's unused credit, and returns how much that was.
+pub fn WallBoxes.clear(edit self, booth: Size) -> Size {
+  proved require booth < @credits.size
+  claim @burst() == (old self).burst() and @now == old @now and @home_at == old @home_at
+  claim @memory.presses() == (old @memory).presses()
+
+  // It takes just what it returns, and from that booth alone.
+  claim every i in 0..@credits.size {
+    @credits[i] == (old @credits)[i] - if i == booth { result } else { 0 }
+  }
+
+  // All that's left is a credit for each order that the box holds, or for the one that it's
+  // sending.
+  claim @credits[booth]
+    == if @resends {
+      @memory.presses().count(press => press.order.booth == booth)
+    } else {
+      Int(@now < @home_at[booth])
+    }
+
+  in_use = if @resends { @memory.counts[booth] } else { Int(@now < @home_at[booth]) }
+  unused = @credits[booth] - in_use
+  @credits[booth] = in_use
+  unused
 }
 
 inline fn WallBoxes.refusal(self, order: Order, resends: Bool) -> Refusal? {

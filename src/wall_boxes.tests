@@ -73,3 +73,42 @@ test "garbled orders are called oldest first, and cost one credit each" {
 
   expect boxes.run_until(1000, true) is none and boxes.credits == [0, 5]
 }
+
+test "a clear cancels its own booth's credit, and later coins count as usual" {
+  resends = each(false, true)
+  var boxes = two_booths(resends)
+  expect boxes.clear(1) == 6 and boxes.credits == [1, 0]
+  expect boxes.clear(1) == 0 and boxes.press(second, resends) == :no_credit
+  boxes.insert(1, :dime)
+  expect boxes.credits == [1, 2]
+}
+
+test "a clear leaves the credit for a train that's on the wire" {
+  resends = each(false, true)
+  var boxes = two_booths(resends)
+  expect boxes.press(second, resends) is none and boxes.run_until(each(0, 30), resends) is none
+  expect boxes.clear(1) == 5 and boxes.clear(1) == 0 and boxes.clear(0) == 1
+  expect boxes.run_until(31, resends)?.reading == :accepted(Train { start: 0, order: second })
+  expect boxes.credits == [0, 0]
+}
+
+test "a garbled train's credit can be cleared once its own rotor is home" {
+  var boxes = two_booths()
+  expect boxes.press(second) is none and boxes.run_until(20) is none and boxes.press(first) is none
+  expect boxes.run_until(30) is none and boxes.clear(1) == 5
+  expect boxes.run_until(31) is none and boxes.clear(1) == 1 and boxes.clear(0) == 0
+  expect boxes.run_until(51)?.reading is :garbled([_, _]) and boxes.credits == [1, 0]
+}
+
+test "a clear leaves a credit for each order that's held" {
+  var boxes = two_booths(resends: true)
+  for order in [first, second, Order { booth: 1, side: 0 }] {
+    expect boxes.press(order, true) is none
+  }
+
+  expect boxes.run_until(1000, true)?.reading is :garbled([_, _])
+  expect boxes.clear(1) == 4 and boxes.credits == [1, 2]
+  expect boxes.press(Order { booth: 1, side: 1 }, true) == :no_spare_credit
+  for _ in 0..3 { expect boxes.run_until(1000, true)?.reading is :accepted(_) }
+  expect boxes.credits == [0, 0]
+}
