@@ -33,7 +33,14 @@ pub spec fn is_timeline(entries: [Entry], rotor: Rotor, start: Int) -> Bool {
     }
 }
 
-pub type Mishap = refused(Order, Refusal) | garbled(List<Train>)
+// Orders or credit that came to nothing.
+pub type Mishap =
+  | refused(Order, Refusal)
+  | garbled(List<Train>)
+  | cleared(booth: Size, credits: Size)
+
+// The credit that one clear cancelled.
+pub data Clearing { at: Ticks, booth: Size, credits: Size }
 
 // An order's place in a log, or `no_order`.
 pub type Link = Int

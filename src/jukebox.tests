@@ -41,6 +41,7 @@ fn story_of(log: Log) -> Story {
     match mishap {
       :refused(order, refusal) => story.push((at, :refused(order, refusal)))
       :garbled(trains) => story.push((at, :decoded(:garbled(trains))))
+      :cleared(booth, credits) => story.push((at, :cleared(booth, credits)))
     }
   }
 
@@ -50,9 +51,11 @@ fn story_of(log: Log) -> Story {
 // Checks from the log alone that nobody was cheated.
 fn expect_fair(log: Story, entries: [Entry], credits: [Size], resends: Bool) {
   var owed = List<Train>(), spent = List.filled(credits.size, 0), answered = 0
+  var cleared = List.filled(credits.size, 0)
   for (_, happening) in log {
     match happening {
       :refused(_, _) => answered += 1
+      :cleared(booth, count) => cleared[booth] += count
       :decoded(:garbled(trains)) => if not resends { answered += trains.size }
       :decoded(:accepted(train)) => {
         expect entries.has(Entry {
@@ -81,7 +84,7 @@ fn expect_fair(log: Story, entries: [Entry], credits: [Size], resends: Bool) {
       0
     })
 
-    expect bought == spent[booth] + left
+    expect bought == spent[booth] + cleared[booth] + left
   }
 }
 

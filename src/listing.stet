@@ -1,5 +1,5 @@
-// Writes a line for each play, garbled burst and refusal, under a heading for its day.
-// Every piece of a line is spelled out beforehand.
+// Writes a line for each play, garbled burst, refusal and clear, under a heading for its day.
+// Nearly every piece of a line is spelled out beforehand.
 import ./clock { Ticks, ticks_per_day, ticks_per_second }
 import ./diner { Diner }
 import ./jukebox { Link, Log, Mishap, no_order }
@@ -108,6 +108,13 @@ simd fn Listing.write_mishap(
 
       today
     }
+    :cleared(booth, credits) => {
+      amount = Phrase.of<32>("{report.credits_text(credits)} from ")
+      today = begin_line(edit out, midnight, at, cleared, amount)
+      out.put(@booths[booth])
+      out.put(newline)
+      today
+    }
   }
 }
 
@@ -129,6 +136,7 @@ fn packed(text: Str) -> u64 { text.bytes.load_le64_padded() }
 const playing = packed("playing ")
 const garbled = packed("garbled ")
 const refused = packed("refused ")
+const cleared = packed("cleared ")
 const comma = u16(packed(", "))
 const end_of_list = u16(packed(")\n"))
 

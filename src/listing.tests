@@ -40,6 +40,17 @@ test "a train that's sent again is numbered, and its wait runs from the press" {
     """
 }
 
+test "a clear is listed with the credit that it cancelled" {
+  log = Log { mishaps: [(1, :cleared(1, 1)), (ticks_per_day, :cleared(0, 1200))] }
+  expect text_of(small_diner(), log) == """
+    Day 1
+      00:00:00.02  cleared  1 credit from corner
+    Day 2
+      00:00:00.00  cleared  1200 credits from window
+
+    """
+}
+
 test "a day that an earlier log began gets no second heading" {
   (previous, heading) = each((ticks_per_day - 1, "Day 2\n"), (ticks_per_day, ""))
   log = Log { previous, mishaps: [(ticks_per_day + 1, :refused(early.order, :no_credit))] }

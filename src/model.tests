@@ -6,6 +6,7 @@ import ./wall_boxes { Reading, Refusal }
 
 pub type Happening =
   | refused(Order, Refusal)
+  | cleared(booth: Size, credits: Size)
   | decoded(Reading)
   | played(side: Size, orders: List<Train>)
 

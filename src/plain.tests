@@ -77,6 +77,8 @@ fn describe(diner: Diner, at: Int, happening: Happening) -> Text? {
     :refused(order, :rotor_turning) => "refused  {from(diner, order)}: still sending its last order"
     :refused(order, :already_held) => "refused  {from(diner, order)}: already holding it"
     :refused(order, :no_spare_credit) => "refused  {from(diner, order)}: no credit to spare"
+    :cleared(booth, 1) => "cleared  1 credit from {diner.booths[booth]}"
+    :cleared(booth, credits) => "cleared  {credits} credits from {diner.booths[booth]}"
     :played(side, orders) => {
       song = diner.songs[side]
       waits = orders.map(
@@ -113,6 +115,7 @@ fn totals(
   resends: Bool,
 ) -> Text {
   var accepted = 0, garbled = 0, refused = 0, plays = 0, waits = List<Int>(), held = List<Int>()
+  var cleared = 0
   for (at, happening) in log {
     match happening {
       :decoded(:accepted(train)) => {
@@ -121,6 +124,7 @@ fn totals(
       }
       :decoded(:garbled(trains)) => garbled += trains.size
       :refused(_, _) => refused += 1
+      :cleared(_, count) => cleared += count
       :played(_, orders) => {
         plays += 1
         waits += orders.map(train => since_press(train, at))
@@ -147,6 +151,8 @@ fn totals(
 
   cents = entries.sum(entry => if entry.action is :insert(coin) { coin.cents } else { 0 })
   out.add("  takings  ${cents / 100}.{(cents % 100).zero_pad(2)}\n")
+  if cleared == 1 { out.add("  cleared  1 credit\n") }
+  if cleared > 1 { out.add("  cleared  {cleared} credits\n") }
 
   var unspent = List<Text>()
   for booth, credit in credits {

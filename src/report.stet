@@ -13,6 +13,7 @@ pub data Totals {
   total_hold: i128 = 0,
   longest_hold: Ticks = 0,
   cents: Int = 0,
+  cleared: Int = 0,
 }
 
 pub fn Totals.of(log: Log) -> Totals {
@@ -36,6 +37,7 @@ pub fn Totals.without_waits(log: Log) -> Totals {
     match mishap {
       :garbled(trains) => totals.garbled += trains.size
       :refused(_, _) => totals.refused += 1
+      :cleared(_, credits) => totals.cleared += credits
     }
   }
 
@@ -59,6 +61,7 @@ pub fn Totals.add(edit self, more: Totals) {
   @total_hold += more.total_hold
   @longest_hold = max(@longest_hold, more.longest_hold)
   @cents += more.cents
+  @cleared += more.cleared
 }
 
 // `credits` is what each booth has left. By now every accepted order has been played.
@@ -85,6 +88,7 @@ pub fn Totals.write(self, edit out: Text, diner: Diner, credits: [Size], resends
   }
 
   out.add("  takings  ${@cents / 100}.{(@cents % 100).zero_pad(2)}\n")
+  if @cleared > 0 { out.add("  cleared  {credits_text(@cleared)}\n") }
 
   var unspent = List<Text>()
   for booth, credit in credits {
@@ -92,6 +96,10 @@ pub fn Totals.write(self, edit out: Text, diner: Diner, credits: [Size], resends
   }
 
   out.add("  credit   {if unspent.is_empty() { "none left" } else { unspent.join(", ") }}\n")
+}
+
+pub fn credits_text(count: Int) -> Text {
+  "{count} {if count == 1 { "credit" } else { "credits" }}"
 }
 
 fn write_times(edit out: Text, label: Str, average: Ticks, longest: Ticks) {

@@ -27,3 +27,11 @@ test "large counts are all written without commas" {
   Totals { accepted: 5000, plays: 2000 }.write(edit out, small_diner(), [0, 0], resends: false)
   expect out.contains("5000 accepted") and out.contains("2000, with 3000 orders merged")
 }
+
+test "cleared credit comes after the takings, if there is any" {
+  (cleared, line) = each((0, ""), (1, "  cleared  1 credit\n"), (1200, "  cleared  1200 credits\n"))
+  var totals = Totals {}, out = ""
+  totals.add(Totals { cleared })
+  totals.write(edit out, small_diner(), [0, 0], resends: each(false, true))
+  expect out.ends_with("  takings  $0.00\n{line}  credit   none left\n")
+}

@@ -6,7 +6,7 @@ import ./carriage { Play }
 import ./clock { Ticks }
 import ./customers { Customers }
 import ./history { times_in }
-import ./jukebox { Jukebox, Log }
+import ./jukebox { Clearing, Jukebox, Log }
 import ./ledger { Answer }
 import ./pulses { Press, Train }
 import ./tape { Tape }
@@ -15,6 +15,7 @@ pub data Outcome {
   accepted: List<Train> = [],
   garbled: List<Train> = [],
   refused: List<Train> = [],
+  cleared: List<Clearing> = [],
   plays: List<(Play, List<Train>)> = [],  // each with the orders that it answers
   credits: List<Size> = [],
   cents: Int = 0,
@@ -132,6 +133,7 @@ fn Outcome.add(edit self, log: Log) {
     match mishap {
       :garbled(trains) => @garbled.extend(trains)
       :refused(order, _) => @refused.push(Train { start: at, order })
+      :cleared(booth, credits) => @cleared.push(Clearing { at, booth, credits })
     }
   }
 }
