@@ -183,5 +183,9 @@ inline fn Booths.serve(
         @history.take_order(entry, press, proof_only(@boxes.burst() != @history.on_wire))
       }
     }
+    :clear => {
+      credits = @boxes.clear(entry.booth)
+      if credits > 0 { log.mishaps.push((entry.at, :cleared(entry.booth, credits))) }
+    }
   }
 }

@@ -150,7 +150,7 @@ pub spec fn plays_bought(entry: Entry, booth: Int) -> Int {
     :insert(:nickel) => 1
     :insert(:dime) => 2
     :insert(:quarter) => 6
-    :select(_) => 0
+    :select(_) | :clear => 0
   }
 }
 
@@ -172,7 +172,7 @@ pub spec fn cents_paid(entry: Entry) -> Int {
     :insert(:nickel) => 5
     :insert(:dime) => 10
     :insert(:quarter) => 25
-    :select(_) => 0
+    :select(_) | :clear => 0
   }
 }
 

@@ -11,9 +11,9 @@ import ./ledger { Answer, Ledger, for_side, plays_after }
 import ./pulses { Order, Rotor, Train }
 import ./wall_boxes { Coin, Refusal }
 
-pub type Action = insert(Coin) | select(side: Size)
+pub type Action = insert(Coin) | select(side: Size) | clear
 
-// Something that a customer does.
+// Something that happens at a booth.
 pub data Entry { at: Ticks, booth: Size, action: Action }
 
 pub spec fn Action.suits(self, rotor: Rotor) -> Bool {

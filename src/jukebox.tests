@@ -106,7 +106,7 @@ fn expect_as_model(booths: Size, lengths: [Ticks], entries: [Entry], resends: Bo
 type Booth = Int where 0 <= it < 3
 type Side = Int where 0 <= it < 6
 type Pause = Int where 0 <= it < 300
-type Deed = insert(Coin) | select(Side)
+type Deed = insert(Coin) | select(Side) | clear
 
 test "a small diner agrees with the model" (steps: List<(Pause, Booth, Deed)>) {
   var entries = List<Entry>(), at = 0
@@ -118,6 +118,7 @@ test "a small diner agrees with the model" (steps: List<(Pause, Booth, Deed)>) {
       action: match deed {
         :insert(coin) => :insert(coin)
         :select(side) => :select(side)
+        :clear => :clear
       },
     })
   }
@@ -131,6 +132,7 @@ test "a long evening in a diner of any size agrees with the model" {
   set_time_limit(120s)
   var rng = random.new(each(0..4))
   (booths, slots) = each((1, 1), (2, 32), (5, 3), (12, 70))
+  has_clears = each(false, true)
   revolution = Rotor { booths, slots }.revolution()
   lengths = List.filled_by(2 * slots, _ => rng.between(1, 400))
 
@@ -150,6 +152,10 @@ test "a long evening in a diner of any size agrees with the model" {
     }
 
     entries.push(Entry { at, booth: rng.below(booths), action })
+    if has_clears and rng.below(6) == 0 {
+      at += rng.below(revolution + 2)
+      entries.push(Entry { at, booth: rng.below(booths), action: :clear })
+    }
   }
 
   expect_right(booths, lengths, entries)
@@ -165,6 +171,23 @@ test "three booths that order at any moments close together agree with the model
 
       expect_right(3, [1, 1, 1, 1], entries)
     }
+  }
+}
+
+test "a clear at any moment of two booths' orders agrees with the model" {
+  second = each(1, 16, 29, 30)  // The first train is on the wire from 1 until 30.
+  for at in 0..120 {
+    entries = [
+      Entry { at: 0, booth: 0, action: :insert(:quarter) },
+      Entry { at: 0, booth: 1, action: :insert(:dime) },
+      Entry { at: 1, booth: 0, action: :select(0) },
+      Entry { at: 5, booth: 0, action: :select(1) },
+      Entry { at: second, booth: 1, action: :select(2) },
+      Entry { at, booth: 0, action: :clear },
+      Entry { at: at + 1, booth: 0, action: :select(3) },
+    ]
+
+    expect_right(2, [1, 1, 1, 1], entries.sorted_by(entry => entry.at))
   }
 }
 

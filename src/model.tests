@@ -78,7 +78,20 @@ fn Model.serve(edit self, entry: Entry, line: Int) {
     :insert(:quarter) => sender.credit += 6
     :select(side) if @resends => @hold(Order { booth: entry.booth, side }, line)
     :select(side) => @press(Order { booth: entry.booth, side })
+    :clear => @clear(entry.booth)
   }
+}
+
+// A credit is in use if an order that the box holds, or is still sending, may yet need it.
+fn Model.clear(edit self, booth: Size) {
+  edit sender = @senders[booth]
+  var cancelled = 0
+  while sender.credit > sender.held.size and (sender.credit > 1 or sender.signal.is_empty()) {
+    sender.credit -= 1
+    cancelled += 1
+  }
+
+  if cancelled > 0 { @log.push((@now, :cleared(booth, cancelled))) }
 }
 
 fn Model.press(edit self, order: Order) {

@@ -3,11 +3,12 @@
 //
 // An entry is a little-endian number, with just the bits that the diner's size calls for:
 //
-//     pause  side  booth  1     a selection
-//     pause  coin  booth  0     a coin
+//     pause     side  booth  1     a selection
+//     pause     coin  booth  0     a coin
+//     pause  1     3  booth  0     a clear
 //
 // The pause is the ticks since the entry before. If it doesn't fit, a mark comes first. That has a
-// 3 in place of a coin, and is followed by the time in eight bytes.
+// 3 in place of a coin and nothing above it, and is followed by the time in eight bytes.
 part proofs/tape
 
 import ./clock { Ticks }
@@ -19,6 +20,7 @@ import ./wall_boxes { Coin }
 const least_pause_bits = 10
 const coin_bits = 2
 const mark = 3
+const clear_operand = 0b111
 
 // Booth and side can't need 63 bits between them, as no machine could hold such a diner.
 type Shift = Int where 0 < it < 64
@@ -28,6 +30,7 @@ pub type Layout {
   pub readonly rotor: Rotor,
   operand_at: Shift,
   coin_pause_at: Shift,
+  clear_pause_at: Shift,
   side_pause_at: Shift,
   booth_mask: Mask,
   side_mask: Mask,
@@ -37,6 +40,7 @@ pub type Layout {
   claim @entry_mask == mask_of(@width)
   claim @booth_mask == (u64(1) <<% (@operand_at - 1)) - 1 and @rotor.booths - 1 <= @booth_mask
   claim @coin_pause_at == @operand_at + coin_bits and @coin_pause_at <= 8 * @width
+  claim @clear_pause_at == @coin_pause_at + 1 and @clear_pause_at <= 8 * @width
   claim @operand_at < @side_pause_at <= 8 * @width
   claim @side_mask == (u64(1) <<% (@side_pause_at - @operand_at)) - 1
   claim 2 * @rotor.slots - 1 <= @side_mask
@@ -54,6 +58,7 @@ pub fn Layout.new(rotor: Rotor) -> Layout {
     rotor,
     operand_at: 1 + booth_bits,
     coin_pause_at: 1 + booth_bits + coin_bits,
+    clear_pause_at: 1 + booth_bits + coin_bits + 1,
     side_pause_at: 1 + booth_bits + side_bits,
     booth_mask: (u64(1) << booth_bits) - 1,
     side_mask: (u64(1) << side_bits) - 1,
@@ -74,11 +79,15 @@ pub fn Layout.code(self, action: Action) -> Code {
     }
 
     if action is :select(side) { operand_stays_put(u64(side), @operand_at, @side_pause_at) }
+    if action is :clear {
+      operand_stays_put(clear_operand, @operand_at, @clear_pause_at)
+    }
   }
 
   (bits, pause_at) = match action {
     :insert(coin) => (u64(Int(coin)) << @operand_at, @coin_pause_at)
     :select(side) => (u64(side) << @operand_at | 1, @side_pause_at)
+    :clear => (u64(clear_operand) << @operand_at, @clear_pause_at)
   }
 
   Code { bits, pause_at, longest_pause: @entry_mask >> pause_at }
@@ -86,12 +95,12 @@ pub fn Layout.code(self, action: Action) -> Code {
 
 pub spec fn Layout.action_of(self, code: Code) -> Action { @action_in(code.bits) else :select(0) }
 
-// Whether this is the code of a coin, or of a side that's in the rack.
+// Whether this is the code of a coin, a clear, or a side that's in the rack.
 pub spec fn Layout.has_code(self, code: Code) -> Bool {
   code.longest_pause == @entry_mask >> code.pause_at
     and @action_of(code).suits(@rotor)
     and @action_in(code.bits) is not none
-    and code.pause_at == (if code.bits & 1 == 1 { @side_pause_at } else { @coin_pause_at })
+    and code.pause_at == @pause_at(code.bits)
     and code.bits >> code.pause_at == 0
     and code.bits >> 1 & @booth_mask == 0
 }
@@ -280,6 +289,12 @@ pub inline fn Playback.read(edit self) -> Entry? {
     @now += Ticks(word >> layout.coin_pause_at)
     @rest = proof_only(@rest[1..])
     return Entry { at: @now, booth, action: :insert(coin) }
+  }
+
+  if word >> layout.operand_at & clear_operand == clear_operand {
+    @now += Ticks(word >> layout.clear_pause_at)
+    @rest = proof_only(@rest[1..])
+    return Entry { at: @now, booth, action: :clear }
   }
 
   prove layout.action_in(word) is none

@@ -55,3 +55,20 @@ test "held orders outlast their batches, and the last line" {
   expect outcome.garbled == [presses[0], presses[3]] and outcome.refused == [presses[1]]
   expect outcome.plays.map(item => item.0.side) == [3, 3, 0]
 }
+
+test "a clear takes what no order needs, however the run is cut into batches" {
+  entries = [
+    Entry { at: 0, booth: 0, action: :insert(:quarter) },
+    Entry { at: 0, booth: 1, action: :insert(:dime) },
+    Entry { at: 10, booth: 0, action: :select(1) },
+    Entry { at: 20, booth: 0, action: :clear },
+    Entry { at: 50, booth: 0, action: :clear },
+    Entry { at: 60, booth: 0, action: :select(2) },
+  ]
+
+  tape = samples.tape_of(Layout(Rotor { booths: 2, slots: 2 }), entries)
+  outcome = play_tape(tape, [500, 500, 500, 500], [each(1..7)], resends: each(false, true))
+  expect outcome.cleared == [Clearing { at: 20, booth: 0, credits: 5 }] and outcome.cents == 35
+  expect outcome.accepted == [train(10, 0, 1)] and outcome.refused == [train(60, 0, 2)]
+  expect outcome.credits == [0, 2]
+}

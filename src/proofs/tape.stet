@@ -32,13 +32,16 @@ spec fn Layout.action_in(self, word: u64) -> Action? {
     0 => :insert(:nickel)
     1 => :insert(:dime)
     2 => :insert(:quarter)
-    else => none
+    else => if word >> @operand_at & 7 == 7 { :clear } else { none }
   }
 }
 
-spec fn Layout.pause_in(self, word: u64) -> u64 {
-  word >> if word & 1 == 1 { @side_pause_at } else { @coin_pause_at }
+spec fn Layout.pause_at(self, word: u64) -> Shift {
+  if word & 1 == 1 { return @side_pause_at }
+  if word >> @operand_at & 7 == 7 { @clear_pause_at } else { @coin_pause_at }
 }
+
+spec fn Layout.pause_in(self, word: u64) -> u64 { word >> @pause_at(word) }
 
 // The little-endian number in up to eight bytes.
 spec fn word_of(bytes: [u8]) -> u64 {
