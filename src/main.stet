@@ -12,7 +12,7 @@ import ./timeline { Mistake, Timeline, Vocabulary }
 // Plays a timeline of coins and selections on a diner's jukebox, and prints what happens.
 data Options {
   diner: cli.File,      // the booths and the rack of records
-  timeline: cli.File?,  // the coins and selections, or else standard input
+  timeline: cli.File?,  // the coins, selections and clears, or else standard input
   totals: Bool,         // print only the totals
   resend: Bool,         // let wall boxes hold each order, and send it again until it's accepted
 }

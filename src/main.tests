@@ -296,6 +296,14 @@ test "a mistake is reported with its place, and nothing is played" with scenario
   })
 }
 
+test "a line of the wrong form is told all three forms" with scenarios {
+  forms = "DAY TIME BOOTH coin CENTS, DAY TIME BOOTH select KEYS, or DAY TIME BOOTH clear"
+  with_tool(() => {
+    expect run_command("diner", input: "1 19:00:00 window coin 25\n1 19:30:00 window clear 2\n")
+      == failure(1, "standard input, line 2: expected {forms}")
+  })
+}
+
 test "a reader that goes away ends the tool with 141" with scenarios {
   with_tool(() => {
     process = start_command("diner evening")

@@ -23,12 +23,14 @@ pub fn read_entries(diner: Diner, text: [u8]) -> List<Entry> {
 }
 
 fn read_entry(diner: Diner, words: [[u8]], edit latest_ms: Int) -> Entry {
-  [day, time, name, verb, operand] = words else fail Problem.bad_line
+  [day, time, name, verb, ..] = words else fail Problem.bad_line
+  if words.size != (if verb == "clear" { 4 } else { 5 }) { fail Problem.bad_line }
   ms = clock.parse_moment(day, time) else fail Problem.bad_time
   if ms < latest_ms { fail Problem.out_of_order }
   latest_ms = ms
   booth = diner.find_booth(name) else fail Problem.unknown_booth
-  Entry { at: ms / 20, booth, action: read_action(diner, verb, operand) }
+  if verb == "clear" { return Entry { at: ms / 20, booth, action: :clear } }
+  Entry { at: ms / 20, booth, action: read_action(diner, verb, words[4]) }
 }
 
 fn read_action(diner: Diner, verb: [u8], operand: [u8]) -> Action {

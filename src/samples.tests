@@ -73,6 +73,7 @@ fn time_of_day(ms: Int, places: Int) -> Text {
 }
 
 fn any_action(edit rng: Rng, diner: Diner) -> Text {
+  if rng.below(8) == 0 { return "clear" }
   if rng.below(3) == 0 { return "coin {zeros(edit rng)}{pick(edit rng, [5, 10, 25])}" }
   slot = 1 + rng.below(1 + rng.below(diner.songs.size / 2))
   "select {zeros(edit rng)}{slot}{pick(edit rng, ["A", "A", "B", "B", "a", "b"])}"

@@ -1,7 +1,8 @@
-// Reads the timed coins and selections, one on each line.
+// Reads the timed coins, selections and clears, one on each line.
 //
 //     1 19:00:02 window coin 25
 //     1 19:00:05.5 window select 12B
+//     1 19:40:00 window clear
 //
 // A line in that usual form, with single spaces, is read several bytes at a time. Any other line,
 // and so any mistake, is left to `read_line`, which goes word by word.
@@ -13,8 +14,11 @@ import ./lexicon { Lexicon, WordSize }
 import ./tape { Code, Layout, Tape }
 import ./wall_boxes { Coin }
 
+const line_forms: LogLine =
+  "DAY TIME BOOTH coin CENTS, DAY TIME BOOTH select KEYS, or DAY TIME BOOTH clear"
+
 pub table Problem | message: LogLine {
-  bad_line        | "expected DAY TIME BOOTH coin CENTS, or DAY TIME BOOTH select KEYS"
+  bad_line        | "expected {line_forms}"
   bad_time        | "expected a day from 1 to 999999, and a time such as 19:05:00 or 19:05:00.25"
   out_of_order    | "this is earlier than the line before it"
   unknown_booth   | "the diner has no such booth"
@@ -56,6 +60,10 @@ pub fn Vocabulary.new(take diner: Diner) -> Vocabulary {
       }
     }
   }
+
+  // These come last, so that they don't make a commoner word slower to find.
+  actions.push(("clear\n", layout.code(:clear)))
+  actions.push(("clear\r\n", layout.code(:clear)))
 
   Vocabulary { diner, layout, booths: Lexicon.of(booths), actions: Lexicon.of(actions) }
 }
@@ -129,15 +137,15 @@ fn Timeline.read_line(edit self, diner: Diner, line: [u8]) {
   time = words.next() else fail Problem.bad_line
   name = words.next() else fail Problem.bad_line
   verb = words.next() else fail Problem.bad_line
-  operand = words.next() else fail Problem.bad_line
-  if words.next() is not none { fail Problem.bad_line }
+  operand = words.next()
+  if (operand is none) != (verb == "clear") or words.next() is not none { fail Problem.bad_line }
 
   ms = clock.parse_moment(day, time) else fail Problem.bad_time
   if @first is none { @first = Stamp { line: @lines, ms } }
   if ms < @latest_ms { fail Problem.out_of_order }
   @latest_ms = ms
   booth = diner.find_booth(name) else fail Problem.unknown_booth
-  action = parse_action(diner, verb, operand)
+  action = if operand is some(word) { parse_action(diner, verb, word) } else { Action.clear }
   @tape.push(ms / clock.ms_per_tick, booth, @tape.layout.code(action))
 }
 

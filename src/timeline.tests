@@ -57,9 +57,23 @@ test "a bad line is refused" {
   expect entries_of("1 19:00:00 window select 2A") fails :unknown_side
 }
 
+test "a clear is checked as any line is, and has nothing after it" {
+  before = "1 00:00:01 window coin 5\n"
+  expect entries_of(before + "1 00:00:01.02 corner clear")[1]
+    == Entry { at: 51, booth: 1, action: :clear }
+  expect entries_of(before + "0 19:00:00 window clear") fails :bad_time
+  expect entries_of(before + "1 24:00:00 window clear") fails :bad_time
+  expect entries_of(before + "1 00:00:00 window clear") fails :out_of_order
+  expect entries_of(before + "1 19:00:00 kitchen clear") fails :unknown_booth
+  for rest in ["clear", "window clear 2", "window clear # wiped", "window clears", "window Clear"] {
+    expect entries_of("{before}1 19:00:00 {rest}") fails :bad_line
+  }
+}
+
 test "usual lines don't need the slow reader" {
   diner = samples.diner_of("booths a the-booth-by-the-window\nrecord A | X 1:00 | Y 1:00")
   text = "1 19:00:00 a coin 5\n999999 19:00:00.250 the-booth-by-the-window select 1b\r\n"
+    + "999999 20:00:00 a clear\n999999 20:00:00 a clear\r\n"
   var timeline = Timeline(Vocabulary(diner))
   expect timeline.add_usual_lines(Vocabulary(diner), text + padding, 0) == text.size
 }
@@ -67,7 +81,11 @@ test "usual lines don't need the slow reader" {
 test "a line is read as the plain version does, whichever byte is changed" {
   diner = small_diner()
   before = "12 19:00:00.100 window coin 5\n"
-  line = each("12 19:00:00.100 corner select 1B\n", "13 00:00:00 window coin 25\r\n")
+  line = each(
+    "12 19:00:00.100 corner select 1B\n",
+    "13 00:00:00 window coin 25\r\n",
+    "12 19:00:00.100 corner clear\n",
+  )
   for at in 0..line.size {
     for byte in "\0\t\n\r #.0123:Ab".bytes + [128, 255] {
       var text = concat([before, line, before, padding])
