@@ -77,6 +77,7 @@ pub spec fn is_logged(before: Booths, after: Booths, log: Log) -> Bool {
   after.history.accepted == before.history.accepted + log.orders
     and after.history.garbled == before.history.garbled + log.garbled()
     and after.history.refused == before.history.refused + log.refused()
+    and after.history.cleared == before.history.cleared + log.cleared()
     and after.history.takings() == before.history.takings() + log.cents
     and after.boxes.rotor == before.boxes.rotor
     and after.boxes.resends == before.boxes.resends
@@ -157,15 +158,36 @@ inline fn Booths.serve(
   claim is_logged(start, self, log)
   claim @boxes.now == old @boxes.now and @history.entries == old @history.entries + [entry]
 
-  // A refusal gives the true reason.
+  // A refusal gives the true reason, and a clear says how much credit its booth lost.
   claim every item in log.mishaps[old log.mishaps.size..] {
-    item.1 is :refused(order, reason) and match reason {
-      :rotor_turning =>
-        history.is_turning(@history.on_wire, Train { start: item.0, order }, @history.revolution)
-      :already_held => any press in @boxes.memory.presses() { press.order == order }
-      :no_credit => @history.credit(order.booth) == 0
-      :no_spare_credit => @history.credit(order.booth) == @boxes.memory.counts[order.booth]
+    if item.1 is :cleared(booth, credits) {
+      entry == Entry { at: item.0, booth, action: :clear }
+        and credits == (old @boxes).credits[booth] - @boxes.credits[booth]
+    } else {
+      item.1 is :refused(order, reason) and match reason {
+        :rotor_turning =>
+          history.is_turning(@history.on_wire, Train { start: item.0, order }, @history.revolution)
+        :already_held => any press in @boxes.memory.presses() { press.order == order }
+        :no_credit => @history.credit(order.booth) == 0
+        :no_spare_credit => @history.credit(order.booth) == @boxes.memory.counts[order.booth]
+      }
     }
+  }
+
+  // A clear leaves only the credit that the booth's orders need, and neither starts nor stops one.
+  claim if entry.action is :clear {
+    @history.credit(entry.booth)
+      == if resends {
+        @history.held().count(press => press.order.booth == entry.booth)
+      } else {
+        Int(any train in @history.on_wire {
+          train.order.booth == entry.booth and entry.at < train.start + @history.revolution
+        })
+      }
+  }
+
+  claim if entry.action is :clear {
+    @history.on_wire == old @history.on_wire and @history.held() == (old @history).held()
   }
 
   match entry.action {
@@ -186,6 +208,7 @@ inline fn Booths.serve(
     :clear => {
       credits = @boxes.clear(entry.booth)
       if credits > 0 { log.mishaps.push((entry.at, :cleared(entry.booth, credits))) }
+      @history.clear(entry, credits)
     }
   }
 }

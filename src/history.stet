@@ -1,7 +1,7 @@
 // What became of every coin and every press of the keys since the diner opened, and the rules that
 // this has to obey. It's only for proofs: a build keeps none of it.
 import ./clock { Ticks }
-import ./jukebox { Entry }
+import ./jukebox { Clearing, Entry }
 import ./pulses { Press, Train }
 
 pub type History {
@@ -14,6 +14,7 @@ pub type History {
   pub readonly on_wire: ProofOnly<List<Train>>,
   pub readonly accepted: ProofOnly<List<Train>>,
   pub readonly garbled: ProofOnly<List<Train>>,
+  pub readonly cleared: ProofOnly<List<Clearing>>,
 }
   // Every press is refused or taken just once, in its turn. Nothing else is.
   claim every press: Press {
@@ -44,11 +45,14 @@ pub type History {
   // An order is garbled only if it overlaps another.
   claim every i in 0..@garbled.size { overlaps_a_neighbor(@garbled, i, @revolution) }
 
-  // Keys are refused only while the booth's own rotor turns, or when its earlier coins are spent.
+  claim were_asked_for(@cleared, @entries)
+
+  // Keys are refused only while the booth's own rotor turns, or when its earlier coins are spent or
+  // cleared.
   claim if not @resends {
     every press in @refused {
       is_turning(@accepted + @garbled + @on_wire, press, @revolution)
-        or is_spent(@entries, @accepted, press, @revolution)
+        or is_spent(@entries, @accepted, @cleared, press, @revolution)
     }
   }
 
@@ -56,13 +60,15 @@ pub type History {
   // for.
   claim if @resends {
     every press in @refused {
-      is_held(@taken, @accepted, press, @revolution) or is_spoken_for(@entries, @taken, press)
+      is_held(@taken, @accepted, press, @revolution)
+        or is_spoken_for(@entries, @taken, @cleared, press)
     }
   }
 
   // What has been judged is in the past.
   claim every press in @refused { press.start <= @now }
   claim every press in @taken { press.at <= @now }
+  claim every clearing in @cleared { clearing.at <= @now }
   claim every train in @accepted { is_past(train, @on_wire, @now, @revolution) }
   claim every train in @garbled { is_past(train, @on_wire, @now, @revolution) }
   claim @revolution > 0
@@ -113,11 +119,34 @@ pub spec fn is_turning(sent: [Train], press: Train, revolution: Int) -> Bool {
   }
 }
 
-// Whether the booth has had an order accepted for each play that it bought before that tick.
-pub spec fn is_spent(entries: [Entry], accepted: [Train], press: Train, revolution: Int) -> Bool {
+// Whether each clearing cancelled something, and came of a clear at that booth in that tick.
+pub spec fn were_asked_for(cleared: [Clearing], entries: [Entry]) -> Bool {
+  every clearing in cleared {
+    clearing.credits > 0
+      and entries.has(Entry { at: clearing.at, booth: clearing.booth, action: :clear })
+  }
+}
+
+pub spec fn credits_cleared(clearing: Clearing, booth: Int) -> Int {
+  if clearing.booth == booth { clearing.credits } else { 0 }
+}
+
+spec fn cleared_by(cleared: [Clearing], booth: Int, tick: Int) -> Int {
+  cleared.sum(clearing => if clearing.at <= tick { credits_cleared(clearing, booth) } else { 0 })
+}
+
+// Whether each play that the booth bought before that tick has gone on an accepted order, or has
+// been cleared.
+pub spec fn is_spent(
+  entries: [Entry],
+  accepted: [Train],
+  cleared: [Clearing],
+  press: Train,
+  revolution: Int,
+) -> Bool {
   booth = press.order.booth
   entries.sum(entry => if entry.at < press.start { plays_bought(entry, booth) } else { 0 })
-    <= accepted.count(
+    <= cleared_by(cleared, booth, press.start) + accepted.count(
       train => train.order.booth == booth and train.start + revolution <= press.start
     )
 }
@@ -131,11 +160,18 @@ pub spec fn is_held(taken: [Press], accepted: [Train], press: Train, revolution:
   }
 }
 
-// Whether the box has taken an order for each play that its booth bought before that tick.
-pub spec fn is_spoken_for(entries: [Entry], taken: [Press], press: Train) -> Bool {
+// Whether the box has taken an order for each play that its booth bought before that tick, apart
+// from those that have been cleared.
+pub spec fn is_spoken_for(
+  entries: [Entry],
+  taken: [Press],
+  cleared: [Clearing],
+  press: Train,
+) -> Bool {
   booth = press.order.booth
   entries.sum(entry => if entry.at < press.start { plays_bought(entry, booth) } else { 0 })
-    <= taken.count(other => other.order.booth == booth and other.at <= press.start)
+    <= cleared_by(cleared, booth, press.start)
+      + taken.count(other => other.order.booth == booth and other.at <= press.start)
 }
 
 spec fn is_past(train: Train, on_wire: [Train], now: Int, revolution: Int) -> Bool {
@@ -154,10 +190,11 @@ pub spec fn plays_bought(entry: Entry, booth: Int) -> Int {
   }
 }
 
-// A booth pays for its own accepted orders, and for nothing else.
+// A booth pays for its own accepted orders, and loses nothing else but what it has had cleared.
 pub spec fn History.credit(self, booth: Int) -> Int {
   @entries.sum(entry => plays_bought(entry, booth))
     - @accepted.count(train => train.order.booth == booth)
+    - @cleared.sum(clearing => credits_cleared(clearing, booth))
 }
 
 // The orders that have been taken and not yet accepted, from the oldest on.
@@ -189,6 +226,7 @@ pub fn History.new(revolution: Ticks, resends: Bool) -> History {
     on_wire: proof_only([]),
     accepted: proof_only([]),
     garbled: proof_only([]),
+    cleared: proof_only([]),
   }
 }
 
@@ -202,6 +240,14 @@ pub inline fn History.insert(edit self, entry: Entry) {
   proved require entry.at == @now and entry.action is :insert(_)
 
   @entries = proof_only(@entries + [entry])
+}
+
+pub inline fn History.clear(edit self, entry: Entry, credits: Size) {
+  proved require entry.at == @now and entry.action is :clear
+
+  spec clearing = Clearing { at: entry.at, booth: entry.booth, credits }
+  @entries = proof_only(@entries + [entry])
+  @cleared = proof_only(@cleared + if credits > 0 { [clearing] } else { [] })
 }
 
 // `train` starts now if `is_sent`. Otherwise its order waits to be called.
@@ -244,8 +290,11 @@ pub inline fn History.refuse(edit self, entry: Entry, press: Train) {
     == @taken.count(other => other.order.booth == booth)
   prove @entries.sum(coin => if coin.at < press.start { plays_bought(coin, booth) } else { 0 })
     <= @entries.sum(coin => plays_bought(coin, booth))
+  prove cleared_by(@cleared, booth, press.start)
+    == @cleared.sum(clearing => credits_cleared(clearing, booth))
   prove if @resends {
-    is_held(@taken, @accepted, press, @revolution) or is_spoken_for(@entries, @taken, press)
+    is_held(@taken, @accepted, press, @revolution)
+      or is_spoken_for(@entries, @taken, @cleared, press)
   }
 
   @entries = proof_only(@entries + [entry])

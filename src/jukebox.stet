@@ -83,12 +83,20 @@ pub spec fn Log.garbled(self) -> [Train] { @mishaps.flat_map(item => garbled_in(
 
 pub spec fn Log.refused(self) -> [Train] { @mishaps.flat_map(item => refused_in(item.0, item.1)) }
 
+pub spec fn Log.cleared(self) -> [Clearing] {
+  @mishaps.flat_map(item => cleared_in(item.0, item.1))
+}
+
 spec fn garbled_in(mishap: Mishap) -> [Train] {
   if mishap is :garbled(trains) { trains } else { [] }
 }
 
 spec fn refused_in(at: Ticks, mishap: Mishap) -> [Train] {
   if mishap is :refused(order, _) { [Train { start: at, order }] } else { [] }
+}
+
+spec fn cleared_in(at: Ticks, mishap: Mishap) -> [Clearing] {
+  if mishap is :cleared(booth, credits) { [Clearing { at, booth, credits }] } else { [] }
 }
 
 // Passes on the orders of a chain, from the last to the first.

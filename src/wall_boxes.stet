@@ -47,7 +47,7 @@ pub type WallBoxes {
     if @resends or @now < @home_at[train.order.booth] { @credits[train.order.booth] > 0 }
   }
   claim every train in @burst() {
-    train.start <= @now and train.start < @home_at[train.order.booth]
+    train.start <= @now and train.start + @revolution <= @home_at[train.order.booth]
   }
 
   // Each train in the burst began before the one ahead of it was over, and the last isn't over yet.

@@ -56,15 +56,15 @@ pub fn play_tape(
     every train in result.garbled { result.presses().has(train.press()) }
   }
 
-  // Keys are refused only while the booth's own rotor turns, or when its earlier coins are spent. A
-  // box that resends refuses only an order that it holds, or one beyond what it has been paid for.
+  // Keys are refused only while the booth's own rotor turns, or when its earlier coins are spent or
+  // cleared. A box that resends refuses only an order that it holds, or one beyond that credit.
   claim every press in result.refused {
     if resends {
       history.is_held(result.presses(), result.accepted, press, revolution)
-        or history.is_spoken_for(entries, result.presses(), press)
+        or history.is_spoken_for(entries, result.presses(), result.cleared, press)
     } else {
       history.is_turning(result.accepted + result.garbled, press, revolution)
-        or history.is_spent(entries, result.accepted, press, revolution)
+        or history.is_spent(entries, result.accepted, result.cleared, press, revolution)
     }
   }
 
@@ -74,12 +74,18 @@ pub fn play_tape(
     history.overlaps_a_neighbor(result.garbled, i, revolution)
   }
 
-  // A booth pays one credit for each of its accepted orders, and for nothing else.
+  // Each play that a booth bought is counted once: it's left, spent on an accepted order, or
+  // cleared.
   claim result.credits.size == tape.layout.rotor.booths
   claim every booth, left in result.credits {
-    left + result.accepted.count(train => train.order.booth == booth)
+    left
+        + result.accepted.count(train => train.order.booth == booth)
+        + result.cleared.sum(clearing => history.credits_cleared(clearing, booth))
       == entries.sum(entry => history.plays_bought(entry, booth))
   }
+
+  // Only a booth's own clear takes its credit, and one that takes nothing isn't logged.
+  claim history.were_asked_for(result.cleared, entries)
 
   // The logs have every cent that was paid, and no more.
   claim result.cents == entries.sum(entry => history.cents_paid(entry))
@@ -108,6 +114,7 @@ pub fn play_tape(
       and outcome.accepted == machine.ledger.heard
     invariant outcome.garbled == customers.booths.history.garbled
     invariant outcome.refused == customers.booths.history.refused
+    invariant outcome.cleared == customers.booths.history.cleared
     invariant outcome.cents == customers.booths.history.takings()
     invariant outcome.answers() == machine.logged()
 
@@ -125,7 +132,7 @@ fn Outcome.add(edit self, log: Log) {
   proved require log.is_linked()
   claim @garbled == old @garbled + log.garbled() and @refused == old @refused + log.refused()
   claim @answers() == (old self).answers() + log.answers() and @accepted == old @accepted
-  claim @cents == old @cents + log.cents
+  claim @cents == old @cents + log.cents and @cleared == old @cleared + log.cleared()
 
   @cents += log.cents
   for (play, last) in log.plays { @plays.push((play, log.chain(last))) }

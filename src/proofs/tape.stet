@@ -105,7 +105,7 @@ proof fn fields_read_back(layout: Layout, code: Code, booth: Size, pause: u64) {
 
   (o, p, all) = (layout.operand_at, code.pause_at, layout.entry_mask)
   (a, b, c) = (pause <<% p, code.bits, u64(booth) << 1)
-  operand_mask = if b & 1 == 1 { layout.side_mask } else { 3 }
+  operand_mask = if b & 1 == 1 { layout.side_mask } else if b >> o & 7 == 7 { 7 } else { 3 }
   prove o < p <= 8 * layout.width and operand_mask == (u64(1) <<% (p - o)) - 1
   pause_stays_put(pause, o, p, layout.width)
   booth_stays_put(u64(booth), o, p)
@@ -118,6 +118,8 @@ proof fn fields_read_back(layout: Layout, code: Code, booth: Size, pause: u64) {
   field_of_union(a, b, c, 1, layout.booth_mask)
   field_of_union(a, b, c, o, operand_mask)
   prove word >> o & operand_mask == b >> o & operand_mask
+  prove if word >> o & 7 == 7 { word >> o & 3 == 3 } by bits
+  prove layout.pause_at(word) == p
 }
 
 proof fn field_of_union(a: u64, b: u64, c: u64, at: Int, mask: u64) {
