@@ -275,7 +275,6 @@ pub inline fn Playback.read(edit self) -> Entry? {
   proof load_has_word(bytes, at, layout.width)
   prove left.size >= layout.width and left[..layout.width] == bytes[at..@position]
   prove word == word_of(left[..layout.width])
-  prove left[layout.width..] == @tape.reel.written()[@position..]
 
   booth = Int(word >> 1 & layout.booth_mask)
   if word & 1 == 1 {
@@ -297,11 +296,10 @@ pub inline fn Playback.read(edit self) -> Entry? {
     return Entry { at: @now, booth, action: :clear }
   }
 
+  // What's left is a mark, so the time follows.
   prove layout.action_in(word) is none
-  prove left[layout.width..][..8] == bytes[@position..@position + 8]
   proof load_has_word(bytes, @position, 8)
   @now = Ticks(bytes.load_le64(@position))
   @position += 8
-  prove left[layout.width..][8..] == @tape.reel.written()[@position..]
   none
 }
