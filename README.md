@@ -51,6 +51,26 @@ with a memory, so that you can compare one timeline both ways:
 `orders` counts presses, and `trains` counts every try. `held` runs from the press to acceptance, and
 a wait still runs from the press to the needle.
 
+## Clearing a booth's credit
+When a party leaves, a `clear` line in the timeline cancels its booth's unused credit, with or
+without `--resend`:
+
+    1 19:40:00 window clear
+
+The listing says how much that was, unless there was none:
+
+    19:40:00.00  cleared  4 credits from window
+
+The totals add up all of the booths on a line after the takings, such as `cleared  13 credits`,
+which is left out if nothing was cancelled.
+
+- No money is given back, and later coins buy credit as usual.
+- A clear sends nothing down the wire, and leaves the sides that are waiting or playing alone.
+- Credit that an order still needs isn't cancelled. That's one credit while the booth's rotor turns
+  or, with `--resend`, one for each order that the box holds.
+- Without `--resend` that order may be garbled. Its credit then stays on the box, as any garbled
+  order's does, until it's used or the box is cleared again.
+
 ## Speed
 This makes 30,000 evenings in a busy diner, which is 8.6 million lines and 303 MB:
 
@@ -87,6 +107,7 @@ happens there, in order of time. A coin of 5, 10 or 25 cents buys 1, 2 or 6 play
 
     1 19:00:02 window coin 25
     1 19:00:05.5 window select 1B
+    1 19:40:00 window clear
 
 Both may have blank lines, and lines that begin with `#`. The exit code is 1 for a mistake in
 either, 2 for a bad option or a file that can't be read, and 3 if output was lost. A pipe that's
@@ -113,14 +134,16 @@ order waits from when the decoder has read it until its record is lifted. The re
 longer, as they run from the keys to the needle.
 - Without `--resend`, every press of the keys is refused, garbled or accepted, just once, and as the
   booth and the side that were pressed. Keys are refused only while that booth's rotor turns, or
-  when it has spent all that it bought before that tick.
+  when all that it bought before that tick has been spent or cleared.
 - With `--resend`, every press is refused or accepted, just once and as it was keyed, and orders are
   accepted in the order of their lines. Keys are refused only if the box holds that order, or has
-  taken one for each play that it bought before that tick.
+  taken one for each play that it bought before that tick and that hasn't been cleared.
 - No order comes from anywhere else.
 - A train is accepted if it has the wire to itself, and garbled if it overlaps another, even in step.
-- A booth's credit is what its coins bought, less one for each of its accepted orders. So a garbled
-  train costs nothing, and nobody pays for another booth's.
+- A booth's credit is what its coins bought, less one for each of its accepted orders, and less what
+  the logs say was cleared from it. So a garbled train costs nothing, and nobody pays for another
+  booth's.
+- Credit is cleared only from a booth that has a `clear` in that tick, and never logged as 0 credits.
 - The logs have every cent that was paid, and no more.
 - The run comes to an end, and by then each accepted order has been answered by exactly one play, of
   its own side.
@@ -135,7 +158,9 @@ longer, as they run from the keys to the needle.
 - With `--resend`, a box never holds more orders than its booth has credits, or two for one side. It
   refuses for the first reason that applies, and sends a new order at once just if it holds no other.
   Each verdict calls the oldest order that's still held, in the same tick.
-- A pin is raised just while an order waits for its side. It drops only as that side is played, and
+- A clear leaves its booth just one credit for each order that the box holds or is sending, and logs
+  the rest. It changes no other booth's credit, and starts or stops no order.
+ while an order waits for its side. It drops only as that side is played, and
   no later than the sweep after the one in which it went up. The carriage never parks meanwhile.
 - After each move of the gripper, every record is in its own slot with its A side up, apart from one
   that's in hand. That one's slot is empty, the carriage stays there, and it's flipped only for a B
@@ -167,7 +192,9 @@ proofs keep a history of the wall boxes (src/history.stet) and a ledger of the c
   timeline which is replaced during a run is read as one whole version.
 - Writing the report from the logs: the order of its lines, its walk along each play's orders, the
   waits and the totals. The timeline's reader and the report are compared with a plain version
-  (src/plain.tests), on made-up and damaged input.
+  (src/plain.tests), on made-up and damaged input. test/cleared.sh checks that the printed report
+  accounts for every play that was bought.
+- That a timeline with no `clear` prints what it did before there were clears (test/busy.sh).
 - That the cores do each job that they take and hand in its result (src/pipeline.stet), and that the
   answer is the same however the work is shared among them.
 
