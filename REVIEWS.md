@@ -1,0 +1,59 @@
+# Reviews
+
+## 2027-01-08, at eded956
+One bug, in reading the timeline. None was found in the machine's rules or in the report.
+
+### Bug: a timeline that's copied over during a run is read as a mix of both versions
+
+    yes '1 19:00:00 window coin 10' | head -n 8000000 > tmp/timeline
+    yes '1 19:00:00 corner coin 25' | head -n 8000000 > tmp/new
+    tmp/main --totals examples/diner.txt tmp/timeline &
+    sleep 0.01; kill -STOP $!; cp tmp/new tmp/timeline; kill -CONT $!; wait $!
+
+**Right answer.** Takings of $800000.00 with credit at `window` alone, or $2000000.00 with credit at
+`corner` alone. README.md said that a timeline which is replaced during a run is read as one whole
+version. Exit code 2 would do as well, which is what a file that shrinks gets.
+
+**What it did.** In 6 of 10 runs it exited with 0 and no warning, and printed totals that neither
+file has, such as:
+
+    takings  $1809346.55
+    credit   window 2542058, corner 40373850
+
+In 3 it exited with 1 for a mistake that neither file has, such as `line 2803723: the diner has no
+such booth`. In 1 it exited with 2 and `it's busy`.
+
+The pause only makes it easy to see. With no pause, 2 million lines and `STET_CORES=1`, a `cp` that
+began in the first 20 ms gave wrong totals in 11 of 80 runs, and on four cores in none of 80. Writing
+in place by `dd conv=notrunc` did it on one core and on four, even with an 840 KB file. Replacing the
+file by `mv` was right in all 2,360 runs.
+
+### For the owner to decide
+- **Should the next party be able to play on a cleared box?** This is the open question in NOTES.md.
+  Without `--resend`, and with examples/diner.txt:
+
+      1 19:00:00 window coin 25
+      1 19:00:00 door coin 5
+      1 19:00:01 door select 1A
+      1 19:00:01 window select 2A
+      1 19:00:01.5 window clear
+      1 20:00:00 window select 3A
+
+  The clear cancels 5 of the 6 credits. It keeps one for 2A, though that train has already
+  overlapped another and can't be accepted. An hour later 3A plays with no new coin, which is what
+  `clear` was meant to stop. With `--resend`, 2A spends that credit and 3A is refused.
+
+### Tried, and found right
+- 5,100 made-up diners and timelines, each with and without `--resend`, against a model that was
+  written for this review in another language. Every report matched byte for byte, and every mistake
+  had the right line. They had up to 257 booths, 2,100 records and 100,000 lines; presses and clears
+  in one tick, and a tick either side of a verdict; midnights; booths named `clear`, `coin` or `#`;
+  long and accented names; tabs, CR LF and byte-order marks; and damaged or cut-off text. They ran
+  from files, pipes and redirects, on one, two and four cores.
+- A link, a named pipe, a slow writer, a slow reader, and standard input that was partly read or
+  closed. A full disk, a timeline given twice over, and the listing piped back in.
+- Day 999999, songs of 999999:59, and numbers too large for 64 bits.
+- A million orders in one garbled chain or behind very long songs, 500,000 booths, 200,000 records
+  and a 200 MB comment. Each took under 2 s. Only their times and exit codes were checked.
+- A timeline with old Mac line endings that begins with `#` gives an empty report and exit code 0.
+  That's as NOTES.md says, and the owner has settled it.
