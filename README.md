@@ -128,16 +128,19 @@ it. It plays both sides in either direction, and parks where it is when no pin i
 ## What's proved
 These hold for any number of booths and records, and with or without `--resend` unless they say.
 
-**From end to end** (src/whole_run.stet). These start from the entries that were put on the tape,
-and stop at the logs that the report is written from. They hold however the tape is cut up. Here an
-order waits from when the decoder has read it until its record is lifted. The report's waits are
-longer, as they run from the keys to the needle.
+**From end to end** (src/whole_run.stet). The timeline's lines are read into entries on a *tape*,
+which is played in batches, and the report is written from *logs* of what happened. These rules hold
+from the tape to the logs, for batches of any size. Reading the lines and writing the report are
+only tested.
+
+Here an order waits from when the decoder accepts it until its record is lifted, which leaves out
+any time that a box holds it. The report's waits are longer, as they run from the keys to the needle.
 - Without `--resend`, every press of the keys is refused, garbled or accepted, just once, and as the
   booth and the side that were pressed. Keys are refused only while that booth's rotor turns, or
   when all that it bought before that tick has been spent or cleared.
 - With `--resend`, every press is refused or accepted, just once and as it was keyed, and orders are
-  accepted in the order of their lines. Keys are refused only if the box holds that order, or has
-  taken one for each play that it bought before that tick and that hasn't been cleared.
+  accepted in the order of their lines. Keys are refused only if the box holds that order, or when
+  all that it bought before that tick has been spent, cleared or kept for the orders that it holds.
 - No order comes from anywhere else.
 - A train is accepted if it has the wire to itself, and garbled if it overlaps another, even in step.
 - A booth's credit is what its coins bought, less one for each of its accepted orders, and less what
@@ -152,15 +155,15 @@ longer, as they run from the keys to the needle.
 - While an order waits, no other side plays more than twice.
 
 **Of the machine's parts.**
-- A train keeps its box busy for one revolution, and a booth with no credit can't send. The verdict
-  on a burst comes at the tick when its last rotor is home. A refusal is logged with a reason
-  that's true at that moment.
+- A train keeps its box busy for one revolution, and a booth with no credit can't send. The decoder
+  gives its verdict on a train, or on a chain of overlapping ones, at the tick when the last rotor
+  is home. A refusal is logged with a reason that's true at that moment.
 - With `--resend`, a box never holds more orders than its booth has credits, or two for one side. It
   refuses for the first reason that applies, and sends a new order at once just if it holds no other.
   Each verdict calls the oldest order that's still held, in the same tick.
 - A clear leaves its booth just one credit for each order that the box holds or is sending, and logs
   the rest. It changes no other booth's credit, and starts or stops no order.
- while an order waits for its side. It drops only as that side is played, and
+- A pin is raised just while an order waits for its side. It drops only as that side is played, and
   no later than the sweep after the one in which it went up. The carriage never parks meanwhile.
 - After each move of the gripper, every record is in its own slot with its A side up, apart from one
   that's in hand. That one's slot is empty, the carriage stays there, and it's flipped only for a B
@@ -168,8 +171,8 @@ longer, as they run from the keys to the needle.
   song is over and the record is back.
 
 **Of the code around it.**
-- A tape gives back just the entries that were put on it, in order, even if it was spliced. Whatever
-  the input, they're in order of time, and name only the diner's own booths and sides.
+- A tape gives back just the entries that were put on it, in order, even if it was joined from
+  parts. Whatever the input, they're in order of time, and name only the diner's booths and sides.
 - The quick reader of times agrees with the plain one on any bytes, and both accept just the times
   of a 24-hour clock, with up to three decimals.
 - The quick reader of lines makes one entry of each line that it counts, and its table of words never
@@ -188,8 +191,10 @@ proofs keep a history of the wall boxes (src/history.stet) and a ledger of the c
 - The number of each try, the times that orders are held, and that a run's time stays in proportion
   to the held orders (test/held.sh).
 - That the diner's file is read rightly, and that the carriage is given its playing times.
-- That each line of the timeline becomes the entry that it spells, or the right mistake, and that a
-  timeline which is replaced during a run is read as one whole version.
+- That each line of the timeline becomes the entry that it spells, or the right mistake.
+- That a timeline which is replaced during a run is read as one whole version. The tests only rename
+  another file over it, as `mv` does, or add lines to it. One that's overwritten in place, as by
+  `cp`, can be read as a mix of both versions with no warning. That's a known bug (REVIEWS.md).
 - Writing the report from the logs: the order of its lines, its walk along each play's orders, the
   waits and the totals. The timeline's reader and the report are compared with a plain version
   (src/plain.tests), on made-up and damaged input. test/cleared.sh checks that the printed report
