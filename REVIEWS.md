@@ -57,3 +57,45 @@ file by `mv` was right in all 2,360 runs.
   and a 200 MB comment. Each took under 2 s. Only their times and exit codes were checked.
 - A timeline with old Mac line endings that begins with `#` gives an empty report and exit code 0.
   That's as NOTES.md says, and the owner has settled it.
+
+## 2027-01-08, at f666692
+A second review, of what the one above didn't try. It found no new bug. The code hasn't changed, so
+the bug above is still open.
+
+### For the owner to decide
+- **Should a `#` note at the end of a line in the diner's file be skipped, or refused?** Today it's
+  read as part of the diner, and changes the report with exit code 0 and no warning:
+
+      sed '/^booths/s/$/  # from front to back/' examples/diner.txt > tmp/diner
+      examples/month.sh examples/diner.txt | tmp/main --totals tmp/diner
+
+  The note's five words become five more booths, so every train is longer. The month then has 126
+  garbled orders and 2496 plays, where it has 102 and 2520 without the note. The report never names
+  those booths, so nothing gives them away. A note after a record is refused unless it ends in a
+  time: `Last Call 2:12 # the label says 3:05` plays for 3:05, with the rest in its title.
+
+  This isn't counted as a bug, since README.md allows only whole lines as comments, and `#1` is a
+  fair name for a booth. But such a note is easy to write, and in a timeline it's refused.
+
+### Tried, and found right
+- The answers to very large inputs, where the review above checked only times. Twelve timelines of
+  200,000 to a million lines matched a new model byte for byte, with and without `--resend` and
+  `--totals`. They had up to 600,000 booths and 300,000 records, long garbled chains, clears, and
+  orders piled up behind very long songs. No listing took more than about 2 s.
+- A 4.7 GB timeline of 180 million lines: its takings, its clear, and a mistake on its last line.
+- The ticket's promise about timelines with no `clear`. The 30,000 busy evenings gave the same bytes
+  as a build of ef82288, from before clears, and the best of 11 times was within 6% in each mode.
+  The 14 given cases pass too.
+- 3,000 runs, eight at a time, with `STET_CORES` from 2 to 8, tiny batches, and some pinned to one
+  processor. None hung, and each printed what one core does.
+- Every change of one byte in a coin, a select and a clear line, 26,624 in all. The quick reader and
+  the word-by-word one gave the same report or the same mistake.
+- The example diner and evening, cut at every byte. A `record` line or a timeline's line that's cut
+  short is always refused. So are UTF-16, a folder, and the two files in the wrong order.
+- Signals during a run. An interrupted run never exits with 0, and one that's stopped and resumed
+  while it prints loses nothing.
+- A timeline typed at a terminal, sockets, pipes that don't block, and a reader or a writer that
+  stalls for 400 s. The listing appended to its own timeline. Output that's closed, or that meets a
+  limit on file size, gives exit code 3.
+- README.md's gap about the time that a box holds an order. When 24 booths keyed six songs each in
+  under a minute, all were accepted, the last after 12:20. That's about as fast as the wire allows.
