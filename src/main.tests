@@ -1,6 +1,7 @@
 // These tests run the real main on a simulated machine.
 import random
 import sim
+import tasks
 import server/scenarios { CommandResult, run_command, start_command }
 import ./plain
 import ./samples
@@ -590,4 +591,94 @@ test "a timeline is read as one whole version, whenever another is saved" with s
 
 test "lines that are added to a timeline are read all or not at all" with scenarios {
   expect count_during(() => io.append_lines("timeline", coins(2, 25))) is "20\n" | "70\n"
+}
+
+type Save = rename_over | empty_and_write | write_in_place
+
+fn save(way: Save, name: Str, contents: [u8]) {
+  path: Path = "./{name}"
+  if way is :rename_over { return io.save(path, contents) }
+
+  file = io.open_to_write(path)
+  if way is :empty_and_write { file.resize(0) }
+  file.write_at(0, contents)
+  file.resize(contents.size)
+}
+
+// Comments out some of the lines, and may damage one. Long comments between them make the file take
+// several reads, and two versions often have the same size.
+fn any_version(edit rng: random.Rng, text: Str) -> List<u8> {
+  var kept = List<u8>(), version = List<u8>()
+  for line in text.lines() {
+    kept.extend("{if rng.below(5) == 0 { "#" } else { " " }}{line}\n")
+  }
+
+  if rng.below(4) == 0 { samples.damage(edit rng, edit kept) }
+  comment = "#".repeat(if rng.below(4) == 0 { 1 + rng.below(3000) } else { 2000 })
+  for line in kept.split('\n') { version.extend(concat([line, "\n", comment, "\n"])) }
+  version
+}
+
+// Runs the command over and over, with the second version saved before each file operation in turn.
+fn expect_one_version(name: Str, first: [u8], second: [u8], way: Save, refusal: CommandResult) {
+  var answers = List<CommandResult>()
+  for version in [first, second] {
+    scenarios.write_file(name, version)
+    answers.push(run_command("diner evening"))
+  }
+
+  if way is not :rename_over { answers.push(refusal) }
+
+  var operation = 1
+  loop {
+    scenarios.write_file(name, first)
+    _ = tasks.sleep(1s)  // so that the two versions have different times
+    (answer, saved) = sim.pause_at_file_operation(
+      operation,
+      1m,
+      () => run_command("diner evening"),
+      _ => save(way, name, second),
+    )
+
+    expect answers.has(answer)
+    if saved is none { break }
+    operation += 1
+  }
+
+  expect operation > 1
+}
+
+test "an answer comes from one whole version of each file" (seed: u32, way: Save, is_diner: Bool)
+    with scenarios {
+  set_time_limit(120s)
+  var rng = random.new(seed)
+  name = if is_diner { "diner" } else { "evening" }
+  text = if is_diner { "booths a\n{diner_text}\nbooths b c" } else { "{evening}" }
+  (first, second) = (any_version(edit rng, text), any_version(edit rng, text))
+  refusal = failure(2, "{name} changed while it was being read")
+  with_tool(() => expect_one_version(name, first, second, way, refusal))
+}
+
+// A command that reads the evening in small parts, and prints its entries or its mistake.
+fn list_entries() -> u8 {
+  vocabulary = Vocabulary(samples.diner_of(diner_text)) catch _ { panic("the diner is right") }
+  whole = input.read_timeline("evening", vocabulary, 5000) catch e {
+    return if e is Mistake(mistake) {
+      io.report(1, "{mistake.line}: {mistake.problem.message}")
+    } else {
+      2
+    }
+  }
+
+  Console.print("{samples.entries_on(whole.tape)}")
+  0
+}
+
+test "the parts of a timeline come from one whole version" (seed: u32, way: Save) with scenarios {
+  set_time_limit(120s)
+  var rng = random.new(seed)
+  (first, second) = (any_version(edit rng, evening), any_version(edit rng, evening))
+  scenarios.run(list_entries, autostart: false, () => {
+    expect_one_version("evening", first, second, way, CommandResult { exit_code: 2 })
+  })
 }
