@@ -20,6 +20,7 @@
 9. Every play that a booth's coins bought is counted just once: it's spent on an accepted order, or
    cleared, or still that booth's credit at the end.
 10. A `clear` takes credit from its own booth alone.
+11. A report, or a mistake that I'm told of, comes from one whole version of each of my files.
 
 ## Other rules
 - A rotor has a contact for each booth and each slot, so a larger diner has longer trains and more

@@ -2,6 +2,7 @@
 // and all cores read those.
 import cores
 import io
+import ./one_version
 import ./timeline { Mistake, Timeline, Vocabulary }
 
 const byte_order_mark = "\u{feff}"
@@ -11,19 +12,25 @@ pub fn read_timeline(path: Path?, vocabulary: Vocabulary, part_size: Size = 1 <<
   require part_size > 0
 
   // It's opened just once, since its name may lead to another file a moment later.
-  opened = open(path)
-  reader = if opened is some(file) { file.reader() } else { io.stdin() }
-  if opened is some(file) and reader.size() is some(size) and size > part_size {
-    return read_in_parts(file, size, vocabulary, part_size)
-  }
-
-  var whole = Timeline(vocabulary)
-  read_lines(reader, vocabulary, edit whole)
-  whole
+  file = open(path) else return read_in_order(io.stdin(), vocabulary)
+  one_version.read_file(file, () => {
+    reader = file.reader()
+    if reader.size() is some(size) and size > part_size {
+      read_in_parts(file, size, vocabulary, part_size)
+    } else {
+      read_in_order(reader, vocabulary)
+    }
+  })
 }
 
 fn open(path: Path?) -> io.File? {
   if path is some(named) { io.open(named) } else { io.open_stdin() }
+}
+
+fn read_in_order(take reader: io.Reader, vocabulary: Vocabulary) -> Timeline {
+  var whole = Timeline(vocabulary)
+  read_lines(reader, vocabulary, edit whole)
+  whole
 }
 
 fn read_in_parts(file: io.File, size: Size, vocabulary: Vocabulary, part_size: Size) -> Timeline {

@@ -6,6 +6,7 @@ import cores
 import io
 import ./diner { Diner }
 import ./input
+import ./one_version { Changed }
 import ./pipeline
 import ./timeline { Mistake, Timeline, Vocabulary }
 
@@ -22,11 +23,19 @@ Options is cli.Cli {
 }
 
 type BadInput { message: LogLine }
+type ChangedInput { source: LogLine }
 type OutputLost { reason: io.Error }
 
 fn read_diner(file: cli.File) -> Diner {
+  opened = io.open(file.path())
+  one_version.read_file(opened, () => parse_diner(file, opened.reader())) catch Changed(_) {
+    fail ChangedInput { source: "{file}" }
+  }
+}
+
+fn parse_diner(file: cli.File, take reader: io.Reader) -> Diner {
   var result = Diner(), number = 0
-  io.reader(file.path()).each_line(line => {
+  reader.each_line(line => {
     number += 1
     result.add_line(line) catch problem {
       fail BadInput { message: "{file}, line {number}: {problem.message}" }
@@ -38,9 +47,15 @@ fn read_diner(file: cli.File) -> Diner {
 }
 
 fn read_timeline(file: cli.File?, diner: Diner) -> Timeline {
-  input.read_timeline(file?.path(), Vocabulary(diner)) catch Mistake { line, problem } {
-    source: LogLine = if file is some(named) { "{named}" } else { "standard input" }
-    fail BadInput { message: "{source}, line {line}: {problem.message}" }
+  source: LogLine = if file is some(named) { "{named}" } else { "standard input" }
+  input.read_timeline(file?.path(), Vocabulary(diner)) catch e {
+    match e {
+      Mistake { line, problem } => fail BadInput {
+        message: "{source}, line {line}: {problem.message}",
+      }
+      Changed(_) => fail ChangedInput { source }
+      io.Error(reason) => fail reason
+    }
   }
 }
 
@@ -64,6 +79,8 @@ fn main() -> u8 {
   run(options) catch e {
     return match e {
       BadInput(bad) => io.report(1, "jukebox: {bad.message}")
+      ChangedInput(changed) =>
+        io.report(2, "jukebox: {changed.source} changed while it was being read")
       io.Error(reason) => io.report(2, "jukebox: {reason}")
       OutputLost(lost) => io.report(3, "jukebox: the output is incomplete: {lost.reason}")
     }

@@ -553,7 +553,11 @@ test "made-up evenings agree with the plain version" (seed: u32, is_damaged: Boo
 // A command that reads the timeline in tiny parts, and prints the cents in it.
 fn count_cents() -> u8 {
   vocabulary = Vocabulary(samples.diner_of(diner_text)) catch _ { return 1 }
-  whole = input.read_timeline("timeline", vocabulary, 1) catch _ { return 1 }
+  whole = input.read_timeline("timeline", vocabulary, 1) catch e {
+    if e is Changed(_) { Console.print("changed") }
+    return 1
+  }
+
   entries = samples.entries_on(whole.tape)
   Console.print(
     "{entries.sum(entry => if entry.action is :insert(coin) { coin.cents } else { 0 })}"
@@ -589,8 +593,10 @@ test "a timeline is read as one whole version, whenever another is saved" with s
   expect printed == "20\n" or printed == "{count * cents}\n"
 }
 
-test "lines that are added to a timeline are read all or not at all" with scenarios {
-  expect count_during(() => io.append_lines("timeline", coins(2, 25))) is "20\n" | "70\n"
+test "lines that are added to a timeline are read all or not at all, or it's refused"
+    with scenarios {
+  printed = count_during(() => io.append_lines("timeline", coins(2, 25)))
+  expect printed is "20\n" | "70\n" | "changed\n"
 }
 
 type Save = rename_over | empty_and_write | write_in_place
@@ -620,14 +626,16 @@ fn any_version(edit rng: random.Rng, text: Str) -> List<u8> {
 }
 
 // Runs the command over and over, with the second version saved before each file operation in turn.
-fn expect_one_version(name: Str, first: [u8], second: [u8], way: Save, refusal: CommandResult) {
+fn expect_one_version(name: Str, first: [u8], second: [u8], way: Save) {
   var answers = List<CommandResult>()
   for version in [first, second] {
     scenarios.write_file(name, version)
     answers.push(run_command("diner evening"))
   }
 
-  if way is not :rename_over { answers.push(refusal) }
+  if way is not :rename_over {
+    answers.push(failure(2, "{name} changed while it was being read"))
+  }
 
   var operation = 1
   loop {
@@ -655,18 +663,17 @@ test "an answer comes from one whole version of each file" (seed: u32, way: Save
   name = if is_diner { "diner" } else { "evening" }
   text = if is_diner { "booths a\n{diner_text}\nbooths b c" } else { "{evening}" }
   (first, second) = (any_version(edit rng, text), any_version(edit rng, text))
-  refusal = failure(2, "{name} changed while it was being read")
-  with_tool(() => expect_one_version(name, first, second, way, refusal))
+  with_tool(() => expect_one_version(name, first, second, way))
 }
 
 // A command that reads the evening in small parts, and prints its entries or its mistake.
 fn list_entries() -> u8 {
   vocabulary = Vocabulary(samples.diner_of(diner_text)) catch _ { panic("the diner is right") }
   whole = input.read_timeline("evening", vocabulary, 5000) catch e {
-    return if e is Mistake(mistake) {
-      io.report(1, "{mistake.line}: {mistake.problem.message}")
-    } else {
-      2
+    return match e {
+      Mistake(mistake) => io.report(1, "{mistake.line}: {mistake.problem.message}")
+      Changed(_) => io.report(2, "jukebox: evening changed while it was being read")
+      io.Error(reason) => io.report(2, "{reason}")
     }
   }
 
@@ -679,6 +686,6 @@ test "the parts of a timeline come from one whole version" (seed: u32, way: Save
   var rng = random.new(seed)
   (first, second) = (any_version(edit rng, evening), any_version(edit rng, evening))
   scenarios.run(list_entries, autostart: false, () => {
-    expect_one_version("evening", first, second, way, CommandResult { exit_code: 2 })
+    expect_one_version("evening", first, second, way)
   })
 }

@@ -16,6 +16,7 @@ redirected() { exec "$PROGRAM" --totals "$diner" < timeline; }
 
 copy_over() { cp quarters timeline; }
 write_over() { dd if=quarters of=timeline bs=1048576 conv=notrunc 2> /dev/null; }
+rename_over() { ln quarters new && mv new timeline; }
 
 # Starts $run on the dimes, and pauses it for $save after $delay seconds, unless it's over by then.
 save_during_run() {
@@ -41,11 +42,21 @@ expect_whole_report() {
     wrong "expected the report of one version"
 }
 
+delays='0.01 0.02 0.005 0.05 0.002 0.1'
+
+expect_no_refusal() {
+  run=$1 save=$2
+  for delay in $delays; do
+    save_during_run
+    expect_whole_report
+  done
+}
+
 # A pause may come before the reading or after it, so this goes on until one has come during it.
 expect_refusal() {
   run=$1 save=$2
   for _ in 1 2 3 4 5; do
-    for delay in 0.01 0.02 0.005 0.05 0.002 0.1; do
+    for delay in $delays; do
       save_during_run
       [ "$code" = 2 ] || { expect_whole_report; continue; }
       [ ! -s out ] && [ "$(cat err)" = "jukebox: $3 changed while it was being read" ] ||
@@ -60,3 +71,10 @@ expect_refusal() {
 expect_refusal on_one_core copy_over timeline
 expect_refusal named write_over timeline
 expect_refusal redirected copy_over "standard input"
+expect_no_refusal on_one_core rename_over
+
+# A named pipe's time changes as it's written, which is no reason to refuse it.
+mkfifo pipe
+timeout 60 sh -c 'cat dimes > pipe' &
+"$PROGRAM" --totals "$diner" pipe | cmp - dimes.out
+wait
