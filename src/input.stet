@@ -12,7 +12,7 @@ pub fn read_timeline(path: Path?, vocabulary: Vocabulary, part_size: Size = 1 <<
   require part_size > 0
 
   // It's opened just once, since its name may lead to another file a moment later.
-  file = open(path) else return read_in_order(io.stdin(), vocabulary)
+  file = open(path) else return one_version.read_stdin(() => read_in_order(io.stdin(), vocabulary))
   one_version.read_file(file, () => {
     reader = file.reader()
     if reader.size() is some(size) and size > part_size {

@@ -3,8 +3,8 @@
 set -eu
 diner=$(dirname "$0")/../examples/diner.txt
 
-yes '1 19:00:00 window coin 10' | head -n 4000000 > dimes
-yes '1 19:00:00 corner coin 25' | head -n 4000000 > quarters
+{ echo '# A heading'; yes '1 19:00:00 window coin 10' | head -n 4000000; } > dimes
+{ echo '# A heading'; yes '1 19:00:00 corner coin 25' | head -n 4000000; } > quarters
 "$PROGRAM" --totals "$diner" dimes > dimes.out
 "$PROGRAM" --totals "$diner" quarters > quarters.out
 grep -qF 'takings  $400000.00' dimes.out
@@ -13,6 +13,8 @@ grep -qF 'takings  $1000000.00' quarters.out
 named() { exec "$PROGRAM" --totals "$diner" timeline; }
 on_one_core() { export STET_CORES=1; named; }
 redirected() { exec "$PROGRAM" --totals "$diner" < timeline; }
+partly_read() { { read -r _; exec "$PROGRAM" --totals "$diner"; } < timeline; }
+open_to_write() { exec "$PROGRAM" --totals "$diner" <> timeline; }
 
 copy_over() { cp quarters timeline; }
 write_over() { dd if=quarters of=timeline bs=1048576 conv=notrunc 2> /dev/null; }
@@ -71,7 +73,11 @@ expect_refusal() {
 expect_refusal on_one_core copy_over timeline
 expect_refusal named write_over timeline
 expect_refusal redirected copy_over "standard input"
+expect_refusal partly_read copy_over "standard input"
+expect_refusal open_to_write write_over "standard input"
 expect_no_refusal on_one_core rename_over
+expect_no_refusal redirected rename_over
+expect_no_refusal partly_read rename_over
 
 # A named pipe's time changes as it's written, which is no reason to refuse it.
 mkfifo pipe
