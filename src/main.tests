@@ -1,4 +1,5 @@
 // These tests run the real main on a simulated machine.
+import file_details
 import random
 import sim
 import tasks
@@ -599,16 +600,19 @@ test "lines that are added to a timeline are read all or not at all, or it's ref
   expect printed is "20\n" | "70\n" | "changed\n"
 }
 
-type Save = rename_over | empty_and_write | write_in_place
+type Save = rename_over | keep_backup | empty_and_write | write_in_place | write_and_keep_time
 
 fn save(way: Save, name: Str, contents: [u8]) {
   path: Path = "./{name}"
-  if way is :rename_over { return io.save(path, contents) }
+  if way is :keep_backup { io.rename(path, "{path}.bak") }
+  if way is :rename_over | :keep_backup { return io.save(path, contents) }
 
   file = io.open_to_write(path)
+  modified = file.stat().modified
   if way is :empty_and_write { file.resize(0) }
   file.write_at(0, contents)
   file.resize(contents.size)
+  if way is :write_and_keep_time { file_details.set_metadata(file, modified: modified) }
 }
 
 // Comments out some of the lines, and may damage one. Long comments between them make the file take
@@ -633,7 +637,7 @@ fn expect_one_version(name: Str, first: [u8], second: [u8], way: Save) {
     answers.push(run_command("diner evening"))
   }
 
-  if way is not :rename_over {
+  if way is not :rename_over | :keep_backup {
     answers.push(failure(2, "{name} changed while it was being read"))
   }
 

@@ -18,6 +18,7 @@ open_to_write() { exec "$PROGRAM" --totals "$diner" <> timeline; }
 
 copy_over() { cp quarters timeline; }
 write_over() { dd if=quarters of=timeline bs=1048576 conv=notrunc 2> /dev/null; }
+write_and_keep_time() { write_over && touch -r dimes timeline; }
 rename_over() { ln quarters new && mv new timeline; }
 
 # Starts $run on the dimes, and pauses it for $save after $delay seconds, unless it's over by then.
@@ -78,6 +79,7 @@ expect_refusal open_to_write write_over "standard input"
 expect_no_refusal on_one_core rename_over
 expect_no_refusal redirected rename_over
 expect_no_refusal partly_read rename_over
+expect_no_refusal on_one_core write_and_keep_time
 
 # A named pipe's time changes as it's written, which is no reason to refuse it.
 mkfifo pipe
