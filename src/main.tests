@@ -489,6 +489,54 @@ test "a line of the wrong form is told all three forms" with scenarios {
   })
 }
 
+test "a note at the end of a line of the diner is refused" with scenarios {
+  booths = "booths window corner counter"
+  first = "record Rita Vale | Cherry Pie 0:10 | Route 9 0:20"
+  second = "record The Del-Rays | Saturday 0:10 | The Phone 0:20"
+  worn = "record Rita Vale # worn | Cherry Pie 0:10 | Route 9 0:20"
+  (options, text, line) = each(
+    ("", "{booths}  # from front to back\n{first}\n{second}\n", 1),
+    ("", "{booths}\n{first}\n{second} # the label says 3:05\n", 3),
+    ("--totals --resend ", "booths window corner\r\nbooths counter\t#\r\n{first}\n{second}\n", 2),
+    ("", "{booths}\n{worn}\n{second}\n", 2),
+  )
+
+  with_tool(() => {
+    scenarios.write_file("diner", text)
+    lines = "1 19:00:00 window coin 5\n1 19:00:01 window select 2B\n"
+    expect run_command("{options}diner", input: lines)
+      == failure(1, "diner, line {line}: a comment needs a line of its own")
+  })
+}
+
+test "a # in a longer word is ordinary text" with scenarios {
+  text = """
+    # The back room
+    booths #1 #2
+      # from front to back
+    record The C# Trio | Love Potion #9 0:10 | Route 9 0:20
+
+    """
+
+  report = """
+    Day 1
+      19:00:03.64  playing  1A Love Potion #9, by The C# Trio (#2 waited 0:03)
+    Totals
+      orders   1: 1 accepted, 0 garbled, 0 refused
+      plays    1, with 0 orders merged
+      waits    0:03 on average, 0:03 at most
+      takings  $0.10
+      credit   #2 1
+
+    """
+
+  with_tool(() => {
+    scenarios.write_file("diner", text)
+    expect run_command("diner", input: "1 19:00:00 #2 coin 10\n1 19:00:01 #2 select 1A\n")
+      == CommandResult { stdout: report }
+  })
+}
+
 test "a reader that goes away ends the tool with 141" with scenarios {
   with_tool(() => {
     process = start_command("diner evening")
