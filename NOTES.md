@@ -21,6 +21,7 @@
    cleared, or still that booth's credit at the end.
 10. A `clear` takes credit from its own booth alone.
 11. A report, or a mistake that I'm told of, comes from one whole version of each of my files.
+12. A `#` by itself never becomes a booth, or a word of an artist or a title.
 
 ## Other rules
 - A rotor has a contact for each booth and each slot, so a larger diner has longer trains and more

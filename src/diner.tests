@@ -56,3 +56,8 @@ test "a comment changes nothing, whatever its bytes" (bytes: List<u8>) {
 test "a title can't contain a tab" {
   expect diner_of("booths a\nrecord A | Blue\tNeon 1:00 | Y 1:00") fails :bad_name
 }
+
+test "no name has a # as a word by itself" {
+  expect Name.of(each("#", "# a", "a #", "a # b")) is none
+  expect Name.of(each("#1", "##", "C# Trio", "Love Potion #9", "a|#")) is not none
+}
