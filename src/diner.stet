@@ -23,6 +23,7 @@ pub type Diner {
 pub table Problem | message: LogLine {
   not_text        | "the line isn't printable UTF-8"
   unknown_line    | "a line has to begin with booths or record"
+  inline_comment  | "a comment needs a line of its own"
   repeated_booth  | "two booths have the same name"
   bad_record      | "expected record ARTIST | TITLE M:SS | TITLE M:SS"
   bad_name        | "a name or a title can't contain a tab or another control character"
@@ -36,6 +37,7 @@ pub fn Diner.new() -> Diner { Diner { booths: [], songs: [], numbers: Map() } }
 pub fn Diner.add_line(edit self, bytes: [u8]) {
   trimmed = bytes.trim()
   if trimmed.is_empty() or trimmed.starts_with("#") { return }
+  if has_inline_comment(trimmed) { fail Problem.inline_comment }
   line = trimmed.utf8() else fail Problem.not_text
   if line.chars.any(c => c != '\t' and c.is_unsafe_to_print()) { fail Problem.not_text }
 
@@ -76,6 +78,15 @@ pub fn Diner.find_side(self, keys: [u8]) -> Size? {
 
   slot = try keys[..keys.size - 1].parse_digits(10)
   if 1 <= slot <= @songs.size / 2 { 2 * (slot - 1) + face } else { none }
+}
+
+// On a record's line, a bar ends a word too.
+fn has_inline_comment(line: [u8]) -> Bool {
+  match line.words().first() {
+    some("booths") => has_lone_hash(line)
+    some("record") => line.split('|').any(has_lone_hash)
+    else => false
+  }
 }
 
 fn after_word(line: Str, word: Str) -> Str? {

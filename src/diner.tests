@@ -61,3 +61,50 @@ test "no name has a # as a word by itself" {
   expect Name.of(each("#", "# a", "a #", "a # b")) is none
   expect Name.of(each("#1", "##", "C# Trio", "Love Potion #9", "a|#")) is not none
 }
+
+test "a note is called a comment, whatever else it would make wrong" {
+  line = each(
+    "booths a # a",
+    "booths #",
+    "booths a # \u{1b}",
+    "record A | X 1:00 | Y 1:00 # worn",
+    "record A | X 1:00 | Y 1:00 # this | that",
+    "record A #| X 1:00 | Y 1:00",
+    "record A |# 1:00 | Y 1:00",
+  )
+
+  expect diner_of(line) fails :inline_comment
+  expect diner_of("booth a # b") fails :unknown_line
+}
+
+test "a # in a longer word is part of a name" {
+  diner = diner_of("booths #front ## a|#\nrecord C#|#9 1:00|Y 1:00")
+  expect diner.booths.join(" ") == "#front ## a|#"
+  expect diner.songs[0] == Song { artist: "C#", title: "#9", length: 3000 }
+}
+
+test "a line is refused for a comment just if a # stands alone" (
+  is_record: Bool,
+  insertions: List<(u8, u8)>,
+) {
+  (keyword, ends) = if is_record { ("record", " \t|") } else { ("booths", " \t") }
+  var rest = copy "A | X 1:00 | Y 2:00".bytes
+  for (at, choice) in insertions {
+    rest.insert(Int(at) % (rest.size + 1), "### \t|x"[choice % 7])
+  }
+
+  padded = concat([" ", rest, " "])
+  var stands_alone = false
+  for at in 1..=rest.size {
+    if padded[at] == '#' and ends.has(padded[at - 1]) and ends.has(padded[at + 1]) {
+      stands_alone = true
+    }
+  }
+
+  var diner = Diner(), is_refused = false
+  diner.add_line(concat([keyword, " ", rest])) catch problem {
+    is_refused = problem is :inline_comment
+  }
+
+  expect is_refused == stands_alone
+}
