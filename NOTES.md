@@ -1,10 +1,7 @@
 # Notes
 
 ## Open questions
-- **Should a `clear` also cancel the credit of a train that turns out to be garbled?** Today it
-  doesn't. Without `--resend`, a `clear` while the booth's rotor turns leaves one credit for that
-  train (rule 2). If the train is garbled, the booth keeps that credit (rule 1), so the next party
-  can use it unless the box is cleared again.
+None.
 
 ## Rules that must always hold
 1. If my train overlaps another on the wire, no song is selected by it and I keep my credit.
@@ -38,6 +35,8 @@
 - A `clear` stops no order. It leaves one credit for each order that the box holds or, without
   `--resend`, one while its rotor turns. Once the rotor is home that credit is unused again, even if
   the garbled chain goes on.
+- A `clear` doesn't cancel the credit of a train that turns out to be garbled. Without `--resend`,
+  the next party can use that credit, unless the box is cleared again.
 - An order that merges with a waiting one still costs a credit.
 - The side that's playing isn't waiting. Its pin drops when the record is lifted, so an order that
   arrives after that gets a play of its own.

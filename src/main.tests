@@ -466,6 +466,49 @@ test "a clear leaves the credit of an order that's on its way" with scenarios {
     """)
 }
 
+test "a clear doesn't cancel the credit of a train that turns out to be garbled" with scenarios {
+  lines = """
+    1 19:00:00 window coin 25
+    1 19:00:00 corner coin 5
+    1 19:00:01 corner select 1A
+    1 19:00:01 window select 2A
+    1 19:00:01.3 window clear
+    1 20:00:00 window select 1A
+    """
+
+  expect_report("", lines, """
+    Day 1
+      19:00:01.30  cleared  5 credits from window
+      19:00:01.62  garbled  1A from corner, 2A from window
+      20:00:02.72  playing  1A Cherry Pie, by Rita Vale (window waited 0:03)
+    Totals
+      orders   3: 1 accepted, 2 garbled, 0 refused
+      plays    1, with 0 orders merged
+      waits    0:03 on average, 0:03 at most
+      takings  $0.30
+      cleared  5 credits
+      credit   corner 1
+    """)
+
+  expect_report("--resend", lines, """
+    Day 1
+      19:00:01.30  cleared  5 credits from window
+      19:00:01.62  garbled  1A from corner, 2A from window
+      19:00:04.34  playing  1A Cherry Pie, by Rita Vale (corner waited 0:03)
+      19:00:18.54  playing  2A Saturday, by The Del-Rays (window waited 0:18)
+      20:00:00.00  refused  1A from window: no credit
+    Totals
+      orders   3: 2 accepted, 1 refused
+      trains   4 sent, 2 garbled
+      held     0:02 on average, 0:02 at most
+      plays    2, with 0 orders merged
+      waits    0:10 on average, 0:18 at most
+      takings  $0.30
+      cleared  5 credits
+      credit   none left
+    """)
+}
+
 fn failure(exit_code: u8, message: Str) -> CommandResult {
   CommandResult { exit_code, stderr: "jukebox: {message}\n" }
 }
