@@ -8,7 +8,7 @@ import ./pulses { Rotor }
 // A booth, an artist or a title, which the report prints.
 pub type Name = Text where not it.chars.any(c => c.is_unsafe_to_print()) and not has_lone_hash(it)
 
-fn has_lone_hash(text: [u8]) -> Bool { text.words().any(word => word == "#") }
+fn has_lone_hash(text: [u8]) -> Bool { text.has('#') and text.words().any(word => word == "#") }
 
 pub data Song { artist: Name, title: Name, length: Ticks }
 
