@@ -109,9 +109,37 @@ happens there, in order of time. A coin of 5, 10 or 25 cents buys 1, 2 or 6 play
     1 19:00:05.5 window select 1B
     1 19:40:00 window clear
 
-Both may have blank lines, and lines that begin with `#`. The exit code is 1 for a mistake in
-either, 2 for a bad option or a file that can't be read, and 3 if output was lost. A pipe that's
-closed early, as by `| head`, ends the command quietly with 141.
+Both may have blank lines, and comments, which are lines that begin with `#`. A comment needs a line
+of its own, so on a `booths` or `record` line, a `#` that's a word by itself is a mistake. Spaces
+and tabs end a word, and so do a record's bars. A `#` in a longer word is ordinary text, as in the
+booth `#1` or the title `Love Potion #9`. So a note with no space after its `#` isn't noticed:
+`booths window #front` names two booths.
+
+The exit code is 1 for a mistake in either file, 2 for a bad option or a file that can't be read or
+changes as it's read, and 3 if output was lost. A pipe that's closed early, as by `| head`, ends the
+command quietly with 141.
+
+### Saving a file during a run
+A report or a mistake comes from one whole version of each file. If one is written to while it's
+being read, even just to add lines, the command prints no report and exits with 2:
+
+    jukebox: timeline changed while it was being read
+
+That goes for the diner, the timeline, and a file that's given as standard input. Renaming another
+file over it, as `mv` does, is always safe, and gives the report of one version.
+
+A change is seen by the file's size and its time of modification. If only its time of status change
+moves, as after a rename or a save that puts the old time back, the file is read again, and refused
+if that happens in four readings running. These changes can't be noticed:
+- A save that's part done when the reading begins, and starts no further write until it's over, as
+  when the saving program is paused or is in one long write. The file is read as it stands.
+- One that leaves the size and both times as they were. It may come within a tick of the disk's
+  clock after the last change (a few milliseconds, or 2 s on FAT), through a memory mapping, or
+  from another machine on a network disk.
+- Any change to a file that comes through a pipe, as from `cat timeline |`.
+- A save that keeps the size and puts the time back, if the file is standard input and was partly
+  read already or is open for writing too (`<>`). On a system with no /dev/stdin, no change to such
+  a file is noticed.
 
 ## The machine
 Everything runs on one clock, with ticks of 20 ms. A rotor sends 25 pulses a second, in four groups:
@@ -192,9 +220,9 @@ proofs keep a history of the wall boxes (src/history.stet) and a ledger of the c
   to the held orders (test/held.sh).
 - That the diner's file is read rightly, and that the carriage is given its playing times.
 - That each line of the timeline becomes the entry that it spells, or the right mistake.
-- That a timeline which is replaced during a run is read as one whole version. The tests only rename
-  another file over it, as `mv` does, or add lines to it. One that's overwritten in place, as by
-  `cp`, can be read as a mix of both versions with no warning. That's a known bug (REVIEWS.md).
+- That a file which is saved during a run is read as one whole version, or refused. The tests save
+  made-up diners and timelines in five ways, before each file operation in turn. test/saved_over.sh
+  tries the built program, with standard input too.
 - Writing the report from the logs: the order of its lines, its walk along each play's orders, the
   waits and the totals. The timeline's reader and the report are compared with a plain version
   (src/plain.tests), on made-up and damaged input. test/cleared.sh checks that the printed report
@@ -204,6 +232,7 @@ proofs keep a history of the wall boxes (src/history.stet) and a ledger of the c
   answer is the same however the work is shared among them.
 
 ## What's checked at run time
+- That no booth, artist or title has a `#` as a word by itself. Each is checked as it's made.
 - That a job which is handed in is one that the agenda gave out, and is still waiting for.
 - That each batch which reaches the carriage begins at the tick where the one before it ended.
 - Indexes, sums and the other conditions on calls that aren't proved. A failed check stops the

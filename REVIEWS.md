@@ -99,3 +99,6 @@ the bug above is still open.
   limit on file size, gives exit code 3.
 - README.md's gap about the time that a box holds an order. When 24 booths keyed six songs each in
   under a minute, all were accepted, the last after 12:20. That's about as fast as the wire allows.
+
+## Since those reviews
+The bug is fixed, and the owner has settled both questions. README.md and NOTES.md have the rules.
