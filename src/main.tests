@@ -7,7 +7,7 @@ import server/scenarios { CommandResult, run_command, start_command }
 import ./plain
 import ./samples
 
-const diner_text = """
+const two_booths = """
   booths window corner
   record The Comets | Blue Neon 2:00 | Last Call 1:00
   record Rita Vale | Cherry Pie 0:30 | Rain 0:45
@@ -35,9 +35,9 @@ const evening_totals = """
 
   """
 
-fn with_tool(scene: fn()) {
-  files = [("diner", diner_text), ("evening", evening), ("empty", ""), ("bad", "\nbooths a a")]
-  scenarios.run(main, autostart: false, files: files.map(x => (x.0, x.1.bytes)), scene)
+// Runs a scene on a machine that has the command, and the two files "diner" and "evening".
+fn with_files(diner: [u8], timeline: [u8], scene: fn()) {
+  scenarios.run(main, autostart: false, files: [("diner", diner), ("evening", timeline)], scene)
 }
 
 // Worked out by hand. A revolution takes 0.58 s, so 1A is lifted at 10.68 and back in its slot
@@ -54,7 +54,7 @@ test "an evening with every kind of line" with scenarios {
 
     """
 
-  with_tool(() => {
+  with_files(two_booths, evening, () => {
     expect run_command("diner evening") == CommandResult { stdout: listing + evening_totals }
     expect run_command("diner", input: evening)
       == CommandResult { stdout: listing + evening_totals }
@@ -63,8 +63,8 @@ test "an evening with every kind of line" with scenarios {
 }
 
 test "an empty timeline has only totals" with scenarios {
-  with_tool(() => {
-    expect run_command("diner empty").stdout == """
+  with_files(two_booths, "", () => {
+    expect run_command("diner evening").stdout == """
       Totals
         orders   0: 0 accepted, 0 garbled, 0 refused
         plays    0, with 0 orders merged
@@ -75,21 +75,92 @@ test "an empty timeline has only totals" with scenarios {
   })
 }
 
-// Runs a timeline in a diner whose rotors take 0.62 s to go round.
-fn expect_report(options: Str, lines: Str, report: Str) {
-  with_tool(() => {
-    scenarios.write_file(
-      "diner",
-      """
-        booths window corner counter
-        record Rita Vale | Cherry Pie 0:10 | Route 9 0:20
-        record The Del-Rays | Saturday 0:10 | The Phone 0:20
-        """,
-    )
+// Its rotors take 0.62 s to go round.
+const three_booths = """
+  booths window corner counter
+  record Rita Vale | Cherry Pie 0:10 | Route 9 0:20
+  record The Del-Rays | Saturday 0:10 | The Phone 0:20
+  """
 
+fn expect_report(options: Str, lines: Str, report: Str) {
+  with_files(three_booths, "", () => {
     expect run_command("{options} diner".trim(), input: "{lines}\n")
       == CommandResult { stdout: "{report}\n" }
   })
+}
+
+test "orders for a waiting side merge, and one for the playing side gets its own play"
+    with scenarios {
+  lines = """
+    1 19:00:00 window coin 25
+    1 19:00:00 corner coin 10
+    1 19:00:01 window select 2A
+    1 19:00:05 window select 1A
+    1 19:00:06 corner select 2A
+    1 19:00:07 window select 2B
+    1 19:00:08 corner select 1A
+    """
+
+  expect_report("", lines, """
+    Day 1
+      19:00:03.92  playing  2A Saturday, by The Del-Rays (window waited 0:03)
+      19:00:19.02  playing  2B The Phone, by The Del-Rays (window waited 0:12)
+      19:00:44.22  playing  2A Saturday, by The Del-Rays (corner waited 0:38)
+      19:00:58.42  playing  1A Cherry Pie, by Rita Vale (window waited 0:53, corner waited 0:50)
+    Totals
+      orders   5: 5 accepted, 0 garbled, 0 refused
+      plays    4, with 1 order merged
+      waits    0:31 on average, 0:53 at most
+      takings  $0.35
+      credit   window 3
+    """)
+}
+
+test "a train may start in the tick when the last one ends, but no sooner" with scenarios {
+  lines = """
+    1 19:00:00 window coin 10
+    1 19:00:00 corner coin 10
+    1 19:00:00 counter coin 5
+    1 19:00:01 window select 1A
+    1 19:00:01.62 corner select 1B
+    1 19:01:00 window select 2A
+    1 19:01:00.619 corner select 2B
+    1 19:01:01.2 counter select 1A
+    """
+
+  expect_report("", lines, """
+    Day 1
+      19:00:03.72  playing  1A Cherry Pie, by Rita Vale (window waited 0:03)
+      19:00:18.82  playing  1B Route 9, by Rita Vale (corner waited 0:17)
+      19:01:01.82  garbled  2A from window, 2B from corner, 1A from counter
+    Totals
+      orders   5: 2 accepted, 3 garbled, 0 refused
+      plays    2, with 0 orders merged
+      waits    0:10 on average, 0:17 at most
+      takings  $0.25
+      credit   window 1, corner 1, counter 1
+    """)
+}
+
+test "the jukebox plays on past the last day that a line can name" with scenarios {
+  lines = """
+    999999 23:58:00 window coin 10
+    999999 23:58:01 window select 1A
+    999999 23:59:59.999 window select 1A
+    """
+
+  expect_report("", lines, """
+    Day 999999
+      23:58:03.72  playing  1A Cherry Pie, by Rita Vale (window waited 0:03)
+    Day 1000000
+      00:00:03.30  playing  1A Cherry Pie, by Rita Vale (window waited 0:03)
+    Totals
+      orders   2: 2 accepted, 0 garbled, 0 refused
+      plays    2, with 0 orders merged
+      waits    0:03 on average, 0:03 at most
+      takings  $0.10
+      credit   none left
+    """)
 }
 
 test "garbled orders are sent again, and cost one credit each" with scenarios {
@@ -466,6 +537,35 @@ test "a clear leaves the credit of an order that's on its way" with scenarios {
     """)
 }
 
+test "a clear leaves a credit for each held order, and none to spare" with scenarios {
+  lines = """
+    1 19:00:00 window coin 25
+    1 19:00:01 window select 1A
+    1 19:00:01.1 window select 1B
+    1 19:00:01.2 window select 2A
+    1 19:00:01.3 window clear
+    1 19:00:01.4 window select 2B
+    """
+
+  expect_report("--resend", lines, """
+    Day 1
+      19:00:01.30  cleared  3 credits from window
+      19:00:01.40  refused  2B from window: no credit to spare
+      19:00:03.72  playing  1A Cherry Pie, by Rita Vale (window waited 0:03)
+      19:00:18.82  playing  1B Route 9, by Rita Vale (window waited 0:18)
+      19:00:43.92  playing  2A Saturday, by The Del-Rays (window waited 0:43)
+    Totals
+      orders   4: 3 accepted, 1 refused
+      trains   3 sent, 0 garbled
+      held     0:01 on average, 0:02 at most
+      plays    3, with 0 orders merged
+      waits    0:21 on average, 0:43 at most
+      takings  $0.25
+      cleared  3 credits
+      credit   none left
+    """)
+}
+
 test "a clear doesn't cancel the credit of a train that turns out to be garbled" with scenarios {
   lines = """
     1 19:00:00 window coin 25
@@ -514,7 +614,9 @@ fn failure(exit_code: u8, message: Str) -> CommandResult {
 }
 
 test "a mistake is reported with its place, and nothing is played" with scenarios {
-  with_tool(() => {
+  with_files(two_booths, evening, () => {
+    scenarios.write_file("bad", "\nbooths a a")
+    scenarios.write_file("empty", "")
     expect run_command("bad evening") == failure(1, "bad, line 2: two booths have the same name")
     expect run_command("empty evening") == failure(1, "empty: the diner has no booths")
     expect run_command("diner", input: evening + "\n2 01:00:00 kitchen coin 5")
@@ -524,9 +626,61 @@ test "a mistake is reported with its place, and nothing is played" with scenario
   })
 }
 
+test "a mistake in a named timeline gives its name, and counts its comments" with scenarios {
+  lines = """
+    # Monday
+    1 19:00:00 window coin 5
+    1 19:00:01 window select 1A
+    1 19:05:00.002 corner coin 5
+    1 19:05:00.001 counter coin 5
+    """
+
+  with_files(three_booths, "{lines}\n", () => {
+    expect run_command("diner evening")
+      == failure(1, "evening, line 5: this is earlier than the line before it")
+  })
+}
+
+test "a side that isn't in the rack is a mistake" with scenarios {
+  lines = """
+    1 19:00:00 window coin 10
+    1 19:00:01 window select 2B
+    1 19:05:00 window select 3A
+    """
+
+  message = "the rack has no such side. Expected a slot and A or B, such as 1A"
+  with_files(three_booths, "", () => {
+    expect run_command("diner", input: "{lines}\n")
+      == failure(1, "standard input, line 3: {message}")
+  })
+}
+
+test "a timeline that's missing is named" with scenarios {
+  with_files(three_booths, "", () => {
+    expect run_command("diner missing.txt") == failure(2, `"missing.txt": no such file or folder`)
+  })
+}
+
+test "byte-order marks, CR LF and loosely spelled keys are read" with scenarios {
+  diner = "\u{feff}{three_booths}\n".replace("\n", "\r\n")
+  lines = "\u{feff}# Monday\r\n\r\n1 19:00:00 counter coin 25\r\n1 19:00:01 counter select 02b"
+  totals = """
+    Totals
+      orders   1: 1 accepted, 0 garbled, 0 refused
+      plays    1, with 0 orders merged
+      waits    0:04 on average, 0:04 at most
+      takings  $0.25
+      credit   counter 5
+    """
+
+  with_files(diner, lines, () => {
+    expect run_command("-t diner evening") == CommandResult { stdout: "{totals}\n" }
+  })
+}
+
 test "a line of the wrong form is told all three forms" with scenarios {
   forms = "DAY TIME BOOTH coin CENTS, DAY TIME BOOTH select KEYS, or DAY TIME BOOTH clear"
-  with_tool(() => {
+  with_files(two_booths, evening, () => {
     expect run_command("diner", input: "1 19:00:00 window coin 25\n1 19:30:00 window clear 2\n")
       == failure(1, "standard input, line 2: expected {forms}")
   })
@@ -544,8 +698,7 @@ test "a note at the end of a line of the diner is refused" with scenarios {
     ("", "{booths}\n{worn}\n{second}\n", 2),
   )
 
-  with_tool(() => {
-    scenarios.write_file("diner", text)
+  with_files(text, "", () => {
     lines = "1 19:00:00 window coin 5\n1 19:00:01 window select 2B\n"
     expect run_command("{options}diner", input: lines)
       == failure(1, "diner, line {line}: a comment needs a line of its own")
@@ -573,15 +726,14 @@ test "a # in a longer word is ordinary text" with scenarios {
 
     """
 
-  with_tool(() => {
-    scenarios.write_file("diner", text)
+  with_files(text, "", () => {
     expect run_command("diner", input: "1 19:00:00 #2 coin 10\n1 19:00:01 #2 select 1A\n")
       == CommandResult { stdout: report }
   })
 }
 
 test "a reader that goes away ends the tool with 141" with scenarios {
-  with_tool(() => {
+  with_files(two_booths, evening, () => {
     process = start_command("diner evening")
     process.close_output()
     expect process.wait_for_exit(1m) == 141
@@ -590,13 +742,11 @@ test "a reader that goes away ends the tool with 141" with scenarios {
 
 // Changes one byte of the two inputs, or cuts them short there.
 test "damaged input is either played or refused" (position: u16, new_byte: u8?) with scenarios {
-  var both = concat([diner_text, evening])
+  var both = concat([two_booths, evening])
   index = Int(position) % both.size
   if new_byte is some(byte) { both[index] = byte } else { both.truncate(index) }
-  split = min(diner_text.size, both.size)
-  with_tool(() => {
-    scenarios.write_file("diner", both[..split])
-    scenarios.write_file("evening", both[split..])
+  split = min(two_booths.size, both.size)
+  with_files(both[..split], both[split..], () => {
     outcome = run_command("diner evening")
     expect (outcome.exit_code, outcome.stdout.is_empty(), outcome.stderr.is_empty()) is (
       0,
@@ -607,9 +757,7 @@ test "damaged input is either played or refused" (position: u16, new_byte: u8?) 
 }
 
 fn expect_same_as_plain(diner_file: Str, timeline_file: [u8]) {
-  with_tool(() => {
-    scenarios.write_file("diner", diner_file)
-    scenarios.write_file("evening", timeline_file)
+  with_files(diner_file, timeline_file, () => {
     described = samples.diner_of(diner_file)
     entries = plain.read_entries(described, timeline_file) catch mistake {
       expect run_command("diner evening")
@@ -644,7 +792,7 @@ test "made-up evenings agree with the plain version" (seed: u32, is_damaged: Boo
 
 // A command that reads the timeline in tiny parts, and prints the cents in it.
 fn count_cents() -> u8 {
-  vocabulary = Vocabulary(samples.diner_of(diner_text)) catch _ { return 1 }
+  vocabulary = Vocabulary(samples.diner_of(two_booths)) catch _ { return 1 }
   whole = input.read_timeline("timeline", vocabulary, 1) catch e {
     if e is Changed(_) { Console.print("changed") }
     return 1
@@ -756,14 +904,14 @@ test "an answer comes from one whole version of each file" (seed: u32, way: Save
   set_time_limit(120s)
   var rng = random.new(seed)
   name = if is_diner { "diner" } else { "evening" }
-  text = if is_diner { "booths a\n{diner_text}\nbooths b c" } else { "{evening}" }
+  text = if is_diner { "booths a\n{two_booths}\nbooths b c" } else { "{evening}" }
   (first, second) = (any_version(edit rng, text), any_version(edit rng, text))
-  with_tool(() => expect_one_version(name, first, second, way))
+  with_files(two_booths, evening, () => expect_one_version(name, first, second, way))
 }
 
 // A command that reads the evening in small parts, and prints its entries or its mistake.
 fn list_entries() -> u8 {
-  vocabulary = Vocabulary(samples.diner_of(diner_text)) catch _ { panic("the diner is right") }
+  vocabulary = Vocabulary(samples.diner_of(two_booths)) catch _ { panic("the diner is right") }
   whole = input.read_timeline("evening", vocabulary, 5000) catch e {
     return match e {
       Mistake(mistake) => io.report(1, "{mistake.line}: {mistake.problem.message}")
