@@ -5,7 +5,8 @@
 // one batch at a time, in order. Any core may run any stage, so one that's held up by the system
 // delays only the job that it has in hand.
 import ./customers { Customers }
-import ./jukebox { Batch, Jukebox, Log }
+import ./jukebox { Jukebox }
+import ./log { Batch, Log }
 import ./page { Page }
 import ./report { Totals }
 

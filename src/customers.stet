@@ -1,8 +1,9 @@
 // Plays the tape's entries on the wall boxes, a batch at a time, and logs what comes of them.
 // Within a tick the decoder acts first, and then the customers.
 import ./clock { Ticks }
+import ./entry { Entry, is_timeline }
 import ./history { History }
-import ./jukebox { Batch, Entry, Log, is_timeline }
+import ./log { Batch, Log }
 import ./pulses { Order, Train }
 import ./tape { Playback, Tape }
 import ./wall_boxes { WallBoxes }

@@ -1,7 +1,8 @@
 // What became of every coin and every press of the keys since the diner opened, and the rules that
 // this has to obey. It's only for proofs: a build keeps none of it.
 import ./clock { Ticks }
-import ./jukebox { Clearing, Entry }
+import ./entry { Entry }
+import ./log { Clearing }
 import ./pulses { Press, Train }
 
 pub type History {

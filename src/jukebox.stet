@@ -1,176 +1,16 @@
-// Runs the wall boxes and the carriage on one clock, which jumps to the next tick at which anything
-// happens. Within a tick the carriage acts first, then the decoder, and then the customers.
+// Raises a pin for each accepted order, runs the carriage, and logs the orders that each play
+// answers.
 //
-// The wall boxes can't see the carriage, so they run ahead of it for a batch of entries. It then
-// catches up, and gets each accepted order at the tick when the decoder read it.
+// The wall boxes can't see the carriage, so src/customers.stet runs them ahead of it for a batch of
+// entries. It catches up here, and gets each order at the tick when the decoder read it. Within a
+// tick the carriage acts first.
 part proofs/jukebox
 
 import ./carriage { Carriage, Play }
 import ./clock { Ticks }
 import ./ledger { Answer, Ledger, for_side, plays_after }
-import ./pulses { Order, Rotor, Train }
-import ./wall_boxes { Coin, Refusal }
-
-pub type Action = insert(Coin) | select(side: Size) | clear
-
-// Something that happens at a booth.
-pub data Entry { at: Ticks, booth: Size, action: Action }
-
-pub spec fn Action.suits(self, rotor: Rotor) -> Bool {
-  if self is :select(side) { side < 2 * rotor.slots } else { true }
-}
-
-// Whether the entries are in order of time from `start` on, and name only booths and sides that
-// exist.
-pub spec fn is_timeline(entries: [Entry], rotor: Rotor, start: Int) -> Bool {
-  (every entry in entries {
-    start <= entry.at < Ticks.max_value()
-      and entry.booth < rotor.booths
-      and entry.action.suits(rotor)
-  })
-    and every j in 0..entries.size {
-      every i in 0..j { entries[i].at <= entries[j].at }
-    }
-}
-
-// Orders or credit that came to nothing.
-pub type Mishap =
-  | refused(Order, Refusal)
-  | garbled(List<Train>)
-  | cleared(booth: Size, credits: Size)
-
-// The credit that one clear cancelled.
-pub data Clearing { at: Ticks, booth: Size, credits: Size }
-
-// An order's place in a log, or `no_order`.
-pub type Link = Int
-pub const no_order: Link = -1
-
-// What happened in a stretch of time. In a tick that has both, a play comes before a mishap. The
-// orders that a play answers form a chain, from the last of them back to the first.
-pub data Log {
-  // The wall boxes fill these in.
-  orders: List<Train> = [],  // that were accepted
-  mishaps: List<(Ticks, Mishap)> = [],
-  total_hold: i128 = 0,  // from each order's press to its acceptance, if the boxes resend
-  longest_hold: Ticks = 0,
-  cents: Int = 0,
-  until: Ticks = 0,
-
-  // Then the carriage fills these in, and adds the orders that earlier logs left waiting.
-  previous: Ticks? = none,  // when the last play or mishap before this log was
-  plays: List<(Play, Link)> = [],  // each with its last order
-  earlier: List<Link> = [],  // for each order, the one before it in its chain
-  chains: ProofOnly<List<List<Train>>> = proof_only([]),  // and the whole chain that it ends
-}
-
-// Empties a log, and keeps its memory for the next batch.
-pub fn Log.clear(edit self) {
-  @orders.clear()
-  @mishaps.clear()
-  @plays.clear()
-  @earlier.clear()
-  (@total_hold, @longest_hold) = (0, 0)
-  (@cents, @until, @previous) = (0, 0, none)
-}
-
-pub fn Log.add_hold(edit self, hold: Ticks) {
-  @total_hold += hold
-  @longest_hold = max(@longest_hold, hold)
-}
-
-pub spec fn Log.garbled(self) -> [Train] { @mishaps.flat_map(item => garbled_in(item.1)) }
-
-pub spec fn Log.refused(self) -> [Train] { @mishaps.flat_map(item => refused_in(item.0, item.1)) }
-
-pub spec fn Log.cleared(self) -> [Clearing] {
-  @mishaps.flat_map(item => cleared_in(item.0, item.1))
-}
-
-spec fn garbled_in(mishap: Mishap) -> [Train] {
-  if mishap is :garbled(trains) { trains } else { [] }
-}
-
-spec fn refused_in(at: Ticks, mishap: Mishap) -> [Train] {
-  if mishap is :refused(order, _) { [Train { start: at, order }] } else { [] }
-}
-
-spec fn cleared_in(at: Ticks, mishap: Mishap) -> [Clearing] {
-  if mishap is :cleared(booth, credits) { [Clearing { at, booth, credits }] } else { [] }
-}
-
-// Passes on the orders of a chain, from the last to the first.
-pub inline fn Log.each_order(self, last: Link, handle: fn(Train)) {
-  var link = last
-  while link != no_order {
-    handle(@orders[link])
-    link = @earlier[link]
-  }
-}
-
-// Whether `chains` is what following the links gives.
-pub spec fn Log.is_linked(self) -> Bool { @is_linked_except(0, 0) }
-
-pub spec fn Log.trains_at(self, last: Int) -> [Train] {
-  if 0 <= last < @chains.size { @chains[last] } else { [] }
-}
-
-pub spec fn Log.answers(self) -> [Answer] {
-  @plays.map(item => Answer { play: item.0, orders: @trains_at(item.1) })
-}
-
-// Returns the orders of a chain, from the first to the last.
-pub fn Log.chain(self, last: Link) -> List<Train> {
-  proved require @is_linked() and no_order <= last < @orders.size
-  claim result == @trains_at(last)
-
-  var trains = List<Train>()
-  @push_backward(last, edit trains)
-  trains.reverse()
-  trains
-}
-
-inline fn Log.push_backward(self, last: Link, edit trains: List<Train>) {
-  proved require @is_linked() and no_order <= last < @orders.size
-  claim trains == old trains + @trains_at(last).reversed()
-
-  var link = last
-  while link != no_order {
-    decreases @trains_at(link).size
-    invariant trains + @trains_at(link).reversed() == old trains + @trains_at(last).reversed()
-
-    trains.push(@orders[link])
-    link = @earlier[link]
-  }
-}
-
-// Adds an order to the end of a chain, and returns the new end.
-fn Log.extend_chain(edit self, last: Link, train: Train) -> Link {
-  @chains = proof_only(@chains + [@trains_at(last) + [train]])
-  @orders.push(train)
-  @earlier.push(last)
-  @orders.size - 1
-}
-
-// A log that the wall boxes have filled in, from the tick after `since` on.
-pub type Batch { pub readonly log: Log, pub readonly since: Ticks, pub readonly revolution: Ticks }
-  claim is_batch(@log, @since, @revolution)
-
-pub spec fn is_batch(log: Log, since: Int, revolution: Int) -> Bool {
-  log.plays.is_empty()
-    and log.earlier.is_empty()
-    and since <= log.until
-    and (every train in log.orders { since < train.start + revolution <= log.until })
-    and every j in 0..log.orders.size {
-      every i in 0..j { log.orders[i].start < log.orders[j].start }
-    }
-}
-
-pub fn Batch.new(take log: Log, since: Ticks, revolution: Ticks) -> Batch {
-  proved require is_batch(log, since, revolution)
-
-  Batch { log, since, revolution }
-}
+import ./log { Batch, Link, Log, no_order }
+import ./pulses { Rotor, Train }
 
 // The machine itself remembers just the pins. The rest is for the report.
 pub type Jukebox {
@@ -249,7 +89,7 @@ pub fn Jukebox.catch_up(edit self, take batch: Batch) -> Log {
   // It copies no more orders than the backlog says, so batches of that size keep the work linear.
   claim result.orders.size == (old batch).log.orders.size + (old self).backlog()
 
-  var log = take batch.log
+  var log = batch.into_log()
   new_orders = log.orders.size
   log.previous = @last_logged
   log.earlier.grow_to(new_orders, no_order)
@@ -278,7 +118,7 @@ simd fn run_carriage(
   proved require ledger.delay == delay
     and has_pins_for(carriage, ledger)
     and ledger.now <= log.until
-  proved require log.is_making(latest, ledger, 0, count)
+  proved require is_making(log, latest, ledger, 0, count)
   proved require every j in 0..count {
     ledger.now <= log.orders[j].start + delay <= log.until
       and every i in 0..j { log.orders[i].start < log.orders[j].start }
@@ -286,14 +126,15 @@ simd fn run_carriage(
 
   claim ledger.heard == old ledger.heard + log.orders[..count]
   claim is_caught_up(carriage, ledger, log.until)
-  claim log.is_making(latest, ledger, count, count) and log.adds_plays(old log, ledger, old ledger)
+  claim is_making(log, latest, ledger, count, count)
+    and adds_plays(log, old log, ledger, old ledger)
 
   for link in 0..count {
     invariant ledger.heard == old ledger.heard + log.orders[..link]
     invariant has_pins_for(carriage, ledger) and ledger.now <= log.until
     invariant every i in link..count { ledger.now <= (old log).orders[i].start + delay }
-    invariant log.is_making(latest, ledger, link, count)
-      and log.adds_plays(old log, ledger, old ledger)
+    invariant is_making(log, latest, ledger, link, count)
+      and adds_plays(log, old log, ledger, old ledger)
 
     log.orders.prefetch(link + 32)  // They were probably written by another core.
     train = log.orders[link]
@@ -325,18 +166,18 @@ inline fn run_until(
   unread: ProofOnly<(Int, Int)>,
 ) {
   proved require has_pins_for(carriage, ledger) and ledger.now <= until
-  proved require log.is_making(latest, ledger, unread.0, unread.1)
+  proved require is_making(log, latest, ledger, unread.0, unread.1)
   claim is_caught_up(carriage, ledger, until) and ledger.heard == old ledger.heard
-  claim log.is_making(latest, ledger, unread.0, unread.1)
-    and log.adds_plays(old log, ledger, old ledger)
+  claim is_making(log, latest, ledger, unread.0, unread.1)
+    and adds_plays(log, old log, ledger, old ledger)
 
   while carriage.is_due(until) {
     decreases if carriage.is_due(until) { until - carriage.due + 1 } else { 0 }
     invariant has_pins_for(carriage, ledger)
       and ledger.now <= until
       and ledger.heard == old ledger.heard
-    invariant log.is_making(latest, ledger, unread.0, unread.1)
-      and log.adds_plays(old log, ledger, old ledger)
+    invariant is_making(log, latest, ledger, unread.0, unread.1)
+      and adds_plays(log, old log, ledger, old ledger)
 
     play = carriage.step(until) else continue
     ledger.answer(play, proof_only(play.lifted_at()))
@@ -349,7 +190,7 @@ fn Owed.carry_in(edit self, edit log: Log, ledger: Ledger) {
   proved require @agrees_with(ledger)
     and log.plays.is_empty()
     and log.is_linked_except(0, log.orders.size)
-  claim log.is_making(@latest, ledger, 0, old log.orders.size) and log.follows(old log)
+  claim is_making(log, @latest, ledger, 0, old log.orders.size) and follows(log, old log)
   claim log.plays.size == ledger.answers.size - (old self).logged(ledger)
   claim @waiting.is_empty() and @lifted is none
   claim log.orders.size == old log.orders.size + (old self).size()
@@ -358,7 +199,7 @@ fn Owed.carry_in(edit self, edit log: Log, ledger: Ledger) {
   if @lifted.take() is some((play, trains)) {
     var last = no_order
     for at, train in trains {
-      invariant log.is_linked_except(0, count) and log.follows(old log) and log.plays.is_empty()
+      invariant log.is_linked_except(0, count) and follows(log, old log) and log.plays.is_empty()
       invariant log.is_link(last, 0, count) and log.trains_at(last) == trains[..at]
 
       last = log.extend_chain(last, train)
@@ -368,7 +209,7 @@ fn Owed.carry_in(edit self, edit log: Log, ledger: Ledger) {
   }
 
   for at, train in @waiting {
-    invariant log.is_linked_except(0, count) and log.follows(old log) and log.has_answers(ledger)
+    invariant log.is_linked_except(0, count) and follows(log, old log) and has_answers(log, ledger)
     invariant @latest.size == ledger.behind.size and every side, link in @latest {
       log.is_link(link, 0, count) and log.trains_at(link) == for_side(@waiting[..at], side)
     }
@@ -383,8 +224,8 @@ fn Owed.carry_in(edit self, edit log: Log, ledger: Ledger) {
 // down by the log's end, as a mishap may yet come before it.
 fn Owed.carry_out(edit self, edit log: Log, carriage: Carriage, ledger: Ledger) {
   proved require @waiting.is_empty() and @lifted is none and has_pins_for(carriage, ledger)
-  proved require log.is_making(@latest, ledger, 0, 0)
-  claim @agrees_with(ledger) and log.is_linked() and log.follows(old log)
+  proved require is_making(log, @latest, ledger, 0, 0)
+  claim @agrees_with(ledger) and log.is_linked() and follows(log, old log)
   claim log.answers() == ledger.answers[ledger.answers.size - old log.plays.size..@logged(ledger)]
   claim if log.until == Ticks.max_value() { @lifted is none }
 

@@ -1,8 +1,10 @@
 import random
 import ./customers { Customers }
+import ./entry { Action, Entry }
 import ./model { Happening }
 import ./samples
 import ./tape { Layout }
+import ./wall_boxes { Coin }
 
 type Story = List<(Ticks, Happening)>
 

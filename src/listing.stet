@@ -2,7 +2,7 @@
 // Nearly every piece of a line is spelled out beforehand.
 import ./clock { Ticks, ticks_per_day, ticks_per_second }
 import ./diner { Diner }
-import ./jukebox { Link, Log, Mishap, no_order }
+import ./log { Link, Log, Mishap, no_order }
 import ./page { Page, Phrase }
 import ./pulses { Train }
 import ./report { Totals }

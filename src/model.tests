@@ -1,6 +1,6 @@
 // The plain version of the jukebox. It takes every tick in turn, moves each wiper one contact at a
 // time, and counts pulses as a stepping relay would. It shares only data types with the real one.
-import ./jukebox { Entry }
+import ./entry { Entry }
 import ./pulses { Order, Train }
 import ./wall_boxes { Reading, Refusal }
 

@@ -2,7 +2,7 @@
 // tick-by-tick model, and spells out each line of the report.
 import ./clock
 import ./diner { Diner }
-import ./jukebox { Action, Entry }
+import ./entry { Action, Entry }
 import ./model { Happening }
 import ./pulses { Order, Train }
 import ./timeline { Mistake, Problem }

@@ -1,7 +1,7 @@
 // The totals that end the report.
 import ./clock { Ticks }
 import ./diner { Diner }
-import ./jukebox { Log }
+import ./log { Log }
 
 pub data Totals {
   accepted: Int = 0,

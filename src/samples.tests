@@ -4,7 +4,8 @@ import random { Rng }
 import ./carriage { Play }
 import ./clock { ticks_per_day }
 import ./diner { Diner }
-import ./jukebox { Entry, Log, no_order }
+import ./entry { Entry }
+import ./log { Log, no_order }
 import ./pulses { Order, Train }
 import ./tape { Layout, Playback, Tape }
 

@@ -12,7 +12,7 @@
 part proofs/tape
 
 import ./clock { Ticks }
-import ./jukebox { Action, Entry, is_timeline }
+import ./entry { Action, Entry, is_timeline }
 import ./pulses { Rotor }
 import ./wall_boxes { Coin }
 

@@ -9,7 +9,7 @@
 import masks
 import ./clock
 import ./diner { Diner }
-import ./jukebox { Action }
+import ./entry { Action }
 import ./lexicon { Lexicon, WordSize }
 import ./tape { Code, Layout, Tape }
 import ./wall_boxes { Coin }

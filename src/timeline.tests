@@ -1,5 +1,5 @@
 import random
-import ./jukebox { Entry }
+import ./entry { Entry }
 import ./plain { Outcome }
 import ./samples
 

@@ -6,8 +6,9 @@ import ./carriage { Play }
 import ./clock { Ticks }
 import ./customers { Customers }
 import ./history { times_in }
-import ./jukebox { Clearing, Jukebox, Log }
+import ./jukebox { Jukebox }
 import ./ledger { Answer }
+import ./log { Clearing, Log }
 import ./pulses { Press, Train }
 import ./tape { Tape }
 

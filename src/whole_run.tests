@@ -1,4 +1,4 @@
-import ./jukebox { Entry }
+import ./entry { Entry }
 import ./pulses { Order, Rotor }
 import ./samples
 import ./tape { Layout }

@@ -1,59 +1,44 @@
 // How a log's links, and what's carried between logs, stand for the ledger's lists of orders.
 part of jukebox
 
-// Whether a link is `no_order`, or leads to an order. Those in `from..to` aren't in a chain yet.
-spec fn Log.is_link(self, link: Int, from: Int, to: Int) -> Bool {
-  no_order <= link < @orders.size and not (from <= link < to)
-}
-
-spec fn Log.is_linked_except(self, from: Int, to: Int) -> Bool {
-  @earlier.size == @orders.size
-    and @chains.size == @orders.size
-    and 0 <= from <= to <= @orders.size
-    and (every link in 0..@orders.size {
-      from <= link < to
-        or (@is_link(@earlier[link], from, to)
-          and @chains[link] == @trains_at(@earlier[link]) + [@orders[link]])
-    })
-    and every item in @plays { @is_link(item.1, from, to) }
-}
-
 // Whether the chains that end at `latest` have the orders that wait at each pin.
-spec fn Log.has_waiting(self, latest: [Link], ledger: Ledger, from: Int, to: Int) -> Bool {
+spec fn has_waiting(log: Log, latest: [Link], ledger: Ledger, from: Int, to: Int) -> Bool {
   latest.size == ledger.behind.size and every side, link in latest {
-    @is_link(link, from, to) and @trains_at(link) == ledger.behind[side]
+    log.is_link(link, from, to) and log.trains_at(link) == ledger.behind[side]
   }
 }
 
 // Whether the log's plays are the ledger's last ones, with the same orders.
-spec fn Log.has_answers(self, ledger: Ledger) -> Bool {
-  first = ledger.answers.size - @plays.size
-  first >= 0 and every i, item in @plays {
+spec fn has_answers(log: Log, ledger: Ledger) -> Bool {
+  first = ledger.answers.size - log.plays.size
+  first >= 0 and every i, item in log.plays {
     ledger.answers[first + i].play == item.0
-      and ledger.answers[first + i].orders == @trains_at(item.1)
+      and ledger.answers[first + i].orders == log.trains_at(item.1)
   }
 }
 
 // This holds while a log is being made.
-spec fn Log.is_making(self, latest: [Link], ledger: Ledger, from: Int, to: Int) -> Bool {
-  @is_linked_except(from, to) and @has_waiting(latest, ledger, from, to) and @has_answers(ledger)
+spec fn is_making(log: Log, latest: [Link], ledger: Ledger, from: Int, to: Int) -> Bool {
+  log.is_linked_except(from, to)
+    and has_waiting(log, latest, ledger, from, to)
+    and has_answers(log, ledger)
 }
 
 // Whether the log and the ledger have gained as many plays, and have lost nothing.
-spec fn Log.adds_plays(self, before: Log, ledger: Ledger, was: Ledger) -> Bool {
-  @follows(before)
-    and @orders == before.orders
+spec fn adds_plays(log: Log, before: Log, ledger: Ledger, was: Ledger) -> Bool {
+  follows(log, before)
+    and log.orders == before.orders
     and ledger.delay == was.delay
     and was.answers.is_prefix_of(ledger.answers)
-    and ledger.answers.size - @plays.size == was.answers.size - before.plays.size
+    and ledger.answers.size - log.plays.size == was.answers.size - before.plays.size
 }
 
 // The carriage's half leaves the wall boxes' half of a log alone.
-spec fn Log.follows(self, before: Log) -> Bool {
-  before.orders.is_prefix_of(@orders)
-    and @mishaps == before.mishaps
-    and @until == before.until
-    and @cents == before.cents
+spec fn follows(log: Log, before: Log) -> Bool {
+  before.orders.is_prefix_of(log.orders)
+    and log.mishaps == before.mishaps
+    and log.until == before.until
+    and log.cents == before.cents
 }
 
 // This holds between logs.
