@@ -137,7 +137,7 @@ inline fn Booths.step(
       @history.accept()
     }
     :garbled(trains) => {
-      log.mishaps.push((verdict.at, :garbled(trains)))
+      log.notices.push((verdict.at, :garbled(trains)))
       @history.garble()
     }
   }
@@ -160,7 +160,7 @@ inline fn Booths.serve(
   claim @boxes.now == old @boxes.now and @history.entries == old @history.entries + [entry]
 
   // A refusal gives the true reason, and a clear says how much credit its booth lost.
-  claim every item in log.mishaps[old log.mishaps.size..] {
+  claim every item in log.notices[old log.notices.size..] {
     if item.1 is :cleared(booth, credits) {
       entry == Entry { at: item.0, booth, action: :clear }
         and credits == (old @boxes).credits[booth] - @boxes.credits[booth]
@@ -200,7 +200,7 @@ inline fn Booths.serve(
     :select(side) => {
       press = Train { start: entry.at, order: Order { booth: entry.booth, side } }
       if @boxes.press(press.order, resends) is some(refusal) {
-        log.mishaps.push((entry.at, :refused(press.order, refusal)))
+        log.notices.push((entry.at, :refused(press.order, refusal)))
         @history.refuse(entry, press)
       } else {
         @history.take_order(entry, press, proof_only(@boxes.burst() != @history.on_wire))
@@ -208,7 +208,7 @@ inline fn Booths.serve(
     }
     :clear => {
       credits = @boxes.clear(entry.booth)
-      if credits > 0 { log.mishaps.push((entry.at, :cleared(entry.booth, credits))) }
+      if credits > 0 { log.notices.push((entry.at, :cleared(entry.booth, credits))) }
       @history.clear(entry, credits)
     }
   }

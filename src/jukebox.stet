@@ -80,7 +80,7 @@ fn Owed.size(self) -> Size {
 pub fn Jukebox.catch_up(edit self, take batch: Batch) -> Log {
   require batch.since == @now and batch.revolution == @revolution
   claim @now == (old batch).log.until and @revolution == old @revolution
-  claim result.mishaps == (old batch).log.mishaps and result.cents == (old batch).log.cents
+  claim result.notices == (old batch).log.notices and result.cents == (old batch).log.cents
 
   // The carriage hears each of the batch's orders once, and each play goes into one log.
   claim @ledger.heard == old @ledger.heard + (old batch).log.orders
@@ -100,7 +100,7 @@ pub fn Jukebox.catch_up(edit self, take batch: Batch) -> Log {
 
   @now = log.until
   if log.plays.last() is some((play, _)) { @last_logged = play.at }
-  if log.mishaps.last() is some((at, _)) { @last_logged = max(at, @last_logged else at) }
+  if log.notices.last() is some((at, _)) { @last_logged = max(at, @last_logged else at) }
   log
 }
 
@@ -221,7 +221,7 @@ fn Owed.carry_in(edit self, edit log: Log, ledger: Ledger) {
 }
 
 // Keeps the orders that are still waiting. It also takes back the last play if its needle isn't
-// down by the log's end, as a mishap may yet come before it.
+// down by the log's end, as a notice may yet come before it.
 fn Owed.carry_out(edit self, edit log: Log, carriage: Carriage, ledger: Ledger) {
   proved require @waiting.is_empty() and @lifted is none and has_pins_for(carriage, ledger)
   proved require is_making(log, @latest, ledger, 0, 0)

@@ -38,9 +38,9 @@ fn story_of(log: Log) -> Story {
   var story = Story()
   for (play, last) in log.plays { story.push((play.at, :played(play.side, log.chain(last)))) }
 
-  expect log.plays.is_sorted_by(item => item.0.at) and log.mishaps.is_sorted_by(item => item.0)
-  for (at, mishap) in log.mishaps {
-    match mishap {
+  expect log.plays.is_sorted_by(item => item.0.at) and log.notices.is_sorted_by(item => item.0)
+  for (at, notice) in log.notices {
+    match notice {
       :refused(order, refusal) => story.push((at, :refused(order, refusal)))
       :garbled(trains) => story.push((at, :decoded(:garbled(trains))))
       :cleared(booth, credits) => story.push((at, :cleared(booth, credits)))

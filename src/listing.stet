@@ -2,7 +2,7 @@
 // Nearly every piece of a line is spelled out beforehand.
 import ./clock { Ticks, ticks_per_day, ticks_per_second }
 import ./diner { Diner }
-import ./log { Link, Log, Mishap, no_order }
+import ./log { Link, Log, Notice, no_order }
 import ./page { Page, Phrase }
 import ./pulses { Train }
 import ./report { Totals }
@@ -42,12 +42,12 @@ pub fn Listing.longest_play(self) -> Size {
 pub simd fn Listing.write(self, edit out: Page, log: Log) -> Totals {
   var midnight = if log.previous is some(at) { at - at % ticks_per_day } else { -ticks_per_day }
   var totals = Totals.without_waits(log), merged = List<Link>()
-  var mishaps = log.mishaps[..], next_mishap = time_of_first(mishaps)
+  var notices = log.notices[..], next_notice = time_of_first(notices)
   for (play, last) in log.plays {
-    while next_mishap < play.at {
-      midnight = @write_mishap(edit out, midnight, next_mishap, mishaps[0].1)
-      mishaps = mishaps[1..]
-      next_mishap = time_of_first(mishaps)
+    while next_notice < play.at {
+      midnight = @write_notice(edit out, midnight, next_notice, notices[0].1)
+      notices = notices[1..]
+      next_notice = time_of_first(notices)
     }
 
     midnight = begin_line(edit out, midnight, play.at, playing, @songs[play.side])
@@ -69,21 +69,21 @@ pub simd fn Listing.write(self, edit out: Page, log: Log) -> Totals {
     }
   }
 
-  for (at, mishap) in mishaps { midnight = @write_mishap(edit out, midnight, at, mishap) }
+  for (at, notice) in notices { midnight = @write_notice(edit out, midnight, at, notice) }
   totals
 }
 
-fn time_of_first(mishaps: [(Ticks, Mishap)]) -> Ticks { mishaps.first()?.0 else Ticks.max_value() }
+fn time_of_first(notices: [(Ticks, Notice)]) -> Ticks { notices.first()?.0 else Ticks.max_value() }
 
 // Takes and returns a midnight, as `begin_line` does.
-simd fn Listing.write_mishap(
+simd fn Listing.write_notice(
   self,
   edit out: Page,
   midnight: Ticks,
   at: Ticks,
-  mishap: Mishap,
+  notice: Notice,
 ) -> Ticks {
-  match mishap {
+  match notice {
     :garbled(trains) => {
       today = begin_line(edit out, midnight, at, garbled, @keys[trains[0].order.side])
       @write_sender(edit out, trains[0])

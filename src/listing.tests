@@ -26,7 +26,7 @@ test "happenings are listed under their days" {
 test "a train that's sent again is numbered, and its wait runs from the press" {
   again = Train { start: 500, order: early.order, lag: 400, attempt: 1000 }
   log = Log {
-    mishaps: [(600, :garbled([again, early]))],
+    notices: [(600, :garbled([again, early]))],
     plays: [(Play { side: 1, at: 3000 }, 0)],
     orders: [again],
     earlier: [no_order],
@@ -41,7 +41,7 @@ test "a train that's sent again is numbered, and its wait runs from the press" {
 }
 
 test "a clear is listed with the credit that it cancelled" {
-  log = Log { mishaps: [(1, :cleared(1, 1)), (ticks_per_day, :cleared(0, 1200))] }
+  log = Log { notices: [(1, :cleared(1, 1)), (ticks_per_day, :cleared(0, 1200))] }
   expect text_of(small_diner(), log) == """
     Day 1
       00:00:00.02  cleared  1 credit from corner
@@ -53,7 +53,7 @@ test "a clear is listed with the credit that it cancelled" {
 
 test "a day that an earlier log began gets no second heading" {
   (previous, heading) = each((ticks_per_day - 1, "Day 2\n"), (ticks_per_day, ""))
-  log = Log { previous, mishaps: [(ticks_per_day + 1, :refused(early.order, :no_credit))] }
+  log = Log { previous, notices: [(ticks_per_day + 1, :refused(early.order, :no_credit))] }
 
   expect text_of(small_diner(), log)
     == "{heading}  00:00:00.02  refused  1B from window: no credit\n"

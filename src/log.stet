@@ -6,8 +6,8 @@ import ./ledger { Answer }
 import ./pulses { Order, Train }
 import ./wall_boxes { Refusal }
 
-// Orders or credit that came to nothing.
-pub type Mishap =
+// What the wall boxes have to report. Each notice is a line of the listing, as each play is.
+pub type Notice =
   | refused(Order, Refusal)
   | garbled(List<Train>)
   | cleared(booth: Size, credits: Size)
@@ -19,19 +19,19 @@ pub data Clearing { at: Ticks, booth: Size, credits: Size }
 pub type Link = Int
 pub const no_order: Link = -1
 
-// What happened in a stretch of time. In a tick that has both, a play comes before a mishap. The
+// What happened in a stretch of time. In a tick that has both, a play comes before a notice. The
 // orders that a play answers form a chain, from the last of them back to the first.
 pub data Log {
   // The wall boxes fill these in.
   orders: List<Train> = [],  // that were accepted
-  mishaps: List<(Ticks, Mishap)> = [],
+  notices: List<(Ticks, Notice)> = [],
   total_hold: i128 = 0,  // from each order's press to its acceptance, if the boxes resend
   longest_hold: Ticks = 0,
   cents: Int = 0,
   until: Ticks = 0,
 
   // Then the carriage fills these in, and adds the orders that earlier logs left waiting.
-  previous: Ticks? = none,  // when the last play or mishap before this log was
+  previous: Ticks? = none,  // when the last play or notice before this log was
   plays: List<(Play, Link)> = [],  // each with its last order
   earlier: List<Link> = [],  // for each order, the one before it in its chain
   chains: ProofOnly<List<List<Train>>> = proof_only([]),  // and the whole chain that it ends
@@ -40,7 +40,7 @@ pub data Log {
 // Empties a log, and keeps its memory for the next batch.
 pub fn Log.clear(edit self) {
   @orders.clear()
-  @mishaps.clear()
+  @notices.clear()
   @plays.clear()
   @earlier.clear()
   (@total_hold, @longest_hold) = (0, 0)
@@ -52,24 +52,24 @@ pub fn Log.add_hold(edit self, hold: Ticks) {
   @longest_hold = max(@longest_hold, hold)
 }
 
-pub spec fn Log.garbled(self) -> [Train] { @mishaps.flat_map(item => garbled_in(item.1)) }
+pub spec fn Log.garbled(self) -> [Train] { @notices.flat_map(item => garbled_in(item.1)) }
 
-pub spec fn Log.refused(self) -> [Train] { @mishaps.flat_map(item => refused_in(item.0, item.1)) }
+pub spec fn Log.refused(self) -> [Train] { @notices.flat_map(item => refused_in(item.0, item.1)) }
 
 pub spec fn Log.cleared(self) -> [Clearing] {
-  @mishaps.flat_map(item => cleared_in(item.0, item.1))
+  @notices.flat_map(item => cleared_in(item.0, item.1))
 }
 
-spec fn garbled_in(mishap: Mishap) -> [Train] {
-  if mishap is :garbled(trains) { trains } else { [] }
+spec fn garbled_in(notice: Notice) -> [Train] {
+  if notice is :garbled(trains) { trains } else { [] }
 }
 
-spec fn refused_in(at: Ticks, mishap: Mishap) -> [Train] {
-  if mishap is :refused(order, _) { [Train { start: at, order }] } else { [] }
+spec fn refused_in(at: Ticks, notice: Notice) -> [Train] {
+  if notice is :refused(order, _) { [Train { start: at, order }] } else { [] }
 }
 
-spec fn cleared_in(at: Ticks, mishap: Mishap) -> [Clearing] {
-  if mishap is :cleared(booth, credits) { [Clearing { at, booth, credits }] } else { [] }
+spec fn cleared_in(at: Ticks, notice: Notice) -> [Clearing] {
+  if notice is :cleared(booth, credits) { [Clearing { at, booth, credits }] } else { [] }
 }
 
 // Passes on the orders of a chain, from the last to the first.

@@ -33,8 +33,8 @@ pub fn Totals.without_waits(log: Log) -> Totals {
     cents: log.cents,
   }
 
-  for (_, mishap) in log.mishaps {
-    match mishap {
+  for (_, notice) in log.notices {
+    match notice {
       :garbled(trains) => totals.garbled += trains.size
       :refused(_, _) => totals.refused += 1
       :cleared(_, credits) => totals.cleared += credits

@@ -108,13 +108,13 @@ pub fn entries_on(take tape: Tape) -> List<Entry> {
 pub const early = Train { start: 0, order: Order { booth: 0, side: 1 } }
 const late = Train { start: 2000, order: Order { booth: 1, side: 1 } }
 
-// It has a play that answers two orders, and a mishap of each kind.
+// It has a play that answers two orders, and a notice of each kind.
 pub fn small_log() -> Log {
   Log {
     plays: [(Play { side: 1, at: 3000 }, 1)],
     orders: [early, late],
     earlier: [no_order, 0],
-    mishaps: [
+    notices: [
       (ticks_per_day - 1, :garbled([early, late])),
       (ticks_per_day, :refused(early.order, :no_credit)),
     ],

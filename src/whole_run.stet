@@ -137,8 +137,8 @@ fn Outcome.add(edit self, log: Log) {
 
   @cents += log.cents
   for (play, last) in log.plays { @plays.push((play, log.chain(last))) }
-  for (at, mishap) in log.mishaps {
-    match mishap {
+  for (at, notice) in log.notices {
+    match notice {
       :garbled(trains) => @garbled.extend(trains)
       :refused(order, _) => @refused.push(Train { start: at, order })
       :cleared(booth, credits) => @cleared.push(Clearing { at, booth, credits })

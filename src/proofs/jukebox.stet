@@ -36,7 +36,7 @@ spec fn adds_plays(log: Log, before: Log, ledger: Ledger, was: Ledger) -> Bool {
 // The carriage's half leaves the wall boxes' half of a log alone.
 spec fn follows(log: Log, before: Log) -> Bool {
   before.orders.is_prefix_of(log.orders)
-    and log.mishaps == before.mishaps
+    and log.notices == before.notices
     and log.until == before.until
     and log.cents == before.cents
 }
