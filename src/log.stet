@@ -72,14 +72,19 @@ spec fn cleared_in(at: Ticks, notice: Notice) -> [Clearing] {
   if notice is :cleared(booth, credits) { [Clearing { at, booth, credits }] } else { [] }
 }
 
-// Passes on the orders of a chain, from the last to the first.
-pub inline fn Log.each_order(self, last: Link, handle: fn(Train)) {
-  var link = last
-  while link != no_order {
-    handle(@orders[link])
-    link = @earlier[link]
+// The orders of a chain, from the last to the first.
+pub type Walk { log: read Log, link: Link }
+
+pub Walk is Iterator {
+  inline fn next(edit self) -> Train? {
+    if @link == no_order { return none }
+    train = @log.orders[@link]
+    @link = @log.earlier[@link]
+    train
   }
 }
+
+pub inline fn Log.walk_back(self, last: Link) -> Walk { Walk { log: self, link: last } }
 
 // Whether `chains` is what following the links gives.
 pub spec fn Log.is_linked(self) -> Bool { @is_linked_except(0, 0) }
@@ -124,13 +129,11 @@ pub inline fn Log.push_backward(self, last: Link, edit trains: List<Train>) {
   proved require @is_linked() and no_order <= last < @orders.size
   claim trains == old trains + @trains_at(last).reversed()
 
-  var link = last
-  while link != no_order {
-    decreases @trains_at(link).size
-    invariant trains + @trains_at(link).reversed() == old trains + @trains_at(last).reversed()
+  for train in @walk_back(last) {
+    decreases @trains_at(_rest.link).size
+    invariant trains + @trains_at(_rest.link).reversed() == old trains + @trains_at(last).reversed()
 
-    trains.push(@orders[link])
-    link = @earlier[link]
+    trains.push(train)
   }
 }
 
