@@ -133,7 +133,7 @@ inline fn Booths.step(
   match take verdict.reading {
     :accepted(train) => {
       log.orders.push(train)
-      if resends { log.add_hold(verdict.at - train.pressed_at()) }
+      if resends { log.add_hold(verdict.at - train.pressed_at) }
       @history.accept()
     }
     :garbled(trains) => {
@@ -166,8 +166,11 @@ inline fn Booths.serve(
         and credits == (old @boxes).credits[booth] - @boxes.credits[booth]
     } else {
       item.1 is :refused(order, reason) and match reason {
-        :rotor_turning =>
-          history.is_turning(@history.on_wire, Train { start: item.0, order }, @history.revolution)
+        :rotor_turning => history.is_turning(
+          @history.on_wire,
+          Train { start: item.0, order, pressed_at: item.0 },
+          @history.revolution,
+        )
         :already_held => any press in @boxes.memory.presses() { press.order == order }
         :no_credit => @history.credit(order.booth) == 0
         :no_spare_credit => @history.credit(order.booth) == @boxes.memory.counts[order.booth]
@@ -198,7 +201,12 @@ inline fn Booths.serve(
       @history.insert(entry)
     }
     :select(side) => {
-      press = Train { start: entry.at, order: Order { booth: entry.booth, side } }
+      press = Train {
+        start: entry.at,
+        order: Order { booth: entry.booth, side },
+        pressed_at: entry.at,
+      }
+
       if @boxes.press(press.order, resends) is some(refusal) {
         log.notices.push((entry.at, :refused(press.order, refusal)))
         @history.refuse(entry, press)

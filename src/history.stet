@@ -85,7 +85,7 @@ pub spec fn times_in(trains: [Train], press: Press) -> Int {
 }
 
 pub spec fn are_first_tries(trains: [Train]) -> Bool {
-  every train in trains { train.lag == 0 and train.attempt == 1 }
+  every train in trains { train.start == train.pressed_at and train.attempt == 1 }
 }
 
 // Whether each press has an entry of its own, which comes after that of the press before.

@@ -61,7 +61,7 @@ fn expect_fair(log: Story, entries: [Entry], credits: [Size], resends: Bool) {
       :decoded(:garbled(trains)) => if not resends { answered += trains.size }
       :decoded(:accepted(train)) => {
         expect entries.has(Entry {
-          at: train.pressed_at(),
+          at: train.pressed_at,
           booth: train.order.booth,
           action: :select(train.order.side),
         })

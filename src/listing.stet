@@ -61,7 +61,7 @@ pub simd fn Listing.write(self, edit out: Page, log: Log) -> Totals {
 
     loop {
       train = log.orders[link]
-      wait = play.at - train.pressed_at()
+      wait = play.at - train.pressed_at
       totals.add_wait(wait)
       ending = if merged.is_empty() { end_of_list } else { comma }
       write_wait(edit out, @waiters[train.order.booth], wait, ending)

@@ -1,6 +1,6 @@
 import ./carriage { Play }
 import ./plain
-import ./samples { early, small_log }
+import ./samples { early, first_try, small_log }
 
 fn text_of(diner: Diner, log: Log) -> Text {
   var out = Page()
@@ -24,7 +24,7 @@ test "happenings are listed under their days" {
 }
 
 test "a train that's sent again is numbered, and its wait runs from the press" {
-  again = Train { start: 500, order: early.order, lag: 400, attempt: 1000 }
+  again = Train { start: 500, order: early.order, pressed_at: 100, attempt: 1000 }
   log = Log {
     notices: [(600, :garbled([again, early]))],
     plays: [(Play { side: 1, at: 3000 }, 0)],
@@ -60,7 +60,7 @@ test "a day that an earlier log began gets no second heading" {
 }
 
 fn expect_play_as_plain(diner: Diner, at: Ticks, length: Ticks) {
-  train = Train { start: at - length, order: early.order }
+  train = first_try(at - length, early.order)
   log = Log { plays: [(Play { side: 1, at }, 0)], orders: [train], earlier: [no_order] }
 
   expect text_of(diner, log) == plain.listing(diner, [(at, :played(1, [train]))])

@@ -65,7 +65,7 @@ spec fn garbled_in(notice: Notice) -> [Train] {
 }
 
 spec fn refused_in(at: Ticks, notice: Notice) -> [Train] {
-  if notice is :refused(order, _) { [Train { start: at, order }] } else { [] }
+  if notice is :refused(order, _) { [Train { start: at, order, pressed_at: at }] } else { [] }
 }
 
 spec fn cleared_in(at: Ticks, notice: Notice) -> [Clearing] {

@@ -19,12 +19,10 @@ pub type Memory {
     @presses().count(press => press.order == order) == Int(@orders.has(order))
   }
 
-type Held { pressed_at: Ticks, order: Order, attempts: Int }
+type Held { press: Press, attempts: Int }
 
 // What's held, from the oldest on.
-pub spec fn Memory.presses(self) -> [Press] {
-  @queue.items().map(held => Press { at: held.pressed_at, order: held.order })
-}
+pub spec fn Memory.presses(self) -> [Press] { @queue.items().map(held => held.press) }
 
 pub fn Memory.new(booths: Size) -> Memory {
   claim result.presses().is_empty() and result.counts.size == booths
@@ -48,7 +46,7 @@ pub fn Memory.hold(edit self, order: Order, now: Ticks) -> Bool {
   is_sent = @counts[order.booth] == 0
   @counts[order.booth] += 1
   @orders.add(order)
-  @queue.push_back(Held { pressed_at: now, order, attempts: Int(is_sent) })
+  @queue.push_back(Held { press: Press { at: now, order }, attempts: Int(is_sent) })
   is_sent
 }
 
@@ -63,14 +61,19 @@ pub fn Memory.call(edit self, now: Ticks) -> Train? {
 
   edit oldest = @queue.first() else return none
   oldest.attempts += 1
-  Train { start: now, order: oldest.order, lag: now - oldest.pressed_at, attempt: oldest.attempts }
+  Train {
+    start: now,
+    order: oldest.press.order,
+    pressed_at: oldest.press.at,
+    attempt: oldest.attempts,
+  }
 }
 
 pub fn Memory.release_oldest(edit self) {
   proved require not @presses().is_empty()
   claim @presses() == (old self).presses()[1..] and @counts.size == old @counts.size
 
-  order = @queue.remove(0).order
+  order = @queue.remove(0).press.order
   @counts[order.booth] -= 1
   @orders.swap_remove(order)
 }

@@ -19,12 +19,12 @@ test "an order is held until it's released" {
 
 test "the oldest order is called, and each of its trains is counted" {
   var memory = three_orders()
-  expect memory.call(100) == Train { start: 100, order: first, lag: 90, attempt: 2 }
-  expect memory.call(200) == Train { start: 200, order: first, lag: 190, attempt: 3 }
+  expect memory.call(100) == Train { start: 100, order: first, pressed_at: 10, attempt: 2 }
+  expect memory.call(200) == Train { start: 200, order: first, pressed_at: 10, attempt: 3 }
   memory.release_oldest()
-  expect memory.call(300) == Train { start: 300, order: second, lag: 280, attempt: 1 }
+  expect memory.call(300) == Train { start: 300, order: second, pressed_at: 20, attempt: 1 }
   memory.release_oldest()
-  expect memory.call(400) == Train { start: 400, order: third, lag: 380, attempt: 2 }
+  expect memory.call(400) == Train { start: 400, order: third, pressed_at: 20, attempt: 2 }
   memory.release_oldest()
   expect memory.call(500) is none
 }

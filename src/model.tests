@@ -100,7 +100,7 @@ fn Model.press(edit self, order: Order) {
   } else if @senders[order.booth].credit == 0 {
     @log.push((@now, :refused(order, :no_credit)))
   } else {
-    @send(Train { start: @now, order })
+    @send(Train { start: @now, order, pressed_at: @now })
   }
 }
 
@@ -122,7 +122,7 @@ fn Model.send_held(edit self, order: Order) {
   edit held = @senders[order.booth].held.first_where(item => item.order == order)
     else panic("the box holds it")
   held.tries += 1
-  train = Train { start: @now, order, lag: @now - held.pressed_at, attempt: held.tries }
+  train = Train { start: @now, order, pressed_at: held.pressed_at, attempt: held.tries }
   @send(train)
 }
 

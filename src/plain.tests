@@ -102,7 +102,7 @@ fn numbered(diner: Diner, train: Train) -> Text {
   from(diner, train.order) + if train.attempt == 1 { "" } else { " (try {train.attempt})" }
 }
 
-fn since_press(train: Train, at: Int) -> Int { at - train.start + train.lag }
+fn since_press(train: Train, at: Int) -> Int { at - train.pressed_at }
 
 fn length(ticks: Int) -> Text {
   seconds = (ticks + 25) / 50

@@ -18,20 +18,18 @@ const release_ticks = 10
 // Booths and sides count from 0. Side 2n is the A side of the record in slot n, and 2n + 1 its B.
 pub data Order { booth: Size, side: Size }
 
+// A press of the keys. However many trains carry its order, they all have this in common.
+pub data Press { at: Ticks, order: Order }
+
 // One sending of an order. Only the order goes down the wire, and the rest is for the report.
 pub data Train {
   start: Ticks,
   order: Order,
-  lag: Ticks = 0,    // from the press of the keys until `start`
+  pressed_at: Ticks,
   attempt: Int = 1,  // how often the order has been on the wire, with this time
 }
 
-pub inline fn Train.pressed_at(self) -> Ticks { @start - @lag }
-
-// A press of the keys. However many trains carry its order, they all have this in common.
-pub spec data Press { at: Int, order: Order }
-
-pub spec fn Train.press(self) -> Press { Press { at: @start - @lag, order: @order } }
+pub spec fn Train.press(self) -> Press { Press { at: @pressed_at, order: @order } }
 
 // All of a diner's rotors are alike, with enough contacts for its booths and its rack.
 pub data Rotor { booths: Size, slots: Size }

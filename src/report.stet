@@ -19,7 +19,7 @@ pub data Totals {
 pub fn Totals.of(log: Log) -> Totals {
   var totals = Totals.without_waits(log)
   for (play, last) in log.plays {
-    for train in log.walk_back(last) { totals.add_wait(play.at - train.pressed_at()) }
+    for train in log.walk_back(last) { totals.add_wait(play.at - train.pressed_at) }
   }
 
   totals

@@ -2,7 +2,7 @@
 // and mistakes.
 import random { Rng }
 import ./carriage { Play }
-import ./clock { ticks_per_day }
+import ./clock { Ticks, ticks_per_day }
 import ./diner { Diner }
 import ./entry { Entry }
 import ./log { Log, no_order }
@@ -105,8 +105,11 @@ pub fn entries_on(take tape: Tape) -> List<Entry> {
   entries
 }
 
-pub const early = Train { start: 0, order: Order { booth: 0, side: 1 } }
-const late = Train { start: 2000, order: Order { booth: 1, side: 1 } }
+// A train that starts as its keys are pressed.
+pub fn first_try(start: Ticks, order: Order) -> Train { Train { start, order, pressed_at: start } }
+
+pub const early = first_try(0, Order { booth: 0, side: 1 })
+const late = first_try(2000, Order { booth: 1, side: 1 })
 
 // It has a play that answers two orders, and a notice of each kind.
 pub fn small_log() -> Log {

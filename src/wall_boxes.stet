@@ -100,7 +100,7 @@ pub fn WallBoxes.new(rotor: Rotor, resends: Bool = false) -> WallBoxes {
     home_at: List.filled(rotor.booths, 0),
     revolution: rotor.revolution(),
     silent_at: none,
-    first: Train { start: 0, order: Order { booth: 0, side: 0 } },
+    first: Train { start: 0, order: Order { booth: 0, side: 0 }, pressed_at: 0 },
     later: [],
   }
 }
@@ -173,7 +173,7 @@ pub inline fn WallBoxes.press(edit self, order: Order, resends: Bool = false) ->
     == held + if resends and result is none { [Press { at: @now, order }] } else { [] }
   claim if result is none and holding == 0 {
     not is_turning
-      and @burst() == (old self).burst() + [Train { start: @now, order }]
+      and @burst() == (old self).burst() + [Train { start: @now, order, pressed_at: @now }]
       and @home_at == (old @home_at).with_item_at(order.booth, @now + @rotor.revolution())
   } else {
     @burst() == (old self).burst() and @home_at == old @home_at
@@ -187,7 +187,7 @@ pub inline fn WallBoxes.press(edit self, order: Order, resends: Bool = false) ->
 
   if @refusal(order, resends) is some(reason) { return reason }
   if resends and not @memory.hold(order, @now) { return none }
-  train = Train { start: @now, order }
+  train = Train { start: @now, order, pressed_at: @now }
   if @silent_at is none { @first = train } else { @later.push(train) }
   @home_at[order.booth] = @now + @revolution
   @silent_at = @now + @revolution

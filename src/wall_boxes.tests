@@ -1,3 +1,5 @@
+import ./samples { first_try }
+
 // These rotors take 31 ticks to go round.
 fn two_booths(resends: Bool = false) -> WallBoxes {
   var boxes = WallBoxes(Rotor { booths: 2, slots: 3 }, resends)
@@ -14,8 +16,7 @@ test "a credit is spent when the rotor is home" {
   expect boxes.press(first) is none
   expect boxes.run_until(30) is none and boxes.credits == [1, 6]
   expect boxes.press(first) == :rotor_turning
-  expect boxes.run_until(31)
-    == Verdict { at: 31, reading: :accepted(Train { start: 0, order: first }) }
+  expect boxes.run_until(31) == Verdict { at: 31, reading: :accepted(first_try(0, first)) }
   expect boxes.credits == [0, 6]
   expect boxes.press(first) == :no_credit
 }
@@ -26,7 +27,7 @@ test "an overlap of even one tick garbles both orders, and is free" {
   expect boxes.press(first) is none
   expect boxes.run_until(delay) is none
   expect boxes.press(second) is none
-  trains: List<Train> = [Train { start: 0, order: first }, Train { start: delay, order: second }]
+  trains: List<Train> = [first_try(0, first), first_try(delay, second)]
   expect boxes.run_until(100) == Verdict { at: delay + 31, reading: :garbled(trains) }
   expect boxes.credits == [1, 6]
 }
@@ -67,7 +68,7 @@ test "garbled orders are called oldest first, and cost one credit each" {
   expect boxes.press(second, true) is none and boxes.press(first, true) is none
   expect boxes.run_until(1000, true)?.reading is :garbled([_, _]) and boxes.credits == [1, 6]
   for (start, order) in [(31, second), (62, first)] {
-    train = Train { start, order, lag: start, attempt: 2 }
+    train = Train { start, order, pressed_at: 0, attempt: 2 }
     expect boxes.run_until(1000, true) == Verdict { at: start + 31, reading: :accepted(train) }
   }
 
@@ -88,7 +89,7 @@ test "a clear leaves the credit for a train that's on the wire" {
   var boxes = two_booths(resends)
   expect boxes.press(second, resends) is none and boxes.run_until(each(0, 30), resends) is none
   expect boxes.clear(1) == 5 and boxes.clear(1) == 0 and boxes.clear(0) == 1
-  expect boxes.run_until(31, resends)?.reading == :accepted(Train { start: 0, order: second })
+  expect boxes.run_until(31, resends)?.reading == :accepted(first_try(0, second))
   expect boxes.credits == [0, 0]
 }
 

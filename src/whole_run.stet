@@ -140,7 +140,7 @@ fn Outcome.add(edit self, log: Log) {
   for (at, notice) in log.notices {
     match notice {
       :garbled(trains) => @garbled.extend(trains)
-      :refused(order, _) => @refused.push(Train { start: at, order })
+      :refused(order, _) => @refused.push(Train { start: at, order, pressed_at: at })
       :cleared(booth, credits) => @cleared.push(Clearing { at, booth, credits })
     }
   }

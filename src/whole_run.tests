@@ -1,11 +1,9 @@
 import ./entry { Entry }
 import ./pulses { Order, Rotor }
-import ./samples
+import ./samples { first_try }
 import ./tape { Layout }
 
-fn train(start: Ticks, booth: Size, side: Size) -> Train {
-  Train { start, order: Order { booth, side } }
-}
+fn train(start: Ticks, booth: Size, side: Size) -> Train { first_try(start, Order { booth, side }) }
 
 // The claims are about runs that return, and this shows that one with every kind of ending does.
 test "a whole run has the same outcome however it's cut into batches" {
@@ -45,9 +43,9 @@ test "held orders outlast their batches, and the last line" {
 
   tape = samples.tape_of(Layout(Rotor { booths: 2, slots: 2 }), entries)
   accepted: List<Train> = [
-    Train { ..train(149, 0, 3), lag: 49, attempt: 2 },
-    Train { ..train(178, 0, 0), lag: 68 },
-    Train { ..train(207, 1, 3), lag: 87, attempt: 2 },
+    Train { ..train(149, 0, 3), pressed_at: 100, attempt: 2 },
+    Train { ..train(178, 0, 0), pressed_at: 110 },
+    Train { ..train(207, 1, 3), pressed_at: 120, attempt: 2 },
   ]
 
   outcome = play_tape(tape, [500, 500, 500, 500], [each(1..7), each(1, 9)], resends: true)
