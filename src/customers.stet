@@ -4,7 +4,7 @@ import ./clock { Ticks }
 import ./entry { Entry, is_timeline }
 import ./history { History }
 import ./log { Batch, Log }
-import ./pulses { Order, Train }
+import ./pulses { Order, Press }
 import ./tape { Playback, Tape }
 import ./wall_boxes { WallBoxes }
 
@@ -166,11 +166,8 @@ inline fn Booths.serve(
         and credits == (old @boxes).credits[booth] - @boxes.credits[booth]
     } else {
       item.1 is :refused(order, reason) and match reason {
-        :rotor_turning => history.is_turning(
-          @history.on_wire,
-          Train { start: item.0, order, pressed_at: item.0 },
-          @history.revolution,
-        )
+        :rotor_turning =>
+          history.is_turning(@history.on_wire, Press { at: item.0, order }, @history.revolution)
         :already_held => any press in @boxes.memory.presses() { press.order == order }
         :no_credit => @history.credit(order.booth) == 0
         :no_spare_credit => @history.credit(order.booth) == @boxes.memory.counts[order.booth]
@@ -201,12 +198,7 @@ inline fn Booths.serve(
       @history.insert(entry)
     }
     :select(side) => {
-      press = Train {
-        start: entry.at,
-        order: Order { booth: entry.booth, side },
-        pressed_at: entry.at,
-      }
-
+      press = Press { at: entry.at, order: Order { booth: entry.booth, side } }
       if @boxes.press(press.order, resends) is some(refusal) {
         log.notices.push((entry.at, :refused(press.order, refusal)))
         @history.refuse(entry, press)

@@ -10,7 +10,7 @@ pub type History {
   pub readonly resends: ProofOnly<Bool>,
   pub readonly now: ProofOnly<Ticks>,
   pub readonly entries: ProofOnly<List<Entry>>,
-  pub readonly refused: ProofOnly<List<Train>>,
+  pub readonly refused: ProofOnly<List<Press>>,
   pub readonly taken: ProofOnly<List<Press>>,
   pub readonly on_wire: ProofOnly<List<Train>>,
   pub readonly accepted: ProofOnly<List<Train>>,
@@ -20,7 +20,7 @@ pub type History {
   // Every press is refused or taken just once, in its turn. Nothing else is.
   claim every press: Press {
     @entries.count(entry => is_press(entry, press))
-      == times_in(@refused, press) + @taken.count_of(press)
+      == @refused.count_of(press) + @taken.count_of(press)
   }
   claim are_in_order(@taken, @entries)
 
@@ -31,7 +31,6 @@ pub type History {
         == times_in(@accepted, press) + times_in(@garbled, press) + times_in(@on_wire, press)
     }
   }
-  claim are_first_tries(@refused)
   claim if not @resends {
     are_first_tries(@accepted) and are_first_tries(@garbled) and are_first_tries(@on_wire)
   }
@@ -67,7 +66,7 @@ pub type History {
   }
 
   // What has been judged is in the past.
-  claim every press in @refused { press.start <= @now }
+  claim every press in @refused { press.at <= @now }
   claim every press in @taken { press.at <= @now }
   claim every clearing in @cleared { clearing.at <= @now }
   claim every train in @accepted { is_past(train, @on_wire, @now, @revolution) }
@@ -114,9 +113,9 @@ pub spec fn overlaps_a_neighbor(trains: [Train], i: Int, revolution: Int) -> Boo
     or (0 <= i < trains.size - 1 and overlap(trains[i], trains[i + 1], revolution))
 }
 
-pub spec fn is_turning(sent: [Train], press: Train, revolution: Int) -> Bool {
+pub spec fn is_turning(sent: [Train], press: Press, revolution: Int) -> Bool {
   any train in sent {
-    train.order.booth == press.order.booth and train.start <= press.start < train.start + revolution
+    train.order.booth == press.order.booth and train.start <= press.at < train.start + revolution
   }
 }
 
@@ -142,22 +141,21 @@ pub spec fn is_spent(
   entries: [Entry],
   accepted: [Train],
   cleared: [Clearing],
-  press: Train,
+  press: Press,
   revolution: Int,
 ) -> Bool {
   booth = press.order.booth
-  entries.sum(entry => if entry.at < press.start { plays_bought(entry, booth) } else { 0 })
-    <= cleared_by(cleared, booth, press.start) + accepted.count(
-      train => train.order.booth == booth and train.start + revolution <= press.start
-    )
+  entries.sum(entry => if entry.at < press.at { plays_bought(entry, booth) } else { 0 })
+    <= cleared_by(cleared, booth, press.at)
+      + accepted.count(train => train.order.booth == booth and train.start + revolution <= press.at)
 }
 
 // Whether the same order had been taken by that tick, and not yet accepted.
-pub spec fn is_held(taken: [Press], accepted: [Train], press: Train, revolution: Int) -> Bool {
+pub spec fn is_held(taken: [Press], accepted: [Train], press: Press, revolution: Int) -> Bool {
   any i in 0..taken.size {
     taken[i].order == press.order
-      and taken[i].at <= press.start
-      and (i >= accepted.size or press.start < accepted[i].start + revolution)
+      and taken[i].at <= press.at
+      and (i >= accepted.size or press.at < accepted[i].start + revolution)
   }
 }
 
@@ -167,12 +165,12 @@ pub spec fn is_spoken_for(
   entries: [Entry],
   taken: [Press],
   cleared: [Clearing],
-  press: Train,
+  press: Press,
 ) -> Bool {
   booth = press.order.booth
-  entries.sum(entry => if entry.at < press.start { plays_bought(entry, booth) } else { 0 })
-    <= cleared_by(cleared, booth, press.start)
-      + taken.count(other => other.order.booth == booth and other.at <= press.start)
+  entries.sum(entry => if entry.at < press.at { plays_bought(entry, booth) } else { 0 })
+    <= cleared_by(cleared, booth, press.at)
+      + taken.count(other => other.order.booth == booth and other.at <= press.at)
 }
 
 spec fn is_past(train: Train, on_wire: [Train], now: Int, revolution: Int) -> Bool {
@@ -251,13 +249,14 @@ pub inline fn History.clear(edit self, entry: Entry, credits: Size) {
   @cleared = proof_only(@cleared + if credits > 0 { [clearing] } else { [] })
 }
 
-// `train` starts now if `is_sent`. Otherwise its order waits to be called.
-pub inline fn History.take_order(edit self, entry: Entry, train: Train, is_sent: ProofOnly<Bool>) {
-  proved require entry.at == @now and is_press(entry, train.press()) and are_first_tries([train])
+// The order's first train starts now if `is_sent`. Otherwise it waits to be called.
+pub inline fn History.take_order(edit self, entry: Entry, press: Press, is_sent: ProofOnly<Bool>) {
+  proved require entry.at == @now and is_press(entry, press)
   proved require is_sent or @resends
 
+  spec train = Train { start: press.at, order: press.order, pressed_at: press.at }
   @entries = proof_only(@entries + [entry])
-  @taken = proof_only(@taken + [train.press()])
+  @taken = proof_only(@taken + [press])
   @on_wire = proof_only(@on_wire + if is_sent { [train] } else { [] })
 }
 
@@ -269,8 +268,8 @@ pub inline fn History.call(edit self, trains: ProofOnly<List<Train>>) {
   @on_wire = trains
 }
 
-pub inline fn History.refuse(edit self, entry: Entry, press: Train) {
-  proved require entry.at == @now and is_press(entry, press.press()) and are_first_tries([press])
+pub inline fn History.refuse(edit self, entry: Entry, press: Press) {
+  proved require entry.at == @now and is_press(entry, press)
   proved require if @resends {
     (any other in @held() { other.order == press.order })
       or @credit(entry.booth) <= @held().count(other => other.order.booth == entry.booth)
@@ -287,11 +286,11 @@ pub inline fn History.refuse(edit self, entry: Entry, press: Train) {
         + @held().count(other => other.order.booth == booth)
   }
 
-  prove @taken.count(other => other.order.booth == booth and other.at <= press.start)
+  prove @taken.count(other => other.order.booth == booth and other.at <= press.at)
     == @taken.count(other => other.order.booth == booth)
-  prove @entries.sum(coin => if coin.at < press.start { plays_bought(coin, booth) } else { 0 })
+  prove @entries.sum(coin => if coin.at < press.at { plays_bought(coin, booth) } else { 0 })
     <= @entries.sum(coin => plays_bought(coin, booth))
-  prove cleared_by(@cleared, booth, press.start)
+  prove cleared_by(@cleared, booth, press.at)
     == @cleared.sum(clearing => credits_cleared(clearing, booth))
   prove if @resends {
     is_held(@taken, @accepted, press, @revolution)
@@ -305,7 +304,7 @@ pub inline fn History.refuse(edit self, entry: Entry, press: Train) {
 pub inline fn History.accept(edit self) {
   proved require @on_wire is [train] and train.start + @revolution <= @now
   proved require if @resends { @held().first() == @on_wire[0].press() }
-  proved require every press in @refused { press.start < @on_wire[0].start + @revolution }
+  proved require every press in @refused { press.at < @on_wire[0].start + @revolution }
 
   @accepted = proof_only(@accepted + @on_wire)
   @on_wire = proof_only([])

@@ -3,7 +3,7 @@
 import ./carriage { Play }
 import ./clock { Ticks }
 import ./ledger { Answer }
-import ./pulses { Order, Train }
+import ./pulses { Order, Press, Train }
 import ./wall_boxes { Refusal }
 
 // What the wall boxes have to report. Each notice is a line of the listing, as each play is.
@@ -54,7 +54,7 @@ pub fn Log.add_hold(edit self, hold: Ticks) {
 
 pub spec fn Log.garbled(self) -> [Train] { @notices.flat_map(item => garbled_in(item.1)) }
 
-pub spec fn Log.refused(self) -> [Train] { @notices.flat_map(item => refused_in(item.0, item.1)) }
+pub spec fn Log.refused(self) -> [Press] { @notices.flat_map(item => refused_in(item.0, item.1)) }
 
 pub spec fn Log.cleared(self) -> [Clearing] {
   @notices.flat_map(item => cleared_in(item.0, item.1))
@@ -64,8 +64,8 @@ spec fn garbled_in(notice: Notice) -> [Train] {
   if notice is :garbled(trains) { trains } else { [] }
 }
 
-spec fn refused_in(at: Ticks, notice: Notice) -> [Train] {
-  if notice is :refused(order, _) { [Train { start: at, order, pressed_at: at }] } else { [] }
+spec fn refused_in(at: Ticks, notice: Notice) -> [Press] {
+  if notice is :refused(order, _) { [Press { at, order }] } else { [] }
 }
 
 spec fn cleared_in(at: Ticks, notice: Notice) -> [Clearing] {

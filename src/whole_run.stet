@@ -15,7 +15,7 @@ import ./tape { Tape }
 pub data Outcome {
   accepted: List<Train> = [],
   garbled: List<Train> = [],
-  refused: List<Train> = [],
+  refused: List<Press> = [],
   cleared: List<Clearing> = [],
   plays: List<(Play, List<Train>)> = [],  // each with the orders that it answers
   credits: List<Size> = [],
@@ -42,12 +42,11 @@ pub fn play_tape(
   // the boxes resend, being garbled is never the end of it.
   claim every press: Press {
     entries.count(entry => history.is_press(entry, press))
-      == times_in(result.refused, press)
+      == result.refused.count_of(press)
         + (if resends { 0 } else { times_in(result.garbled, press) })
         + times_in(result.accepted, press)
   }
 
-  claim history.are_first_tries(result.refused)
   claim resends or history.are_first_tries(result.accepted + result.garbled)
 
   // If the boxes resend, orders are accepted in the order of their lines, and so is each that was
@@ -140,7 +139,7 @@ fn Outcome.add(edit self, log: Log) {
   for (at, notice) in log.notices {
     match notice {
       :garbled(trains) => @garbled.extend(trains)
-      :refused(order, _) => @refused.push(Train { start: at, order, pressed_at: at })
+      :refused(order, _) => @refused.push(Press { at, order })
       :cleared(booth, credits) => @cleared.push(Clearing { at, booth, credits })
     }
   }
