@@ -21,7 +21,7 @@ pub type Jukebox {
   owed: Owed,
   last_logged: Ticks?,
 }
-  claim @ledger.delay == @revolution and is_caught_up(@carriage, @ledger, @now)
+  claim @ledger.revolution == @revolution and is_caught_up(@carriage, @ledger, @now)
   claim @owed.agrees_with(@ledger)
 
   // At the end of time, no order is waiting and every play has been logged.
@@ -104,23 +104,23 @@ pub fn Jukebox.catch_up(edit self, take batch: Batch) -> Log {
   log
 }
 
-// Each of the log's first `count` orders raises its pin `delay` after its start, when the decoder
-// has read it.
+// Each of the log's first `count` orders raises its pin a revolution after its start, when the
+// decoder has read it.
 simd fn run_carriage(
   edit carriage: Carriage,
   edit ledger: Ledger,
   count: Size,
-  delay: Ticks,
+  revolution: Ticks,
   edit latest: [Link],
   edit log: Log,
 ) {
   require count <= log.orders.size and log.earlier.size == log.orders.size
-  proved require ledger.delay == delay
+  proved require ledger.revolution == revolution
     and has_pins_for(carriage, ledger)
     and ledger.now <= log.until
   proved require is_making(log, latest, ledger, 0, count)
   proved require every j in 0..count {
-    ledger.now <= log.orders[j].start + delay <= log.until
+    ledger.now <= log.orders[j].start + revolution <= log.until
       and every i in 0..j { log.orders[i].start < log.orders[j].start }
   }
 
@@ -132,13 +132,13 @@ simd fn run_carriage(
   for link in 0..count {
     invariant ledger.heard == old ledger.heard + log.orders[..link]
     invariant has_pins_for(carriage, ledger) and ledger.now <= log.until
-    invariant every i in link..count { ledger.now <= (old log).orders[i].start + delay }
+    invariant every i in link..count { ledger.now <= (old log).orders[i].start + revolution }
     invariant is_making(log, latest, ledger, link, count)
       and adds_plays(log, old log, ledger, old ledger)
 
     log.orders.prefetch(link + 32)  // They were probably written by another core.
     train = log.orders[link]
-    (side, read_at) = (train.order.side, train.start + delay)
+    (side, read_at) = (train.order.side, train.start + revolution)
     run_until(edit carriage, edit ledger, read_at, edit latest, edit log, proof_only((link, count)))
     carriage.select(side, read_at)
     ledger.hear(train, read_at)

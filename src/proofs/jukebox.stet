@@ -28,7 +28,7 @@ spec fn is_making(log: Log, latest: [Link], ledger: Ledger, from: Int, to: Int) 
 spec fn adds_plays(log: Log, before: Log, ledger: Ledger, was: Ledger) -> Bool {
   follows(log, before)
     and log.orders == before.orders
-    and ledger.delay == was.delay
+    and ledger.revolution == was.revolution
     and was.answers.is_prefix_of(ledger.answers)
     and ledger.answers.size - log.plays.size == was.answers.size - before.plays.size
 }
@@ -62,7 +62,7 @@ spec fn counts_reads(carriage: Carriage, ledger: Ledger) -> Bool {
   every side, trains in ledger.behind {
     every train in trains {
       every pin in 0..ledger.behind.size {
-        plays_after(ledger.answers, pin, train.start + ledger.delay)
+        plays_after(ledger.answers, pin, train.start + ledger.revolution)
           <= carriage.reads_since(side, pin)
       }
     }
