@@ -43,14 +43,14 @@ pub simd fn Customers.serve(edit self, count: Size, take log: Log) -> Batch {
 
   since = @booths.boxes.now
   log.clear()
-
-  // Each kind of box has its own copy of the code, so that nothing else needs to ask which it is.
   if @booths.boxes.resends { @play(count, true, edit log) } else { @play(count, false, edit log) }
-
   log.until = @booths.boxes.now
   Batch(log, since, @booths.boxes.rotor.revolution())
 }
 
+// `resends` repeats what the boxes know, for speed, here and in `Booths.run_until` and `step`. It's
+// passed as a literal, so each kind of box gets its own copy of this loop, and boxes that don't
+// resend have no second loop inside it. One copy for both kinds makes `--totals` about 3% slower.
 inline fn Customers.play(edit self, count: Size, resends: Bool, edit log: Log) {
   proved require resends == @booths.boxes.resends and is_logged(@booths, @booths, log)
   claim @booths.history.entries + @playback.rest == old @booths.history.entries + old @playback.rest
@@ -65,7 +65,7 @@ inline fn Customers.play(edit self, count: Size, resends: Bool, edit log: Log) {
 
     entry = @playback.read() else continue
     @booths.run_until(entry.at, resends, edit log, proof_only(old @booths))
-    @booths.serve(entry, resends, edit log, proof_only(old @booths))
+    @booths.serve(entry, edit log, proof_only(old @booths))
   }
 
   if @playback.is_over() {
@@ -128,7 +128,7 @@ inline fn Booths.step(
   claim is_logged(start, self, log) and @history.entries == old @history.entries
   claim @boxes.now == until or (resends and old @boxes.now < @boxes.now < until)
 
-  verdict = @boxes.run_until(until, resends) else return @history.wait_until(until)
+  verdict = @boxes.run_until(until) else return @history.wait_until(until)
   @history.wait_until(@boxes.now)
   match take verdict.reading {
     :accepted(train) => {
@@ -145,17 +145,9 @@ inline fn Booths.step(
   @history.call(proof_only(copy @boxes.burst()))
 }
 
-inline fn Booths.serve(
-  edit self,
-  entry: Entry,
-  resends: Bool,
-  edit log: Log,
-  start: ProofOnly<Booths>,
-) {
+inline fn Booths.serve(edit self, entry: Entry, edit log: Log, start: ProofOnly<Booths>) {
   proved require entry.booth < @boxes.rotor.booths and entry.action.suits(@boxes.rotor)
-  proved require entry.at == @boxes.now
-    and resends == @boxes.resends
-    and is_logged(start, self, log)
+  proved require entry.at == @boxes.now and is_logged(start, self, log)
   claim is_logged(start, self, log)
   claim @boxes.now == old @boxes.now and @history.entries == old @history.entries + [entry]
 
@@ -178,7 +170,7 @@ inline fn Booths.serve(
   // A clear leaves only the credit that the booth's orders need, and neither starts nor stops one.
   claim if entry.action is :clear {
     @history.credit(entry.booth)
-      == if resends {
+      == if @boxes.resends {
         @history.held().count(press => press.order.booth == entry.booth)
       } else {
         Int(any train in @history.on_wire {
@@ -199,7 +191,7 @@ inline fn Booths.serve(
     }
     :select(side) => {
       press = Press { at: entry.at, order: Order { booth: entry.booth, side } }
-      if @boxes.press(press.order, resends) is some(refusal) {
+      if @boxes.press(press.order) is some(refusal) {
         log.notices.push((entry.at, :refused(press.order, refusal)))
         @history.refuse(entry, press)
       } else {

@@ -23,7 +23,7 @@ pub data Verdict { at: Ticks, reading: Reading }
 
 pub type WallBoxes {
   pub readonly rotor: Rotor,
-  pub readonly resends: Bool,  // Callers pass this back as a literal, which saves testing it.
+  pub readonly resends: Bool,
   pub readonly now: Ticks,
   pub readonly credits: List<Size>,
   pub readonly memory: Memory,
@@ -141,19 +141,19 @@ pub fn WallBoxes.clear(edit self, booth: Size) -> Size {
   unused
 }
 
-inline fn WallBoxes.refusal(self, order: Order, resends: Bool) -> Refusal? {
+inline fn WallBoxes.refusal(self, order: Order) -> Refusal? {
   proved require @rotor.can_send(order)
 
-  if not resends and @now < @home_at[order.booth] { return :rotor_turning }
-  if resends and @memory.has(order) { return :already_held }
+  if not @resends and @now < @home_at[order.booth] { return :rotor_turning }
+  if @resends and @memory.has(order) { return :already_held }
   if @credits[order.booth] == 0 { return :no_credit }
-  if resends and @memory.counts[order.booth] == @credits[order.booth] { return :no_spare_credit }
+  if @resends and @memory.counts[order.booth] == @credits[order.booth] { return :no_spare_credit }
   none
 }
 
 // Takes an order, unless the box refuses. Its rotor starts at once, unless it holds an older one.
-pub inline fn WallBoxes.press(edit self, order: Order, resends: Bool = false) -> Refusal? {
-  proved require @rotor.can_send(order) and resends == @resends
+pub inline fn WallBoxes.press(edit self, order: Order) -> Refusal? {
+  proved require @rotor.can_send(order)
   claim @credits == old @credits and @now == old @now
   spec held = (old @memory).presses()
   spec is_turning = old @now < (old @home_at)[order.booth]
@@ -162,15 +162,15 @@ pub inline fn WallBoxes.press(edit self, order: Order, resends: Bool = false) ->
   spec credit = (old @credits)[order.booth]
 
   // It refuses for the first reason that applies. A box that doesn't resend holds nothing.
-  claim (result is none) == ((resends or not is_turning) and not is_repeat and credit > holding)
-  claim (result == :rotor_turning) == (not resends and is_turning)
+  claim (result is none) == ((@resends or not is_turning) and not is_repeat and credit > holding)
+  claim (result == :rotor_turning) == (not @resends and is_turning)
   claim (result == :already_held) == is_repeat
   claim (result == :no_spare_credit) == (not is_repeat and 0 < credit and credit == holding)
 
   // A press that's refused changes nothing. A train keeps its own box busy for one revolution.
   claim if result is not none { identical(self, old self) }
   claim @memory.presses()
-    == held + if resends and result is none { [Press { at: @now, order }] } else { [] }
+    == held + if @resends and result is none { [Press { at: @now, order }] } else { [] }
   claim if result is none and holding == 0 {
     not is_turning
       and @burst() == (old self).burst() + [Train { start: @now, order, pressed_at: @now }]
@@ -179,14 +179,14 @@ pub inline fn WallBoxes.press(edit self, order: Order, resends: Bool = false) ->
     @burst() == (old self).burst() and @home_at == old @home_at
   }
 
-  prove if resends and holding == 0 { not is_turning } by {
+  prove if @resends and holding == 0 { not is_turning } by {
     prove every train in @burst() { train.order.booth != order.booth } by {
       prove held.has(train.press())
     }
   }
 
-  if @refusal(order, resends) is some(reason) { return reason }
-  if resends and not @memory.hold(order, @now) { return none }
+  if @refusal(order) is some(reason) { return reason }
+  if @resends and not @memory.hold(order, @now) { return none }
   train = Train { start: @now, order, pressed_at: @now }
   if @silent_at is none { @first = train } else { @later.push(train) }
   @home_at[order.booth] = @now + @revolution
@@ -196,8 +196,8 @@ pub inline fn WallBoxes.press(edit self, order: Order, resends: Bool = false) ->
 
 // Turns the rotors up to and including a tick, and returns the first verdict. If that calls another
 // train, they stop there, and have to be run again.
-pub inline fn WallBoxes.run_until(edit self, until: Ticks, resends: Bool = false) -> Verdict? {
-  proved require until >= @now and resends == @resends
+pub inline fn WallBoxes.run_until(edit self, until: Ticks) -> Verdict? {
+  proved require until >= @now
   claim @now == if result is some(verdict) and not @burst().is_empty() { verdict.at } else { until }
 
   // A burst is judged when its last rotor is home, and no sooner.
@@ -214,7 +214,7 @@ pub inline fn WallBoxes.run_until(edit self, until: Ticks, resends: Bool = false
 
   // An order is let go only when it's accepted. Each verdict calls the oldest that's left, at once.
   claim @memory.presses()
-    == (old @memory).presses()[Int(resends and result?.reading is :accepted(_))..]
+    == (old @memory).presses()[Int(@resends and result?.reading is :accepted(_))..]
   claim if result is some(verdict) {
     if @memory.presses().first() is some(oldest) {
       @burst() is [called]
@@ -247,7 +247,7 @@ pub inline fn WallBoxes.run_until(edit self, until: Ticks, resends: Bool = false
   @silent_at = none
   reading: Reading = if @rotor.transmit(@first, @later) is some(order) {
     @credits[order.booth] -= 1
-    if resends { @memory.release_oldest() }
+    if @resends { @memory.release_oldest() }
     :accepted(Train { ..@first, order })
   } else {
     trains = [@first] + @later
@@ -255,7 +255,7 @@ pub inline fn WallBoxes.run_until(edit self, until: Ticks, resends: Bool = false
     :garbled(trains)
   }
 
-  if resends and @memory.call(at) is some(train) {
+  if @resends and @memory.call(at) is some(train) {
     @now = at
     @first = train
     @home_at[train.order.booth] = at + @revolution

@@ -55,31 +55,31 @@ test "a booth can use its credit again while the garbled burst goes on" {
 test "a box that resends gives the first reason that applies" {
   var boxes = two_booths(resends: true)
   other = Order { booth: 0, side: 0 }
-  expect boxes.press(first, true) is none
-  expect boxes.press(first, true) == :already_held and boxes.press(other, true) == :no_spare_credit
-  expect boxes.run_until(31, true)?.reading is :accepted(_)
-  expect boxes.press(first, true) == :no_credit
+  expect boxes.press(first) is none
+  expect boxes.press(first) == :already_held and boxes.press(other) == :no_spare_credit
+  expect boxes.run_until(31)?.reading is :accepted(_)
+  expect boxes.press(first) == :no_credit
   boxes.insert(0, :dime)
-  expect boxes.press(first, true) is none and boxes.press(other, true) is none
+  expect boxes.press(first) is none and boxes.press(other) is none
 }
 
 test "garbled orders are called oldest first, and cost one credit each" {
   var boxes = two_booths(resends: true)
-  expect boxes.press(second, true) is none and boxes.press(first, true) is none
-  expect boxes.run_until(1000, true)?.reading is :garbled([_, _]) and boxes.credits == [1, 6]
+  expect boxes.press(second) is none and boxes.press(first) is none
+  expect boxes.run_until(1000)?.reading is :garbled([_, _]) and boxes.credits == [1, 6]
   for (start, order) in [(31, second), (62, first)] {
     train = Train { start, order, pressed_at: 0, attempt: 2 }
-    expect boxes.run_until(1000, true) == Verdict { at: start + 31, reading: :accepted(train) }
+    expect boxes.run_until(1000) == Verdict { at: start + 31, reading: :accepted(train) }
   }
 
-  expect boxes.run_until(1000, true) is none and boxes.credits == [0, 5]
+  expect boxes.run_until(1000) is none and boxes.credits == [0, 5]
 }
 
 test "a clear cancels its own booth's credit, and later coins count as usual" {
   resends = each(false, true)
   var boxes = two_booths(resends)
   expect boxes.clear(1) == 6 and boxes.credits == [1, 0]
-  expect boxes.clear(1) == 0 and boxes.press(second, resends) == :no_credit
+  expect boxes.clear(1) == 0 and boxes.press(second) == :no_credit
   boxes.insert(1, :dime)
   expect boxes.credits == [1, 2]
 }
@@ -87,9 +87,9 @@ test "a clear cancels its own booth's credit, and later coins count as usual" {
 test "a clear leaves the credit for a train that's on the wire" {
   resends = each(false, true)
   var boxes = two_booths(resends)
-  expect boxes.press(second, resends) is none and boxes.run_until(each(0, 30), resends) is none
+  expect boxes.press(second) is none and boxes.run_until(each(0, 30)) is none
   expect boxes.clear(1) == 5 and boxes.clear(1) == 0 and boxes.clear(0) == 1
-  expect boxes.run_until(31, resends)?.reading == :accepted(first_try(0, second))
+  expect boxes.run_until(31)?.reading == :accepted(first_try(0, second))
   expect boxes.credits == [0, 0]
 }
 
@@ -103,13 +103,11 @@ test "a garbled train's credit can be cleared once its own rotor is home" {
 
 test "a clear leaves a credit for each order that's held" {
   var boxes = two_booths(resends: true)
-  for order in [first, second, Order { booth: 1, side: 0 }] {
-    expect boxes.press(order, true) is none
-  }
+  for order in [first, second, Order { booth: 1, side: 0 }] { expect boxes.press(order) is none }
 
-  expect boxes.run_until(1000, true)?.reading is :garbled([_, _])
+  expect boxes.run_until(1000)?.reading is :garbled([_, _])
   expect boxes.clear(1) == 4 and boxes.credits == [1, 2]
-  expect boxes.press(Order { booth: 1, side: 1 }, true) == :no_spare_credit
-  for _ in 0..3 { expect boxes.run_until(1000, true)?.reading is :accepted(_) }
+  expect boxes.press(Order { booth: 1, side: 1 }) == :no_spare_credit
+  for _ in 0..3 { expect boxes.run_until(1000)?.reading is :accepted(_) }
   expect boxes.credits == [0, 0]
 }
