@@ -21,33 +21,46 @@ pub type Reading = accepted(Train) | garbled(List<Train>)
 // What the decoder made of a burst of trains, when the wire fell silent.
 pub data Verdict { at: Ticks, reading: Reading }
 
-pub type WallBoxes {
-  pub readonly rotor: Rotor,
-  pub readonly resends: Bool,
-  pub readonly now: Ticks,
-  pub readonly credits: List<Size>,
-  pub readonly memory: Memory,
+// What the rotors are sending.
+type Traffic {
   home_at: List<Ticks>,  // when each booth's rotor ends its latest revolution
   revolution: Ticks,
   silent_at: Ticks?,   // when the burst on the wire will be over, if there is one
   first: Train,        // of that burst
   later: List<Train>,  // the rest of it
 }
-  claim @revolution == @rotor.revolution()
-  claim if @silent_at is some(at) {
-    at == (@later.last() else @first).start + @revolution
+
+// A train joins any burst that's on the wire, and keeps its own box busy for one revolution.
+inline fn Traffic.start(edit self, train: Train) {
+  if @silent_at is none { @first = train } else { @later.push(train) }
+  end = train.start + @revolution
+  @home_at[train.order.booth] = end
+  @silent_at = end
+}
+
+pub type WallBoxes {
+  pub readonly rotor: Rotor,
+  pub readonly resends: Bool,
+  pub readonly now: Ticks,
+  pub readonly credits: List<Size>,
+  pub readonly memory: Memory,
+  traffic: Traffic,
+}
+  claim @traffic.revolution == @rotor.revolution()
+  claim if @traffic.silent_at is some(at) {
+    at == (@traffic.later.last() else @traffic.first).start + @traffic.revolution
   } else {
-    @later.is_empty()
+    @traffic.later.is_empty()
   }
-  claim @credits.size == @rotor.booths and @home_at.size == @rotor.booths
+  claim @credits.size == @rotor.booths and @traffic.home_at.size == @rotor.booths
   claim @rotor.is_burst(@burst())
 
   // Nobody orders without credit, and it stays for as long as the order is being sent or is held.
   claim every train in @burst() {
-    if @resends or @now < @home_at[train.order.booth] { @credits[train.order.booth] > 0 }
+    if @resends or @now < @traffic.home_at[train.order.booth] { @credits[train.order.booth] > 0 }
   }
   claim every train in @burst() {
-    train.start <= @now and train.start + @revolution <= @home_at[train.order.booth]
+    train.start <= @now and train.start + @traffic.revolution <= @traffic.home_at[train.order.booth]
   }
 
   // Each train in the burst began before the one ahead of it was over, and the last isn't over yet.
@@ -57,14 +70,14 @@ pub type WallBoxes {
   claim if @burst().last() is some(last) { @now < last.start + @rotor.revolution() }
 
   // No rotor turns while the wire is silent, or goes on turning after the burst's last one is home.
-  claim every home in @home_at { home <= (@silent_at else @now) }
-  claim every booth, home in @home_at {
+  claim every home in @traffic.home_at { home <= (@traffic.silent_at else @now) }
+  claim every booth, home in @traffic.home_at {
     home <= @now or any train in @burst() {
-      train.order.booth == booth and home == train.start + @revolution
+      train.order.booth == booth and home == train.start + @traffic.revolution
     }
   }
   claim if @burst().last() is some(last) {
-    @home_at[last.order.booth] == last.start + @rotor.revolution()
+    @traffic.home_at[last.order.booth] == last.start + @rotor.revolution()
   }
 
   claim @memory.counts.size == @rotor.booths
@@ -87,7 +100,7 @@ pub type WallBoxes {
 
 // The trains since the wire was last silent.
 pub spec fn WallBoxes.burst(self) -> [Train] {
-  if @silent_at is none { [] } else { [@first] + @later }
+  if @traffic.silent_at is none { [] } else { [@traffic.first] + @traffic.later }
 }
 
 pub fn WallBoxes.new(rotor: Rotor, resends: Bool = false) -> WallBoxes {
@@ -97,17 +110,21 @@ pub fn WallBoxes.new(rotor: Rotor, resends: Bool = false) -> WallBoxes {
     now: 0,
     credits: List.filled(rotor.booths, 0),
     memory: Memory(rotor.booths),
-    home_at: List.filled(rotor.booths, 0),
-    revolution: rotor.revolution(),
-    silent_at: none,
-    first: Train { start: 0, order: Order { booth: 0, side: 0 }, pressed_at: 0 },
-    later: [],
+    traffic: Traffic {
+      home_at: List.filled(rotor.booths, 0),
+      revolution: rotor.revolution(),
+      silent_at: none,
+      first: Train { start: 0, order: Order { booth: 0, side: 0 }, pressed_at: 0 },
+      later: [],
+    },
   }
 }
 
 pub fn WallBoxes.insert(edit self, booth: Size, coin: Coin) {
   proved require booth < @credits.size
-  claim @burst() == (old self).burst() and @now == old @now and @home_at == old @home_at
+  claim @burst() == (old self).burst()
+    and @now == old @now
+    and @traffic.home_at == old @traffic.home_at
   claim every i in 0..@credits.size {
     @credits[i] == (old @credits)[i] + if i == booth { coin.credits } else { 0 }
   }
@@ -118,7 +135,9 @@ pub fn WallBoxes.insert(edit self, booth: Size, coin: Coin) {
 // Cancels a booth's unused credit, and returns how much that was.
 pub fn WallBoxes.clear(edit self, booth: Size) -> Size {
   proved require booth < @credits.size
-  claim @burst() == (old self).burst() and @now == old @now and @home_at == old @home_at
+  claim @burst() == (old self).burst()
+    and @now == old @now
+    and @traffic.home_at == old @traffic.home_at
   claim @memory.presses() == (old @memory).presses()
 
   // It takes just what it returns, and from that booth alone.
@@ -132,10 +151,10 @@ pub fn WallBoxes.clear(edit self, booth: Size) -> Size {
     == if @resends {
       @memory.presses().count(press => press.order.booth == booth)
     } else {
-      Int(@now < @home_at[booth])
+      Int(@now < @traffic.home_at[booth])
     }
 
-  in_use = if @resends { @memory.counts[booth] } else { Int(@now < @home_at[booth]) }
+  in_use = if @resends { @memory.counts[booth] } else { Int(@now < @traffic.home_at[booth]) }
   unused = @credits[booth] - in_use
   @credits[booth] = in_use
   unused
@@ -144,7 +163,7 @@ pub fn WallBoxes.clear(edit self, booth: Size) -> Size {
 inline fn WallBoxes.refusal(self, order: Order) -> Refusal? {
   proved require @rotor.can_send(order)
 
-  if not @resends and @now < @home_at[order.booth] { return :rotor_turning }
+  if not @resends and @now < @traffic.home_at[order.booth] { return :rotor_turning }
   if @resends and @memory.has(order) { return :already_held }
   if @credits[order.booth] == 0 { return :no_credit }
   if @resends and @memory.counts[order.booth] == @credits[order.booth] { return :no_spare_credit }
@@ -156,7 +175,7 @@ pub inline fn WallBoxes.press(edit self, order: Order) -> Refusal? {
   proved require @rotor.can_send(order)
   claim @credits == old @credits and @now == old @now
   spec held = (old @memory).presses()
-  spec is_turning = old @now < (old @home_at)[order.booth]
+  spec is_turning = old @now < (old @traffic.home_at)[order.booth]
   spec is_repeat = any other in held { other.order == order }
   spec holding = held.count(other => other.order.booth == order.booth)
   spec credit = (old @credits)[order.booth]
@@ -174,9 +193,10 @@ pub inline fn WallBoxes.press(edit self, order: Order) -> Refusal? {
   claim if result is none and holding == 0 {
     not is_turning
       and @burst() == (old self).burst() + [Train { start: @now, order, pressed_at: @now }]
-      and @home_at == (old @home_at).with_item_at(order.booth, @now + @rotor.revolution())
+      and @traffic.home_at
+        == (old @traffic.home_at).with_item_at(order.booth, @now + @rotor.revolution())
   } else {
-    @burst() == (old self).burst() and @home_at == old @home_at
+    @burst() == (old self).burst() and @traffic.home_at == old @traffic.home_at
   }
 
   prove if @resends and holding == 0 { not is_turning } by {
@@ -187,10 +207,7 @@ pub inline fn WallBoxes.press(edit self, order: Order) -> Refusal? {
 
   if @refusal(order) is some(reason) { return reason }
   if @resends and not @memory.hold(order, @now) { return none }
-  train = Train { start: @now, order, pressed_at: @now }
-  if @silent_at is none { @first = train } else { @later.push(train) }
-  @home_at[order.booth] = @now + @revolution
-  @silent_at = @now + @revolution
+  @traffic.start(Train { start: @now, order, pressed_at: @now })
   none
 }
 
@@ -203,13 +220,15 @@ pub inline fn WallBoxes.run_until(edit self, until: Ticks) -> Verdict? {
   // A burst is judged when its last rotor is home, and no sooner.
   claim (result is not none)
     == ((old self).burst().last() is some(last) and last.start + @rotor.revolution() <= until)
-  claim if result is some(verdict) { verdict.at == (old @home_at).max() }
+  claim if result is some(verdict) { verdict.at == (old @traffic.home_at).max() }
   claim if result is some(verdict) {
     (old self).burst().last() is some(last) and verdict.at == last.start + @rotor.revolution()
   }
 
   claim if result is none {
-    @burst() == (old self).burst() and @credits == old @credits and @home_at == old @home_at
+    @burst() == (old self).burst()
+      and @credits == old @credits
+      and @traffic.home_at == old @traffic.home_at
   }
 
   // An order is let go only when it's accepted. Each verdict calls the oldest that's left, at once.
@@ -220,9 +239,10 @@ pub inline fn WallBoxes.run_until(edit self, until: Ticks) -> Verdict? {
       @burst() is [called]
         and called.press() == oldest
         and called.start == verdict.at
-        and @home_at == (old @home_at).with_item_at(oldest.order.booth, @now + @rotor.revolution())
+        and @traffic.home_at
+          == (old @traffic.home_at).with_item_at(oldest.order.booth, @now + @rotor.revolution())
     } else {
-      @burst().is_empty() and @home_at == old @home_at
+      @burst().is_empty() and @traffic.home_at == old @traffic.home_at
     }
   }
 
@@ -241,25 +261,23 @@ pub inline fn WallBoxes.run_until(edit self, until: Ticks) -> Verdict? {
   }
 
   @now = until
-  at = try @silent_at
+  at = try @traffic.silent_at
   if until < at { return none }
 
-  @silent_at = none
-  reading: Reading = if @rotor.transmit(@first, @later) is some(order) {
+  @traffic.silent_at = none
+  reading: Reading = if @rotor.transmit(@traffic.first, @traffic.later) is some(order) {
     @credits[order.booth] -= 1
     if @resends { @memory.release_oldest() }
-    :accepted(Train { ..@first, order })
+    :accepted(Train { ..@traffic.first, order })
   } else {
-    trains = [@first] + @later
-    @later.clear()
+    trains = [@traffic.first] + @traffic.later
+    @traffic.later.clear()
     :garbled(trains)
   }
 
   if @resends and @memory.call(at) is some(train) {
     @now = at
-    @first = train
-    @home_at[train.order.booth] = at + @revolution
-    @silent_at = at + @revolution
+    @traffic.start(train)
   }
 
   Verdict { at, reading }
