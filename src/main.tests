@@ -790,59 +790,17 @@ test "made-up evenings agree with the plain version" (seed: u32, is_damaged: Boo
   expect_same_as_plain(diner_file, text)
 }
 
-// A command that reads the timeline in tiny parts, and prints the cents in it.
-fn count_cents() -> u8 {
-  vocabulary = Vocabulary(samples.diner_of(two_booths)) catch _ { return 1 }
-  whole = input.read_timeline("timeline", vocabulary, 1) catch e {
-    if e is Changed(_) { Console.print("changed") }
-    return 1
-  }
-
-  entries = samples.entries_on(whole.tape)
-  Console.print(
-    "{entries.sum(entry => if entry.action is :insert(coin) { coin.cents } else { 0 })}"
-  )
-  0
-}
-
-fn coins(count: Size, cents: Int) -> Text { "1 19:00:00 window coin {cents}\n".repeat(count) }
-
-// Counts two dimes, while another program makes a change before one of the file operations.
-fn count_during(change: concurrent fn()) -> Text {
-  var printed = ""
-  scenarios.run(count_cents, autostart: false, () => {
-    scenarios.write_file("timeline", coins(2, 10))
-    operation = each(1..=30)
-    (command, changed) =
-      sim.pause_at_file_operation(operation, 1m, () => scenarios.run_command(""), _ => change())
-
-    if operation is 1 | 30 { expect (changed is none) == (operation == 30) }  // It tries them all.
-    printed = command.stdout
-  })
-
-  printed
-}
-
-test "a timeline that's replaced by a longer one isn't cut to the old size" with scenarios {
-  expect count_during(() => io.save("timeline", coins(3, 25))) is "20\n" | "75\n"
-}
-
-test "a timeline is read as one whole version, whenever another is saved" with scenarios {
-  (count, cents) = (each(0..4), each(5, 25))
-  printed = count_during(() => io.save("timeline", coins(count, cents)))
-  expect printed == "20\n" or printed == "{count * cents}\n"
-}
-
-test "lines that are added to a timeline are read all or not at all, or it's refused"
-    with scenarios {
-  printed = count_during(() => io.append_lines("timeline", coins(2, 25)))
-  expect printed is "20\n" | "70\n" | "changed\n"
-}
-
-type Save = rename_over | keep_backup | empty_and_write | write_in_place | write_and_keep_time
+type Save =
+  | rename_over
+  | keep_backup
+  | empty_and_write
+  | write_in_place
+  | write_and_keep_time
+  | add_lines
 
 fn save(way: Save, name: Str, contents: [u8]) {
   path: Path = "./{name}"
+  if way is :add_lines { return io.append_lines(path, contents) }
   if way is :keep_backup { io.rename(path, "{path}.bak") }
   if way is :rename_over | :keep_backup { return io.save(path, contents) }
 
@@ -868,10 +826,11 @@ fn any_version(edit rng: random.Rng, text: Str) -> List<u8> {
   version
 }
 
-// Runs the command over and over, with the second version saved before each file operation in turn.
+// Runs the command over and over, with `second` saved before each file operation in turn.
 fn expect_one_version(name: Str, first: [u8], second: [u8], way: Save) {
   var answers = List<CommandResult>()
-  for version in [first, second] {
+  saved_whole = concat([if way is :add_lines { first } else { "" }, second])
+  for version in [first, saved_whole[..]] {
     scenarios.write_file(name, version)
     answers.push(run_command("diner evening"))
   }
@@ -910,9 +869,9 @@ test "an answer comes from one whole version of each file" (seed: u32, way: Save
 }
 
 // A command that reads the evening in small parts, and prints its entries or its mistake.
-fn list_entries() -> u8 {
+fn list_entries(part_size: Size) -> u8 {
   vocabulary = Vocabulary(samples.diner_of(two_booths)) catch _ { panic("the diner is right") }
-  whole = input.read_timeline("evening", vocabulary, 5000) catch e {
+  whole = input.read_timeline("evening", vocabulary, part_size) catch e {
     return match e {
       Mistake(mistake) => io.report(1, "{mistake.line}: {mistake.problem.message}")
       Changed(_) => io.report(2, "jukebox: evening changed while it was being read")
@@ -928,7 +887,31 @@ test "the parts of a timeline come from one whole version" (seed: u32, way: Save
   set_time_limit(120s)
   var rng = random.new(seed)
   (first, second) = (any_version(edit rng, evening), any_version(edit rng, evening))
-  scenarios.run(list_entries, autostart: false, () => {
+  scenarios.run(() => list_entries(5000), autostart: false, () => {
     expect_one_version("evening", first, second, way)
   })
+}
+
+fn coins(count: Size, cents: Int) -> Text { "1 19:00:00 window coin {cents}\n".repeat(count) }
+
+// Reads two dimes, each in a part of its own, while other coins are saved.
+fn expect_dimes_or(others: Str, way: Save) {
+  scenarios.run(() => list_entries(1), autostart: false, () => {
+    for text in [coins(2, 10), "{others}", coins(2, 10) + others] {
+      scenarios.write_file("evening", text)
+      entries = plain.read_entries(samples.diner_of(two_booths), text)
+      expect run_command("") == CommandResult { stdout: "{entries}\n" }
+    }
+
+    expect_one_version("evening", coins(2, 10), others, way)
+  })
+}
+
+test "a timeline that's replaced by a shorter or a longer one is read whole" with scenarios {
+  expect_dimes_or(coins(each(0..4), each(5, 25)), :rename_over)
+}
+
+test "lines that are added to a timeline are read all or not at all, or it's refused"
+    with scenarios {
+  expect_dimes_or(coins(2, 25), :add_lines)
 }
