@@ -1,9 +1,4 @@
-fn diner_of(text: Str) -> Diner {
-  var diner = Diner()
-  for line in text.lines() { diner.add_line(line) }
-  diner.check_complete()
-  diner
-}
+import ./samples { diner_of }
 
 const two_records = """
   # Booths may be named on several lines.

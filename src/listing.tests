@@ -1,15 +1,11 @@
 import ./carriage { Play }
 import ./plain
-import ./samples { early, first_try, small_log }
+import ./samples { early, first_try, small_diner, small_log }
 
 fn text_of(diner: Diner, log: Log) -> Text {
   var out = Page()
   expect Listing(diner).write(edit out, log) == Totals.of(log)
   out.text().utf8_lossy()
-}
-
-fn small_diner() -> Diner {
-  samples.diner_of("booths window corner\nrecord The Comets | Blue Neon 2:00 | Last Call 1:00")
 }
 
 test "happenings are listed under their days" {
@@ -19,6 +15,7 @@ test "happenings are listed under their days" {
       23:59:59.98  garbled  1B from window, 1B from corner
     Day 2
       00:00:00.00  refused  1B from window: no credit
+      00:00:01.00  cleared  3 credits from corner
 
     """
 }

@@ -11,7 +11,8 @@ const evening_totals = """
     plays    2, with 1 order merged
     waits    1:10 on average, 1:48 at most
     takings  $0.35
-    credit   window 4, corner 1
+    cleared  4 credits
+    credit   corner 1
 
   """
 
@@ -24,6 +25,7 @@ test "an evening with every kind of line" with scenarios {
       23:58:10.20  refused  1B from window: still sending its last order
       23:58:12.68  playing  1A Blue Neon, by The Comets (window waited 0:03)
       23:58:20.88  garbled  2B from window, 2A from corner
+      23:58:50.00  cleared  4 credits from window
     Day 2
       00:00:17.98  playing  2B Rain, by Rita Vale (window waited 1:48, corner waited 1:38)
 

@@ -1,11 +1,4 @@
-import ./samples { small_log }
-
-fn small_diner() -> Diner {
-  var diner = Diner()
-  diner.add_line("booths window corner")
-  diner.add_line("record The Comets | Blue Neon 2:00 | Last Call 1:00")
-  diner
-}
+import ./samples { small_diner, small_log }
 
 test "the totals count every order, and each one's wait" {
   var totals = Totals {}, out = ""
@@ -17,6 +10,7 @@ test "the totals count every order, and each one's wait" {
       plays    1, with 1 order merged
       waits    0:40 on average, 1:00 at most
       takings  $1.05
+      cleared  3 credits
       credit   corner 19
 
     """

@@ -12,7 +12,12 @@ import ./tape { Layout, Playback, Tape }
 pub fn diner_of(text: Str) -> Diner {
   var diner = Diner()
   for line in text.lines() { diner.add_line(line) }
+  diner.check_complete()
   diner
+}
+
+pub fn small_diner() -> Diner {
+  diner_of("booths window corner\nrecord The Comets | Blue Neon 2:00 | Last Call 1:00")
 }
 
 fn pick<T: Copy>(edit rng: Rng, items: [T]) -> T { items[rng.below(items.size)] }
@@ -120,6 +125,7 @@ pub fn small_log() -> Log {
     notices: [
       (ticks_per_day - 1, :garbled([early, late])),
       (ticks_per_day, :refused(early.order, :no_credit)),
+      (ticks_per_day + 50, :cleared(1, 3)),
     ],
     cents: 105,
   }

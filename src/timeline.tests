@@ -1,7 +1,7 @@
 import random
 import ./entry { Entry }
 import ./plain { Outcome }
-import ./samples
+import ./samples { small_diner }
 
 fn outcome(diner: Diner, text: [u8]) -> Outcome {
   vocabulary = Vocabulary(diner)
@@ -14,10 +14,6 @@ fn outcome(diner: Diner, text: [u8]) -> Outcome {
   }
 
   :entries(samples.entries_on(timeline.tape))
-}
-
-fn small_diner() -> Diner {
-  samples.diner_of("booths window corner\nrecord A | X 1:00 | Y 1:00")
 }
 
 // With this after them, lines are far enough from the end to be read as usual ones.

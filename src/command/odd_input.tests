@@ -9,7 +9,7 @@ test "a mistake is reported with its place, and nothing is played" with scenario
     expect run_command("bad evening") == failure(1, "bad, line 2: two booths have the same name")
     expect run_command("empty evening") == failure(1, "empty: the diner has no booths")
     expect run_command("diner", input: evening + "\n2 01:00:00 kitchen coin 5")
-      == failure(1, "standard input, line 10: the diner has no such booth")
+      == failure(1, "standard input, line 11: the diner has no such booth")
     expect run_command("diner x") == failure(2, `"x": no such file or folder`)
     expect run_command("").exit_code == 2
   })

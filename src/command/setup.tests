@@ -26,6 +26,7 @@ pub const evening = """
   1 23:58:20.3 corner select 2A
   1 23:58:30 window select 2B
   1 23:58:40 corner select 2B
+  1 23:58:50 window clear
   """
 
 // Runs a scene on a machine that has the command, and the two files "diner" and "evening".
