@@ -1,11 +1,31 @@
-// Reads a timeline from a file or a stream. A large file is cut into parts at the ends of lines,
-// and all cores read those.
+// Reads the diner and the timeline, each from one whole version of its file (src/one_version.stet).
+// A large timeline is cut into parts at the ends of lines, and all cores read those.
 import cores
 import io
+import ./diner { Diner, Problem }
 import ./one_version
 import ./timeline { Mistake, Timeline, Vocabulary }
 
 const byte_order_mark = "\u{feff}"
+
+// It has no line if something is missing from the diner as a whole.
+pub data DinerMistake { line: Size?, problem: Problem }
+
+pub fn read_diner(path: Path) -> Diner {
+  file = io.open(path)
+  one_version.read_file(file, () => read_diner_lines(file.reader()))
+}
+
+fn read_diner_lines(take reader: io.Reader) -> Diner {
+  var diner = Diner(), line: Size = 0
+  reader.each_line(text => {
+    line += 1
+    diner.add_line(text) catch problem { fail DinerMistake { line, problem } }
+  })
+
+  diner.check_complete() catch problem { fail DinerMistake { line: none, problem } }
+  diner
+}
 
 // Reads standard input if there's no path.
 pub fn read_timeline(path: Path?, vocabulary: Vocabulary, part_size: Size = 1 << 20) -> Timeline {
@@ -73,6 +93,8 @@ fn read_part(
   reader = file.reader(at: start, max_bytes: end - start)
 
   // A reader would take an early end for the right one, if the file had shrunk before it was made.
+  // This failure is just to stop the reading. `one_version.read_file` looks at the file after any
+  // failure, sees that it has changed, and fails with `Changed` instead.
   if (reader.size() else 0) < end { fail file.error(:busy) }
   read_lines(reader, vocabulary, edit part) catch Mistake(mistake) { return (part, mistake) }
   (part, none)

@@ -4,11 +4,10 @@
 import cli
 import cores
 import io
-import ./diner { Diner }
-import ./input
+import ./input { DinerMistake }
 import ./one_version { Changed }
 import ./pipeline
-import ./timeline { Mistake, Timeline, Vocabulary }
+import ./timeline { Mistake, Vocabulary }
 
 // Plays a timeline of coins and selections on a diner's jukebox, and prints what happens.
 data Options {
@@ -22,69 +21,42 @@ Options is cli.Cli {
   diner as "DINER", timeline as "TIMELINE", totals as "-t --totals"
 }
 
-type BadInput { message: LogLine }
-type ChangedInput { source: LogLine }
-type OutputLost { reason: io.Error }
+// Why the command ends without a whole report.
+type Failure { exit_code: u8, message: LogLine }
 
-fn read_diner(file: cli.File) -> Diner {
-  opened = io.open(file.path())
-  one_version.read_file(opened, () => parse_diner(file, opened.reader())) catch Changed(_) {
-    fail ChangedInput { source: "{file}" }
+// Reads one of the two inputs. `source` is its name in any message.
+fn read_input<T: Owned>(
+  source: LogLine,
+  read: fn() -> T fails DinerMistake | Mistake | Changed | io.Error,
+) -> T {
+  read() catch e {
+    fail match e {
+      DinerMistake { line, problem } => mistake_in(source, line, problem.message)
+      Mistake { line, problem } => mistake_in(source, line, problem.message)
+      Changed(_) => Failure { exit_code: 2, message: "{source} changed while it was being read" }
+      io.Error(reason) => Failure { exit_code: 2, message: "{reason}" }
+    }
   }
 }
 
-fn parse_diner(file: cli.File, take reader: io.Reader) -> Diner {
-  var result = Diner(), number = 0
-  reader.each_line(line => {
-    number += 1
-    result.add_line(line) catch problem {
-      fail BadInput { message: "{file}, line {number}: {problem.message}" }
-    }
-  })
-
-  result.check_complete() catch problem { fail BadInput { message: "{file}: {problem.message}" } }
-  result
-}
-
-fn read_timeline(file: cli.File?, diner: Diner) -> Timeline {
-  source: LogLine = if file is some(named) { "{named}" } else { "standard input" }
-  input.read_timeline(file?.path(), Vocabulary(diner)) catch e {
-    match e {
-      Mistake { line, problem } => fail BadInput {
-        message: "{source}, line {line}: {problem.message}",
-      }
-      Changed(_) => fail ChangedInput { source }
-      io.Error(reason) => fail reason
-    }
-  }
+fn mistake_in(source: LogLine, line: Size?, problem: LogLine) -> Failure {
+  place: LogLine = if line is some(number) { "{source}, line {number}" } else { source }
+  Failure { exit_code: 1, message: "{place}: {problem}" }
 }
 
 fn run(options: Options) {
-  diner = read_diner(options.diner)
-  timeline = read_timeline(options.timeline, diner)
+  diner = read_input("{options.diner}", () => input.read_diner(options.diner.path()))
+  file = options.timeline
+  source: LogLine = if file is some(named) { "{named}" } else { "standard input" }
+  timeline = read_input(source, () => input.read_timeline(file?.path(), Vocabulary(diner)))
   tuning = pipeline.Tuning { cores: cores.count() }
-  pipeline.print_report(
-    diner,
-    timeline.tape,
-    not options.totals,
-    options.resend,
-    tuning,
-  ) catch reason {
-    fail OutputLost { reason }
+  pipeline.print_report(diner, timeline.tape, not options.totals, options.resend, tuning) catch e {
+    fail Failure { exit_code: 3, message: "the output is incomplete: {e}" }
   }
 }
 
 fn main() -> u8 {
   options = cli.read<Options>("jukebox") catch e { return cli.report(e) }
-  run(options) catch e {
-    return match e {
-      BadInput(bad) => io.report(1, "jukebox: {bad.message}")
-      ChangedInput(changed) =>
-        io.report(2, "jukebox: {changed.source} changed while it was being read")
-      io.Error(reason) => io.report(2, "jukebox: {reason}")
-      OutputLost(lost) => io.report(3, "jukebox: the output is incomplete: {lost.reason}")
-    }
-  }
-
+  run(options) catch e { return io.report(e.exit_code, "jukebox: {e.message}") }
   0
 }
