@@ -34,26 +34,40 @@ pub table Problem | message: LogLine {
 
 pub fn Diner.new() -> Diner { Diner { booths: [], songs: [], numbers: Map() } }
 
-pub fn Diner.add_line(edit self, bytes: [u8]) {
-  trimmed = bytes.trim()
-  if trimmed.is_empty() or trimmed.starts_with("#") { return }
-  if has_inline_comment(trimmed) { fail Problem.inline_comment }
-  line = trimmed.utf8() else fail Problem.not_text
-  if line.chars.any(c => c != '\t' and c.is_unsafe_to_print()) { fail Problem.not_text }
+pub fn Diner.add_line(edit self, line: [u8]) {
+  kind = line.words().first() else return
+  if kind.starts_with("#") { return }
 
-  if after_word(line, "booths") is some(names) {
-    for word in names.words() {
-      name = parse_name(word)
-      if @numbers.has(name.bytes) { fail Problem.repeated_booth }
-      @numbers[copy name.bytes] = @booths.size
-      @booths.push(name)
+  rest = line.trim()[kind.size..]
+  match kind {
+    "booths" => @add_booths(rest)
+    "record" => @add_record(rest)
+    else => fail if printable(line.trim()) is none {
+      Problem.not_text
+    } else {
+      Problem.unknown_line
     }
-  } else if after_word(line, "record") is some(record) {
-    [artist, a, b] = record.split('|').map(part => part.trim()) else fail Problem.bad_record
-    @songs.append([parse_song(artist, a), parse_song(artist, b)])
-  } else {
-    fail Problem.unknown_line
   }
+}
+
+fn Diner.add_booths(edit self, names: [u8]) {
+  if has_lone_hash(names) { fail Problem.inline_comment }
+  text = printable(names) else fail Problem.not_text
+  for word in text.words() {
+    name = parse_name(word)
+    if @numbers.has(name.bytes) { fail Problem.repeated_booth }
+    @numbers[copy name.bytes] = @booths.size
+    @booths.push(name)
+  }
+}
+
+fn Diner.add_record(edit self, record: [u8]) {
+  // A bar ends a word too, so a # beside one may stand alone.
+  fields = record.split('|').list()
+  if fields.any(has_lone_hash) { fail Problem.inline_comment }
+  texts = fields.map(field => (printable(field) else fail Problem.not_text).trim())
+  [artist, a, b] = texts else fail Problem.bad_record
+  @songs.append([parse_song(artist, a), parse_song(artist, b)])
 }
 
 // Call this after the last line.
@@ -80,17 +94,9 @@ pub fn Diner.find_side(self, keys: [u8]) -> Size? {
   if 1 <= slot <= @songs.size / 2 { 2 * (slot - 1) + face } else { none }
 }
 
-// On a record's line, a bar ends a word too.
-fn has_inline_comment(line: [u8]) -> Bool {
-  match line.words().first() {
-    some("booths") => has_lone_hash(line)
-    some("record") => line.split('|').any(has_lone_hash)
-    else => false
-  }
-}
-
-fn after_word(line: Str, word: Str) -> Str? {
-  if line.words().first() == word { line.strip_prefix(word) } else { none }
+fn printable(bytes: [u8]) -> Str? {
+  text = try bytes.utf8()
+  if text.chars.any(c => c != '\t' and c.is_unsafe_to_print()) { none } else { text }
 }
 
 fn parse_song(artist: Str, text: Str) -> Song {
