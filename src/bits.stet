@@ -4,7 +4,12 @@ const all_bits = ~u64(0)
 
 pub type Bits { words: List<u64> }
 
-pub fn Bits.new() -> Bits { Bits { words: [] } }
+pub fn Bits.new(size: Size) -> Bits {
+  claim result.fits(size)
+  claim every at: Int { not result.has(at) }
+
+  Bits { words: List.filled(size.ceil_div(64), 0) }
+}
 
 // A position that's outside the row is clear.
 pub fn Bits.has(self, at: Int) -> Bool {
@@ -13,15 +18,6 @@ pub fn Bits.has(self, at: Int) -> Bool {
 
 // Whether there's room to set every position below `size`.
 pub spec fn Bits.fits(self, size: Int) -> Bool { size <= 64 * @words.size }
-
-// Clears every bit, and makes room for `size` of them.
-pub fn Bits.reset(edit self, size: Size) {
-  claim @fits(size)
-  claim every at: Int { not @has(at) }
-
-  @words.clear()
-  @words.grow_to(size.ceil_div(64), 0)
-}
 
 pub fn Bits.put(edit self, at: Size, is_set: Bool) {
   proved require @fits(at + 1)

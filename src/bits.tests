@@ -2,8 +2,7 @@
 const row_size = 256
 
 test "a row of bits agrees with a list of Bools" (steps: List<(u8, Bool)>, from: u8) {
-  var bits = Bits(), plain = List.filled(row_size, false)
-  bits.reset(row_size)
+  var bits = Bits(row_size), plain = List.filled(row_size, false)
   for (at, is_set) in steps {
     bits.put(at, is_set)
     plain[at] = is_set
@@ -15,10 +14,4 @@ test "a row of bits agrees with a list of Bools" (steps: List<(u8, Bool)>, from:
   expect bits.previous_set(from) == positions.find_last_where(at => at <= from and plain[at])
 }
 
-test "a reset clears the row" {
-  var bits = Bits()
-  bits.reset(130)
-  for at in 0..130 by 2 { bits.put(at, true) }
-  bits.reset(70)
-  expect bits.next_set(0) is none
-}
+test "a new row is clear" { expect Bits(each(0, 70, 130)).next_set(0) is none }

@@ -31,7 +31,7 @@ pub type Carriage {
   pub readonly rack: Rack,
   pub readonly sweep: Size,  // how often it has turned round. Even sweeps go up the rack
   pub readonly is_parked: Bool,
-  pub readonly due: Ticks,           // when it reads that pin, unless it's parked
+  pub readonly due: Ticks,           // when it reads the pin at `rack.brush`, unless it's parked
   raised_in: ProofOnly<List<Size>>,  // the sweep during which each pin last went up
 }
   claim @lengths.size == 2 * @rack.slots.size and @raised_in.size == @lengths.size
@@ -71,13 +71,11 @@ pub spec fn Carriage.reads_since(self, side: Int, pin: Int) -> Int {
 pub fn Carriage.new(take lengths: List<Ticks>) -> Carriage {
   require lengths.size > 0 and lengths.size % 2 == 0 and lengths.all(length => length > 0)
 
-  var pins = Bits()
-  pins.reset(lengths.size)
   Carriage {
     rack: Rack(lengths.size / 2),
     raised_in: proof_only(List.filled(lengths.size, 0)),
+    pins: Bits(lengths.size),
     lengths,
-    pins,
     sweep: 0,
     is_parked: true,
     due: 0,
@@ -153,29 +151,43 @@ pub inline fn Carriage.step(edit self, until: Ticks) -> Play? {
 
   // Each direction has its own copy of the code, so that nothing else needs to ask which it is.
   if @sweep % 2 == 0 {
-    pin = @pins.next_set(@rack.brush) else return @run_out(@lengths.size - @rack.brush, until)
+    pin = @pins.next_set(@rack.brush) else {
+      @run_out(@lengths.size - @rack.brush, until)
+      return none
+    }
+
     arrival = @due + (pin - @rack.brush) * pin_ticks
-    if arrival > until { return @pass(pin - @rack.brush, until) }
+    if arrival > until {
+      @pass(pin - @rack.brush, until)
+      return none
+    }
+
     play = @play(pin, arrival)
     if pin == @lengths.size - 1 { @sweep += 1 } else { @rack.move_to(pin + 1) }
     play
   } else {
-    pin = @pins.previous_set(@rack.brush) else return @run_out(@rack.brush + 1, until)
+    pin = @pins.previous_set(@rack.brush) else {
+      @run_out(@rack.brush + 1, until)
+      return none
+    }
+
     arrival = @due + (@rack.brush - pin) * pin_ticks
-    if arrival > until { return @pass(@rack.brush - pin, until) }
+    if arrival > until {
+      @pass(@rack.brush - pin, until)
+      return none
+    }
+
     play = @play(pin, arrival)
     if pin == 0 { @sweep += 1 } else { @rack.move_to(pin - 1) }
     play
   }
 }
 
-// None of the `pins` that are left in this sweep is raised.
-inline fn Carriage.run_out(edit self, pins: Size, until: Ticks) -> Play? {
+// Passes the `pins` that are left in this sweep, which are all down, or parks if every pin is.
+inline fn Carriage.run_out(edit self, pins: Size, until: Ticks) {
   proved require @is_due(until) and @is_clear_for(pins)
 
-  if @pins.next_set(0) is not none { return @pass(pins, until) }
-  @is_parked = true
-  none
+  if @pins.next_set(0) is none { @is_parked = true } else { @pass(pins, until) }
 }
 
 // Whether this sweep has that many pins left, and they're all down.
@@ -190,7 +202,7 @@ spec fn Carriage.is_clear_for(self, pins: Int) -> Bool {
 }
 
 // Passes up to `pins` that are down.
-inline fn Carriage.pass(edit self, pins: Size, until: Ticks) -> Play? {
+inline fn Carriage.pass(edit self, pins: Size, until: Ticks) {
   proved require @is_due(until) and @is_clear_for(pins)
 
   passed = min(pins, (until - @due) / pin_ticks + 1)
@@ -198,7 +210,6 @@ inline fn Carriage.pass(edit self, pins: Size, until: Ticks) -> Play? {
   @rack.move_to(brush)
   @sweep = sweep
   @due += passed * pin_ticks
-  none
 }
 
 // Goes to the next raised pin, lifts its record at `start`, plays that side and puts it back.
