@@ -80,7 +80,10 @@ pub fn Diner.rotor(self) -> Rotor { Rotor { booths: @booths.size, slots: @songs.
 
 pub fn Diner.find_booth(self, name: [u8]) -> Size? { @numbers.get(name) }
 
-// Finds a side by its keys, such as "12B".
+// The keys that select a side, such as "12B".
+pub fn keys_of(side: Size) -> Text { "{side / 2 + 1}{if side % 2 == 0 { "A" } else { "B" }}" }
+
+// Finds a side by its keys, in either case.
 pub fn Diner.find_side(self, keys: [u8]) -> Size? {
   claim if result is some(side) { side < @songs.size }
 

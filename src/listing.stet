@@ -1,7 +1,7 @@
 // Writes a line for each play, garbled burst, refusal and clear, under a heading for its day.
 // Nearly every piece of a line is spelled out beforehand.
 import ./clock { Ticks, ticks_per_day, ticks_per_second }
-import ./diner { Diner }
+import ./diner { Diner, keys_of }
 import ./log { Link, Log, Notice, no_order }
 import ./page { Page, Phrase }
 import ./pulses { Train }
@@ -23,7 +23,7 @@ pub fn Listing.new(diner: Diner) -> Listing {
   }
 
   for side, song in diner.songs {
-    keys = "{side / 2 + 1}{if side % 2 == 0 { "A" } else { "B" }}"
+    keys = keys_of(side)
     listing.songs.push(Phrase.of<64>("{keys} {song.title}, by {song.artist} ("))
     listing.keys.push(Phrase.of<16>("{keys} from "))
   }
@@ -154,7 +154,15 @@ const ticks_of_second = List.filled_by(ticks_per_second, tick => {
 })
 
 // Writes the time, the label and the first phrase. `midnight` is when the day of the latest heading
-// began, and so is the result.
+// began, and so is the result. Each piece is stored at its own column:
+//
+//     0       8 10   15      23
+//     |       | |    |       |24
+//     v       v v    v       vv
+//       19:05:00.24  playing  4A Sha-La Saturday, by The Del-Rays (
+//
+// The store at 10 has five bytes of text and three of padding, so the label has to be stored after
+// it. The label has room for just one of its two spaces.
 inline fn begin_line<n>(
   edit out: Page,
   midnight: Ticks,

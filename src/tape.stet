@@ -19,6 +19,7 @@ import ./wall_boxes { Coin }
 // A selection seldom comes more than 20 s after the entry before it.
 const least_pause_bits = 10
 const coin_bits = 2
+const coin_mask = (1 << coin_bits) - 1
 const mark = 3
 const clear_operand = 0b111
 
@@ -284,7 +285,7 @@ pub inline fn Playback.read(edit self) -> Entry? {
     return Entry { at: @now, booth, action: :select(side) }
   }
 
-  if Coin.all.get(Int(word >> layout.operand_at & mark)) is some(coin) {
+  if Coin.all.get(Int(word >> layout.operand_at & coin_mask)) is some(coin) {
     @now += Ticks(word >> layout.coin_pause_at)
     @rest = proof_only(@rest[1..])
     return Entry { at: @now, booth, action: :insert(coin) }

@@ -8,7 +8,7 @@
 // and so any mistake, is left to `read_line`, which goes word by word.
 import masks
 import ./clock
-import ./diner { Diner }
+import ./diner { Diner, keys_of }
 import ./entry { Action }
 import ./lexicon { Lexicon, WordSize }
 import ./tape { Code, Layout, Tape }
@@ -53,9 +53,9 @@ pub fn Vocabulary.new(take diner: Diner) -> Vocabulary {
       actions.push(("coin {coin.cents}{ending}", layout.code(:insert(coin))))
     }
 
-    for faces in ["AB", "ab"] {
+    for is_lower in [false, true] {
       for side in 0..min(diner.songs.size, listed_sides) {
-        keys = "{side / 2 + 1}{Char(faces[side % 2])}"
+        keys = if is_lower { keys_of(side).lower_ascii() } else { keys_of(side) }
         actions.push(("select {keys}{ending}", layout.code(:select(side))))
       }
     }
