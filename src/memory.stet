@@ -33,7 +33,8 @@ pub fn Memory.new(booths: Size) -> Memory {
 pub fn Memory.has(self, order: Order) -> Bool {
   claim result == any press in @presses() { press.order == order }
 
-  @orders.has(order)
+  // A box seldom holds anything when its keys are pressed, so this saves most lookups.
+  @counts.get(order.booth) != 0 and @orders.has(order)
 }
 
 // Returns whether the order is to be sent at once, which it is if its box holds nothing else.
