@@ -1,8 +1,15 @@
 # Jukebox with wall boxes
 
-Simulates a diner's mechanical jukebox. Each booth's wall box sends orders as pulses down one shared
-wire, a decoder raises a pin for each side that it hears, and a carriage sweeps the rack to find,
-flip and play the records. It prints the playing order, the waits and the garbled orders.
+This command simulates the mechanical jukebox in an old diner. You describe the diner and say when
+its customers drop coins and press keys. It prints the order in which the songs play, how long each
+customer waits, and which orders are garbled or refused.
+
+Each booth has a wall box, and all of the boxes send their orders as trains of pulses down one wire,
+so two orders that overlap garble each other. A decoder raises a pin for each record side that it
+hears, and a carriage sweeps the rack to find, flip and play those records.
+
+## Running it
+Build the command, and give it a diner and a timeline:
 
     $ stet build
     $ tmp/main examples/diner.txt examples/evening.txt
@@ -19,15 +26,38 @@ flip and play the records. It prints the playing order, the waits and the garble
       takings  $0.40
       credit   window 4, corner 1
 
-This makes up a month of evenings, and prints only its totals:
+A wait runs from the press of the keys until the needle comes down.
+
+If you name no timeline, it's read from standard input, and `--totals` or `-t` prints only the
+totals. This makes up a month of evenings, which the jukebox plays in a few milliseconds:
 
     $ examples/month.sh examples/diner.txt | tmp/main --totals examples/diner.txt
 
-That month takes a few milliseconds.
+## The two files
+The diner's file names the booths, and lists the records from slot 1 on, each with its artist, its A
+side and its B side.
+
+    booths window corner
+    record The Starlighters | Blue Neon 2:31 | Last Call 2:12
+
+Each line of the timeline has a day, a time, a booth and what happens there, and the lines are in
+order of time. A coin of 5, 10 or 25 cents buys 1, 2 or 6 plays. A selection names a slot and a
+side, and a clear cancels the booth's unused credit.
+
+    1 19:00:02 window coin 25
+    1 19:00:05.5 window select 1B
+    1 19:40:00 window clear
+
+Both may have blank lines, and comments, which are lines that begin with `#`. A comment needs a line
+of its own, so on a `booths` or `record` line, a `#` that's a word by itself is a mistake. Spaces
+and tabs end a word, and so do a record's bars. A `#` in a longer word is ordinary text, as in the
+booth `#1` or the title `Love Potion #9`. So a note with no space after its `#` isn't noticed:
+`booths window #front` names two booths.
 
 ## Sending orders again
-An order that's garbled, or meets a turning rotor, is lost. `--resend` gives the diner wall boxes
-with a memory, so that you can compare one timeline both ways:
+An ordinary wall box refuses its keys while its rotor is still sending the last order, and doesn't
+send a garbled order again. `--resend` gives the diner wall boxes with a memory, so that you can
+compare one timeline both ways:
 
     $ tmp/main --resend --totals examples/diner.txt examples/evening.txt
     Totals
@@ -42,6 +72,7 @@ with a memory, so that you can compare one timeline both ways:
 - A box holds each order from the press until the decoder accepts it, and spends the credit then.
 - It takes its keys even while its rotor turns. It refuses them if it's `already holding it`, if the
   booth has `no credit`, or if it holds an order for each credit and so has `no credit to spare`.
+  The listing gives the first of those reasons that applies.
 - A box that holds nothing else sends a new order at once, whatever is on the wire. Otherwise the
   order waits to be called.
 - Whenever the decoder accepts an order or finishes with a garbled chain, it calls the oldest order
@@ -71,49 +102,8 @@ which is left out if nothing was cancelled.
 - Without `--resend` that order may be garbled. Its credit then stays on the box, as any garbled
   order's does, until it's used or the box is cleared again.
 
-## Speed
-This makes 30,000 evenings in a busy diner, which is 8.6 million lines and 303 MB:
-
-    $ examples/busy.sh diner > tmp/diner; examples/busy.sh 30000 > tmp/timeline
-    $ tmp/main tmp/diner tmp/timeline > tmp/listing
-
-Writing their 424 MB listing took 0.25 s and 34 MB on four cores, or 0.75 s and 30 MB on one
-(`STET_CORES=1`). Most of the memory holds the timeline, at three bytes a line, since nothing is
-printed until all of it has been checked. Lines with single spaces are the quickest to read, and a
-pipe is read by one core.
-
-With `--resend` it took 0.5 s. A press or a call takes no more steps when many orders are held. Two
-million that were held at once took 1.2 s and 460 MB.
-
-| Step | Module | Cores |
-|-|-|-|
-| Read the lines, and pack them onto a tape | input, timeline, tape | all, on parts of the file |
-| Run the wall boxes and the decoder | customers, wall_boxes, memory, pulses | one batch at a time |
-| Run the pins and the carriage | jukebox, carriage, rack | one batch at a time |
-| Write the listing | listing, page | any number of batches |
-| Print it | pipeline | one batch at a time |
-
-The last four overlap, on up to four cores, and src/agenda.stet shares out the jobs.
-
-## Input
-The diner's file names the booths, and lists the records from slot 1 on, each with its artist, its A
-side and its B side.
-
-    booths window corner
-    record The Starlighters | Blue Neon 2:31 | Last Call 2:12
-
-The timeline is a second file, or standard input. Each line has a day, a time, a booth and what
-happens there, in order of time. A coin of 5, 10 or 25 cents buys 1, 2 or 6 plays.
-
-    1 19:00:02 window coin 25
-    1 19:00:05.5 window select 1B
-    1 19:40:00 window clear
-
-Both may have blank lines, and comments, which are lines that begin with `#`. A comment needs a line
-of its own, so on a `booths` or `record` line, a `#` that's a word by itself is a mistake. Spaces
-and tabs end a word, and so do a record's bars. A `#` in a longer word is ordinary text, as in the
-booth `#1` or the title `Love Potion #9`. So a note with no space after its `#` isn't noticed:
-`booths window #front` names two booths.
+## Mistakes and exit codes
+Both files are checked to the end before anything is played, so a mistake prints no part of a report.
 
 The exit code is 1 for a mistake in either file, 2 for a bad option or a file that can't be read or
 changes as it's read, and 3 if output was lost. A pipe that's closed early, as by `| head`, ends the
@@ -130,16 +120,16 @@ file over it, as `mv` does, is always safe, and gives the report of one version.
 
 A change is seen by the file's size and its time of modification. If only its time of status change
 moves, as after a rename or a save that puts the old time back, the file is read again, and refused
-if that happens in four readings running. These changes can't be noticed:
-- A save that's part done when the reading begins, and starts no further write until it's over, as
-  when the saving program is paused or is in one long write. The file is read as it stands.
-- One that leaves the size and both times as they were. It may come within a tick of the disk's
-  clock after the last change (a few milliseconds, or 2 s on FAT), through a memory mapping, or
-  from another machine on a network disk.
-- Any change to a file that comes through a pipe, as from `cat timeline |`.
-- A save that keeps the size and puts the time back, if the file is standard input and was partly
-  read already or is open for writing too (`<>`). On a system with no /dev/stdin, no change to such
-  a file is noticed.
+if that happens in four readings running. Some changes can't be noticed:
+- A save may be part done when the reading begins, and start no further write until it's over, as
+  when the saving program is paused or is in one long write. The file is then read as it stands.
+- A change may leave the size and both times as they were. It can do that if it comes within a tick
+  of the disk's clock after the last change (a few milliseconds, or 2 s on FAT), through a memory
+  mapping, or from another machine on a network disk.
+- No change is noticed in a file that comes through a pipe, as from `cat timeline |`.
+- If the file is standard input and was partly read already or is open for writing too (`<>`), a
+  save that keeps the size and puts the time back isn't noticed. On a system with no /dev/stdin, no
+  change to such a file is.
 
 ## The machine
 Everything runs on one clock, with ticks of 20 ms. A rotor sends 25 pulses a second, in four groups:
@@ -154,7 +144,8 @@ The carriage passes a pin every 0.1 s. It takes 2 s to lift a record or return i
 it. It plays both sides in either direction, and parks where it is when no pin is raised.
 
 ## What's proved
-These hold for any number of booths and records, and with or without `--resend` unless they say.
+These rules hold for any number of booths and records, and with or without `--resend` unless they
+say otherwise. `stet prove --thorough` proves them.
 
 **From end to end** (src/whole_run.stet). The timeline's lines are read into entries on a *tape*,
 which is played in batches, and the report is written from *logs* of what happened. These rules hold
@@ -213,27 +204,63 @@ proofs keep a history of the wall boxes (src/history.stet) and a ledger of the c
 (src/ledger.stet), whose rules hold in the command too. A build keeps neither.
 
 ## What's only tested
-- Just when a record is lifted: the carriage's speed along the rack, and where it parks. The whole
-  machine is compared with a plain model that takes every tick in turn and counts single pulses
-  (src/model.tests).
-- The number of each try, the times that orders are held, and that a run's time stays in proportion
-  to the held orders (test/held.sh).
-- That the diner's file is read rightly, and that the carriage is given its playing times.
-- That each line of the timeline becomes the entry that it spells, or the right mistake.
-- That a file which is saved during a run is read as one whole version, or refused. The tests save
-  made-up diners and timelines in five ways, before each file operation in turn. test/saved_over.sh
-  tries the built program, with standard input too.
-- Writing the report from the logs: the order of its lines, its walk along each play's orders, the
-  waits and the totals. The timeline's reader and the report are compared with a plain version
-  (src/plain.tests), on made-up and damaged input. test/cleared.sh checks that the printed report
-  accounts for every play that was bought.
-- That a timeline with no `clear` prints what it did before there were clears (test/busy.sh).
-- That the cores do each job that they take and hand in its result (src/pipeline.stet), and that the
-  answer is the same however the work is shared among them.
+`stet test --thorough --scripts` runs these tests.
+- Just when a record is lifted depends on the carriage's speed along the rack and on where it parks,
+  and neither is proved. The whole machine is compared with a plain model that takes every tick in
+  turn and counts single pulses (src/model.tests).
+- Tests check the number of each try and the times that orders are held. test/held.sh checks that a
+  run's time stays in proportion to the held orders.
+- Tests check that the diner's file is read rightly, that the carriage is given its playing times,
+  and that each line of the timeline becomes the entry that it spells, or the right mistake.
+- Tests check that a file which is saved during a run is read as one whole version, or refused. They
+  save made-up diners and timelines in six ways, before each file operation in turn.
+  test/saved_over.sh tries the built program, with standard input too.
+- Tests check how the report is written from the logs: the order of its lines, its walk along each
+  play's orders, the waits and the totals. The timeline's reader and the report are compared with a
+  plain version (src/plain.tests), on made-up and damaged input.
+- test/cleared.sh checks that the printed report accounts for every play that was bought, and
+  test/busy.sh checks the reports of up to 30,000 evenings against saved checksums.
+- Tests check that the cores do each job that they take and hand in its result (src/pipeline.stet),
+  and that the answer is the same however the work is shared among them.
 
 ## What's checked at run time
-- That no booth, artist or title has a `#` as a word by itself. Each is checked as it's made.
-- That a job which is handed in is one that the agenda gave out, and is still waiting for.
-- That each batch which reaches the carriage begins at the tick where the one before it ended.
-- Indexes, sums and the other conditions on calls that aren't proved. A failed check stops the
-  program, and the claims above are about runs in which none fails.
+- Each booth, artist and title is checked as it's made, so that none has a `#` as a word by itself.
+- A job that's handed in has to be one that the agenda gave out, and is still waiting for.
+- Each batch that reaches the carriage has to begin at the tick where the one before it ended.
+- Indexes, sums and the other conditions on calls are checked wherever they aren't proved.
+
+A failed check stops the program, and the proofs are about runs in which none fails.
+
+## Speed
+This makes 30,000 evenings in a busy diner, which is 8.6 million lines and 303 MB:
+
+    $ examples/busy.sh diner > tmp/diner; examples/busy.sh 30000 > tmp/timeline
+    $ tmp/main tmp/diner tmp/timeline > tmp/listing
+
+Writing their 424 MB listing took 0.25 s and 34 MB on four cores, or 0.75 s and 30 MB on one
+(`STET_CORES=1`). Most of the memory holds the timeline, at three bytes a line, since nothing is
+printed until all of it has been checked. Lines with single spaces are the quickest to read, and a
+pipe is read by one core.
+
+With `--resend` it took 0.5 s. A press or a call takes no more steps when many orders are held. Two
+million that were held at once took 1.2 s and 460 MB.
+
+## Finding your way in the code
+src/main.stet has src/input.stet read the diner, and then takes the timeline through these steps.
+
+| Step | Module | Cores |
+|-|-|-|
+| Read the lines, and pack them onto a tape | input, timeline, entry, tape | all, on parts of the file |
+| Run the wall boxes and the decoder | customers, wall_boxes, memory, pulses | one batch at a time |
+| Run the pins and the carriage | jukebox, carriage, rack | one batch at a time |
+| Write the listing | listing, page | any number of batches |
+| Print it | pipeline | one batch at a time |
+
+The last four overlap, on up to four cores, and src/agenda.stet shares out the jobs. Each batch
+has a log (src/log.stet), which the wall boxes and the carriage fill in and the listing reads.
+
+A module's tests are beside it. src/main.tests and src/command/ test the whole command on a simulated
+machine, and the scripts in test/ run the built program. The spec functions, the history, the ledger,
+src/whole_run.stet, src/model.tests and src/plain.tests are there to check the code, so keep them
+apart from it even where they look like copies. NOTES.md has the rules that must always hold, and the
+finer rules that this page leaves out.
