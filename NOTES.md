@@ -20,7 +20,7 @@
 - A rotor has a contact for each booth and each slot, so a larger diner has longer trains and more
   garbled orders. A revolution takes 40 ms for each booth and each record, and 0.42 s more. It ends
   with 0.2 s of silence, and a train that starts in that time is an overlap too.
-- A chain of overlapping trains is garbled as a whole, and listed on one line when the last one ends.
+- A chain of overlapping trains is garbled as a whole, and listed on one line when the last ends.
 - A wall box takes coins even while its rotor turns.
 - Without `--resend`, the credit that a `clear` leaves for a garbled train is unused again as soon
   as that booth's rotor is home, even if the chain goes on.

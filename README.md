@@ -4,9 +4,9 @@ This command simulates the mechanical jukebox in an old diner. You describe the 
 its customers drop coins and press keys. It prints the order in which the songs play, how long each
 customer waits, and which orders are garbled or refused.
 
-Each booth has a wall box, and all of the boxes send their orders as trains of pulses down one wire,
-so two orders that overlap garble each other. A decoder raises a pin for each record side that it
-hears, and a carriage sweeps the rack to find, flip and play those records.
+Each booth has a wall box, whose rotor sends an order as a train of pulses. The boxes share one
+wire, so two trains that overlap garble each other. A decoder raises a pin for each record side that
+it hears, and a carriage sweeps the rack to find, flip and play those records.
 
 ## Running it
 Build the command, and give it a diner and a timeline:
@@ -256,11 +256,11 @@ src/main.stet has src/input.stet read the diner, and then takes the timeline thr
 | Write the listing | listing, page | any number of batches |
 | Print it | pipeline | one batch at a time |
 
-The last four overlap, on up to four cores, and src/agenda.stet shares out the jobs. Each batch
-has a log (src/log.stet), which the wall boxes and the carriage fill in and the listing reads.
+The last four overlap, on up to four cores, and src/agenda.stet shares out the jobs. Each batch has
+a log (src/log.stet), which the wall boxes and the carriage fill in and the listing reads.
 
-A module's tests are beside it. src/main.tests and src/command/ test the whole command on a simulated
-machine, and the scripts in test/ run the built program. The spec functions, the history, the ledger,
-src/whole_run.stet, src/model.tests and src/plain.tests are there to check the code, so keep them
-apart from it even where they look like copies. NOTES.md has the rules that must always hold, and the
-finer rules that this page leaves out.
+A module's tests are beside it. src/main.tests and src/command/ test the whole command on a
+simulated machine, and the scripts in test/ run the built program. The spec functions, the history,
+the ledger, src/whole_run.stet, src/model.tests and src/plain.tests are there to check the code, so
+keep them apart from it even where they look like copies. NOTES.md has the rules that must always
+hold, and the finer rules that this page leaves out.
